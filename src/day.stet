@@ -1,0 +1,179 @@
+// One day's plan: who needs a space, and who parks where. People and spaces are known by their ids.
+// Nothing here reads the clock or the store, so each change is told whether the day has begun.
+part day_serving
+part day_specs
+
+// Someone's need for a space. Whoever asked earlier has the lower `turn`. `is_borrower` says that
+// they held no space when they asked, and stays true if they're assigned one later.
+pub data Need { turn: Int, is_borrower: Bool }
+
+pub type Status = held(Text) | unassigned | closed
+
+pub type Change =
+  | request(person: Text)  // A borrower books the day, or a holder comes back.
+  | release(person: Text)  // A holder lends their space, or a borrower gives up the day.
+  | set_status(space: Text, status: Status)
+
+// Whoever is in `needs` and not in `parked` is waiting. A holder who is in neither is away.
+pub type Day {
+  pub readonly open: Set<Text> = Set(),
+  pub readonly held: Map<Text, Text> = Map(),  // each holder's own space
+  pub readonly needs: Map<Text, Need> = Map(),
+  pub readonly parked: Map<Text, Text> = Map(),  // each driver's space
+  next_turn: Int = 0,
+}
+  // No two people are sent to the same space, or hold the same one.
+  claim is_one_each(@parked) and is_one_each(@held)
+  claim every person, _ in @parked { @needs.has(person) }
+  claim every _, space in @held { @open.has(space) }
+  claim every _, need in @needs { need.turn < @next_turn }
+
+pub fn Day.new() -> Day { Day {} }
+
+pub fn Day.is_waiting(self, person: Str) -> Bool { @needs.has(person) and not @parked.has(person) }
+
+pub fn Day.is_promised(self, person: Str) -> Bool {
+  @parked.has(person) and @needs.get(person)?.is_borrower == true
+}
+
+pub fn Day.driver_of(self, space: Str) -> Text? { person_at(@parked, space) }
+pub fn Day.holder_of(self, space: Str) -> Text? { person_at(@held, space) }
+
+fn person_at(spaces: Map<Text, Text>, space: Str) -> Text? {
+  claim if result is some(found) {
+    spaces.get(found) == space
+  } else {
+    every _, other in spaces { other != space }
+  }
+
+  for person, theirs in spaces {
+    if theirs == space { return person }
+  }
+
+  none
+}
+
+pub fn Day.free_spaces(self) -> List<Text> {
+  claim every space in result { @is_free(space) }
+  claim if result.is_empty() {
+    every space in @open { not @is_free(space) }
+  }
+
+  taken = Set.of(@parked.values())
+  var free = List<Text>()
+  for space in @open {
+    if not taken.has(space) { free.push(space) }
+  }
+
+  free
+}
+
+fn Day.place(self, person: Str) -> (Bool, Int) {
+  (not @held.has(person), @needs.get(person)?.turn else 0)
+}
+
+// Those who are waiting, in the order that they'll be served.
+pub fn Day.line(self) -> List<Text> {
+  claim every person in result { @is_waiting(person) }
+  claim every person, _ in @needs {
+    if @is_waiting(person) {
+      not result.is_empty() and @place(result[0]) <= @place(person)
+    }
+  }
+
+  @needs.keys().filter(person => not @parked.has(person)).sorted_by(person => @place(person))
+}
+
+// This is the only way to change a day, so its claims cover every change.
+pub fn Day.apply(edit self, change: Change, has_begun: Bool) {
+  // A borrower who has been promised the day keeps some space, unless they give it up.
+  claim every person, _ in old @parked {
+    if (old self).is_promised(person) and change != :release(person) { @is_promised(person) }
+  }
+
+  // Once the day has begun, nobody is moved.
+  claim every person, space in old @parked {
+    if has_begun and change != :release(person) { @parked.get(person) == space }
+  }
+
+  // Nobody is served ahead of someone who goes before them, or waits while a space is free.
+  claim @served_in_order(old @parked)
+  claim @is_settled()
+
+  // Until the day begins, a holder who has been served has their own space back.
+  claim has_begun or every holder, _ in @held { @has_space_back(holder) }
+
+  // Nobody is newly sent to a closed space.
+  claim @sends_to_open_spaces(old @parked)
+
+  // A borrower or a holder keeps their turn until they give it up, and a newcomer's is after
+  // theirs.
+  claim every person, need in old @needs {
+    if change != :release(person) and (need.is_borrower or @held.has(person)) {
+      @needs.get(person) == need
+    }
+  }
+
+  claim every person, need in @needs {
+    (old @needs).get(person) == need or every _, earlier in old @needs { earlier.turn < need.turn }
+  }
+
+  // The change itself is made.
+  claim match change {
+    :request(person) => @needs.has(person)
+    :release(person) => not @needs.has(person)
+    :set_status(space, :held(holder)) => @held.get(holder) == space
+    :set_status(space, :unassigned) => @open.has(space) and every _, own in @held { own != space }
+    :set_status(space, :closed) => not @open.has(space)
+  }
+
+  match change {
+    :request(person) => @add_need(person)
+    :release(person) => @remove_need(person)
+    :set_status(space, status) => @set_status(space, status, has_begun)
+  }
+
+  @serve_line()
+  if not has_begun {
+    @empty_closed_spaces()
+    @return_spaces()
+  }
+}
+
+fn Day.add_need(edit self, person: Str) {
+  if @needs.has(person) { return }
+  @needs[person] = Need { turn: @next_turn, is_borrower: not @held.has(person) }
+  @next_turn += 1
+}
+
+fn Day.remove_need(edit self, person: Str) {
+  _ = @parked.swap_remove(person)
+  _ = @needs.swap_remove(person)
+}
+
+// If the new holder has another space, the two spaces trade holders.
+fn Day.set_status(edit self, space: Str, status: Status, has_begun: Bool) {
+  if @holder_of(space) is some(previous) {
+    if status is :held(holder) and @held.get(holder) is some(traded) {
+      @held[previous] = traded
+      @held[holder] = space
+      return
+    }
+
+    @end_holding(previous, has_begun)
+  }
+
+  if status is :closed { _ = @open.swap_remove(space) } else { @open.add(space) }
+  if status is :held(holder) {
+    is_new = not @held.has(holder)
+    @held[holder] = space
+    if is_new { @add_need(holder) }
+  }
+}
+
+// A former holder keeps a day that they asked for as a borrower, and one that has begun.
+fn Day.end_holding(edit self, holder: Str, has_begun: Bool) {
+  _ = @held.swap_remove(holder)
+  keeps_day = @needs.get(holder)?.is_borrower == true or (has_begun and @parked.has(holder))
+  if not keeps_day { @remove_need(holder) }
+}

@@ -1,0 +1,136 @@
+// Ann, Bo and Cy hold the spaces A, B and C. Xi, Yan and Zoe have none.
+const holders: List<(Text, Text)> = [("ann", "A"), ("bo", "B"), ("cy", "C")]
+
+pub fn day_after(changes: [Change]) -> Day {
+  var day = Day()
+  for (holder, space) in holders {
+    day.apply(:set_status(space, :held(holder)), has_begun: false)
+  }
+
+  for change in changes { day.apply(change, has_begun: false) }
+  day
+}
+
+// Gives a text such as "A=xi B=bo | ann", in which the line follows the bar.
+fn summary(day: Day) -> Text {
+  places = day.parked.map((person, space) => "{space}={person}").sorted()
+  "{places.join(" ")} | {day.line().join(" ")}".trim()
+}
+
+test "a holder who comes back gets their space, and its borrower moves to another lent one" {
+  day = day_after([:release("ann"), :request("xi"), :release("bo"), :request("ann")])
+  expect summary(day) == "A=ann B=xi C=cy |"
+}
+
+test "with no other space, the holder goes ahead of the borrowers who are waiting" {
+  var day = day_after([:release("ann"), :request("xi"), :request("yan"), :request("ann")])
+  expect summary(day) == "A=xi B=bo C=cy | ann yan"
+  day.apply(:release("cy"), has_begun: false)
+  expect summary(day) == "A=ann B=bo C=xi | yan"
+}
+
+test "the first holder to ask is served first, even from the second one's space" {
+  lent: List<Change> = [:release("ann"), :release("bo"), :request("xi"), :request("yan")]
+  var day = day_after(lent + [:request("bo"), :request("ann")])
+  day.apply(:release("xi"), has_begun: false)
+  expect summary(day) == "A=yan B=bo C=cy | ann"
+}
+
+test "once the day has begun, the holder takes the other space, and then stays in it" {
+  var day = day_after([:release("ann"), :request("xi"), :release("bo")])
+  day.apply(:request("ann"), has_begun: true)
+  expect summary(day) == "A=xi B=ann C=cy |"
+  day.apply(:release("xi"), has_begun: true)
+  expect summary(day) == "B=ann C=cy |"
+}
+
+test "asking twice keeps a turn, and leaving the line loses it" {
+  expect day_after([:request("xi"), :request("yan"), :request("xi")]).line() == ["xi", "yan"]
+  expect day_after([:request("xi"), :request("yan"), :release("xi"), :request("xi")]).line()
+    == ["yan", "xi"]
+}
+
+test "a space that has no holder is handed out before a lent one" {
+  day = day_after([:release("ann"), :set_status("D", :unassigned), :request("xi")])
+  expect summary(day) == "B=bo C=cy D=xi |"
+}
+
+test "a reassigned space goes to its new holder, and not to a waiting borrower" {
+  day = day_after([:request("xi"), :set_status("A", :held("zoe"))])
+  expect summary(day) == "A=zoe B=bo C=cy | xi"
+}
+
+test "a borrower who is assigned a space by mistake still has their day when it's taken away" {
+  booked: List<Change> = [:release("ann"), :request("xi"), :request("yan")]
+  day = day_after(booked + [:set_status("B", :held("xi")), :set_status("B", :held("bo"))])
+  expect day.is_promised("xi")
+}
+
+test "holders who trade spaces keep their days away" {
+  day = day_after([
+    :release("ann"), :request("xi"), :request("yan"), :set_status("B", :held("ann")),
+  ])
+  expect summary(day) == "A=bo B=xi C=cy | yan"
+}
+
+test "a closed space's borrower keeps it until another is free, and nobody else gets it" {
+  closed: List<Change> = [:release("ann"), :request("xi"), :set_status("A", :closed)]
+  expect summary(day_after(closed)) == "A=xi B=bo C=cy |"
+  expect summary(day_after(closed + [:release("bo")])) == "B=xi C=cy |"
+  expect summary(day_after(closed + [:request("yan"), :release("xi")])) == "B=bo C=cy | yan"
+}
+
+// ## A plain model of the brief, with two queues
+
+type Model {
+  drivers: List<Text?> = ["ann", "bo", "cy"],  // in the order of `holders`
+  returning: List<Text> = [],
+  borrowers: List<Text> = [],
+}
+
+fn own_space(person: Str) -> Int? { holders.find_where(((holder, _)) => holder == person) }
+
+fn Model.request(edit self, person: Text) {
+  if @drivers.has(some(person)) or @returning.has(person) or @borrowers.has(person) { return }
+  if own_space(person) is none { @borrowers.push(person) } else { @returning.push(person) }
+}
+
+fn Model.release(edit self, person: Text) {
+  if @drivers.find(some(person)) is some(space) { @drivers[space] = none }
+  @returning.retain(other => other != person)
+  @borrowers.retain(other => other != person)
+}
+
+fn Model.serve(edit self, has_begun: Bool) {
+  free = @drivers.find_where(driver => driver is none) else return
+  if not @returning.is_empty() {
+    holder = @returning.remove(0)
+    own = own_space(holder) else panic("only holders return")
+    space = if @drivers[own] is none { own } else { free }
+    @drivers[space] = holder
+    if not has_begun { @drivers.swap(space, own) }
+  } else if not @borrowers.is_empty() {
+    @drivers[free] = @borrowers.remove(0)
+  }
+}
+
+type Person = ann | bo | cy | xi | yan | zoe
+type Step { person: Person, is_request: Bool }
+
+test "a day agrees with the model" (in_advance: List<Step>, on_the_day: List<Step>) {
+  var day = day_after([]), model = Model {}
+  for i, step in in_advance + on_the_day {
+    (person, has_begun) = (Text(step.person.name), i >= in_advance.size)
+    if step.is_request {
+      day.apply(:request(person), has_begun)
+      model.request(person)
+    } else {
+      day.apply(:release(person), has_begun)
+      model.release(person)
+    }
+
+    model.serve(has_begun)
+    expect holders.map(((_, space)) => day.driver_of(space)) == model.drivers
+    expect day.line() == model.returning + model.borrowers
+  }
+}

@@ -1,0 +1,56 @@
+// The terms that a day's claims are stated in. None of this runs.
+part of day
+
+spec fn is_one_each(spaces: Map<Text, Text>) -> Bool {
+  every a, a_space in spaces {
+    every b, b_space in spaces { a == b or a_space != b_space }
+  }
+}
+
+spec fn Day.is_free(self, space: Str) -> Bool {
+  @open.has(space) and every _, taken in @parked { taken != space }
+}
+
+// Nobody waits while a space is free.
+spec fn Day.is_settled(self) -> Bool {
+  (every person, _ in @needs { @parked.has(person) })
+    or every space in @open { not @is_free(space) }
+}
+
+// Holders go before borrowers, and otherwise whoever asked first does.
+spec fn Day.goes_before(self, a: Str, b: Str) -> Bool {
+  if @held.has(a) != @held.has(b) { return @held.has(a) }
+  @needs.get(a) is some(first) and @needs.get(b) is some(second) and first.turn < second.turn
+}
+
+spec fn Day.served_in_order(self, were_parked: Map<Text, Text>) -> Bool {
+  every served, _ in @parked {
+    were_parked.has(served)
+      or every other, _ in @needs { @parked.has(other) or not @goes_before(other, served) }
+  }
+}
+
+// The same people have spaces as before, and none of them has been moved to a closed one.
+spec fn Day.only_moved(self, before: Day) -> Bool {
+  @only_parking_differs(before)
+    and (every person: Text { @parked.has(person) == before.parked.has(person) })
+    and @sends_to_open_spaces(before.parked)
+    and (if before.is_settled() { @is_settled() })
+}
+
+spec fn Day.only_parking_differs(self, before: Day) -> Bool {
+  identical(@open, before.open)
+    and identical(@held, before.held)
+    and identical(@needs, before.needs)
+}
+
+spec fn Day.sends_to_open_spaces(self, were_parked: Map<Text, Text>) -> Bool {
+  every person, space in @parked { @open.has(space) or were_parked.get(person) == space }
+}
+
+// A new holder who was borrowing a closed space may have to stay in it.
+spec fn Day.has_space_back(self, holder: Str) -> Bool {
+  if @parked.get(holder) is some(space) and @open.has(space) and @held.get(holder) is some(own) {
+    space == own
+  }
+}
