@@ -3,6 +3,8 @@
 part day_serving
 part day_specs
 
+import server/store
+
 // Someone's need for a space. Whoever asked earlier has the lower `turn`. `is_borrower` says that
 // they held no space when they asked, and stays true if they're assigned one later.
 pub data Need { turn: Int, is_borrower: Bool }
@@ -23,10 +25,13 @@ pub type Day {
   next_turn: Int = 0,
 }
   // No two people are sent to the same space, or hold the same one.
+  // allow(slow-guard): a day is only read from the store's own files, and has hundreds of spaces.
   claim is_one_each(@parked) and is_one_each(@held)
   claim every person, _ in @parked { @needs.has(person) }
   claim every _, space in @held { @open.has(space) }
   claim every _, need in @needs { need.turn < @next_turn }
+
+pub Day is store.Row
 
 pub fn Day.new() -> Day { Day {} }
 

@@ -3,6 +3,8 @@ import calls
 import unicode
 import extra/text_order
 import server/backend { Staff, Tx }
+import ./day { Status }
+import ./schedule
 import ./state { Directions, Label, Space, State }
 
 pub data Details { label: Label, directions: Directions = "" }
@@ -19,11 +21,27 @@ export query list(_: Staff, db: State) -> List<ListedSpace> {
   listed
 }
 
-export mutation add(_: Staff, edit db: State, edit tx: Tx, details: Details) -> Text {
+export mutation add(
+  _: Staff,
+  edit db: State,
+  edit tx: Tx,
+  details: Details,
+  holder: Text?,
+) -> Text {
   id = tx.new_id()
   check_label_is_free(db, id, details.label)
   db.spaces.insert(id, Space { label: details.label, directions: details.directions })
+  schedule.set_status(edit db, id, status_for(tx, holder), tx.now)
   id
+}
+
+fn status_for(tx: Tx, holder: Text?) -> Status {
+  id = holder else return :unassigned
+  if tx.members.get(id)?.disabled != false {
+    fail calls.invalid("That person no longer has an account here.", field: "holder")
+  }
+
+  :held(id)
 }
 
 fn check_label_is_free(db: State, id: Str, label: Str) {

@@ -1,9 +1,13 @@
 // What the server saves, and the rules that it follows. Rows are held in memory, and each change is
 // synced to a log on disk before the reply is sent.
+import time { Date }
 import unicode
 import server/members
 import server/saved_state
 import server/store
+import ./calendar { Calendar }
+import ./day { Day }
+import ./day_rules
 import ./roles { Role }
 
 // A form shows the message that follows each `where`.
@@ -31,6 +35,11 @@ pub SpaceIndexes is store.Indexes<Text, Space> {
 pub type State {
   pub profiles: store.Table<Text, Profile> = store.Table(),  // by account id
   pub spaces: store.Table<Text, Space, store.InMemory, SpaceIndexes> = store.Table(),
+  pub calendar: Calendar = Calendar {},
+
+  // The plan for any day that nobody has changed, which is also the record of who holds what.
+  pub usual_day: Day = Day(),
+  pub days: store.Table<Date, Day> = store.Table(),
 }
 
 pub State is store.Tables
@@ -56,7 +65,7 @@ pub State is saved_state.Stored {
   // This runs after every change, whichever mutation or job made it. If a rule is broken, nothing
   // is saved.
   fn rules(before: State, after: State, edit tx: saved_state.Tx) {
-    State { profiles, spaces } = after
+    State { profiles, spaces, calendar, usual_day, days: _ } = after
     is_manager = tx.role >= Role.manager.rank()
 
     only_own_profile = profiles.all_changes(before.profiles, (id, _, _) => id == tx.user_id)
@@ -65,9 +74,57 @@ pub State is saved_state.Stored {
       only_own_profile or is_manager,
     )
 
-    same_spaces = spaces.all_changes(before.spaces, (_, _, _) => false)
-    tx.guard_rule("only a manager can change the spaces", same_spaces or is_manager)
+    same_office = spaces.all_changes(before.spaces, (_, _, _) => false)
+      and usual_day == before.usual_day
+      and calendar == before.calendar
+    tx.guard_rule(
+      "only a manager can change the spaces or the time zone",
+      same_office or is_manager,
+    )
+
+    guard_dates(before, after, edit tx)
+    guard_days(before, after, edit tx)
   }
+}
+
+fn guard_dates(before: State, after: State, edit tx: saved_state.Tx) {
+  today = before.calendar.today(tx.now)
+
+  past_is_fixed =
+    after.days.all_changes(before.days, (date, _, day) => (day is none) == (date < today))
+  tx.guard_rule("a day that's over can only be forgotten, and no other can be", past_is_fixed)
+
+  goes_forward = after.calendar.today(tx.now) >= today or after.days.size() == 0
+  tx.guard_rule("a day that has begun doesn't become tomorrow again", goes_forward)
+}
+
+// `Day.apply` is proved to keep these rules. Here they also catch a mutation that gives it the
+// wrong person or the wrong time, or that replaces a whole day.
+fn guard_days(before: State, after: State, edit tx: saved_state.Tx) {
+  today = before.calendar.today(tx.now)
+  asker = copy tx.user_id
+
+  promises_kept = after.days.all_changes(before.days, (date, _, day) => {
+    day_rules.keeps_promises(before.day(date), day else return true, asker)
+  })
+
+  tx.guard_rule("a borrower keeps a promised day unless they give it up", promises_kept)
+
+  nobody_moved = day_rules.moves_nobody(before.day(today), after.day(today), asker)
+  tx.guard_rule("nobody is moved once the day has begun", nobody_moved)
+
+  line_kept = after.days.all_changes(before.days, (date, _, day) => {
+    day_rules.respects_line(before.day(date), day else return true, asker)
+  })
+
+  tx.guard_rule("the line is served in order, with holders first", line_kept)
+}
+
+pub fn State.day(self, date: Date) -> Day { @days.get(date) else @usual_day }
+
+// Spaces are closed and never removed, so every id in a day is that of a space.
+pub fn State.space(self, id: Str) -> Space {
+  @spaces.get(id) else panic("a space is never removed")
 }
 
 pub fn State.name_of(self, person: Str) -> Text {

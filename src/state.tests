@@ -1,9 +1,18 @@
 // These tests break each rule in `State.rules` on purpose. The mutations never do, so nothing else
 // would notice if a rule were weakened or removed.
+import ./day { Change, day_after }
+import ./scenes { march }
+
+// It's just after midnight on March 2. On that day and those around it, Xi has Ann's space, and Yan
+// and then Zoe are waiting.
+const usual_changes: List<Change> = [
+  :release("ann"), :request("xi"), :request("yan"), :request("zoe"),
+]
 
 fn sample_state() -> State {
-  var sample = State {}
-  sample.spaces.insert("A1", Space { label: "A1" })
+  var sample = State { usual_day: day_after([]) }
+  sample.spaces.insert("A", Space { label: "A" })
+  for date in 1..=3 { sample.days.insert(march(date), day_after(usual_changes)) }
   sample
 }
 
@@ -11,7 +20,7 @@ fn sample_state() -> State {
 fn broken_rule(user_id: Str, make_edit: fn(edit State)) -> Text {
   before = sample_state()
   role: Role = if user_id == "manager" { :manager } else { :coworker }
-  var after = copy before, tx = saved_state.fake_tx(user_id, Moment.epoch(), role.rank())
+  var after = copy before, tx = saved_state.fake_tx(user_id, march(2).start_of_day(), role.rank())
   make_edit(edit after)
   saved_state.run_rules(before, after, edit tx)
   if tx.broken_rule is some(rule) { "{rule.text()}" } else { "" }
@@ -23,11 +32,54 @@ test "only a manager can change someone else's profile" {
   expect broken_rule("bo", db => db.profiles.put("ann", profile)).contains("else's profile")
 }
 
-test "only a manager can change the spaces" {
+test "only a manager can change the spaces or the time zone" {
+  expect broken_rule("ann", db => { db.calendar.time_zone = "Europe/Oslo" }).contains("time zone")
+  expect broken_rule("ann", db => db.usual_day.apply(:release("bo"), false)).contains("the spaces")
   expect broken_rule("manager", db => relabel(edit db)) == ""
   expect broken_rule("ann", db => relabel(edit db)).contains("change the spaces")
 }
 
 fn relabel(edit db: State) {
-  _ = db.spaces.update("A1", space => { space.label = "Z9" })
+  _ = db.spaces.update("A", space => { space.label = "Z9" })
+}
+
+fn change(edit db: State, date: Int, made: Change, has_begun: Bool = false) {
+  var day = db.day(march(date))
+  day.apply(made, has_begun)
+  db.days.put(march(date), day)
+}
+
+test "a day that's over can only be forgotten, and no other can be" {
+  expect broken_rule("", db => db.days.remove(march(1))) == ""
+  expect broken_rule("", db => db.days.remove(march(each(2, 3)))).contains("forgotten")
+  expect broken_rule("xi", db => change(edit db, 1, :release("xi"))).contains("over")
+}
+
+test "a day that has begun doesn't become tomorrow again" {
+  expect broken_rule("manager", db => { db.calendar.time_zone = "Europe/Oslo" }) == ""
+  expect broken_rule("manager", db => { db.calendar.time_zone = "America/Lima" })
+    .contains("tomorrow")
+}
+
+test "a borrower keeps a promised day unless they give it up" {
+  expect broken_rule("xi", db => change(edit db, 3, :release("xi"))) == ""
+  other = each("ann", "manager", "")
+  expect broken_rule(other, db => change(edit db, 3, :release("xi"))).contains("promised")
+  expect broken_rule(other, db => db.days.put(march(3), day_after([]))).contains("promised")
+}
+
+test "nobody is moved once the day has begun" {
+  trade = Change.set_status("A", :held("bo"))
+  expect broken_rule("manager", db => change(edit db, 3, trade)) == ""
+  expect broken_rule("manager", db => change(edit db, 2, trade, has_begun: true)) == ""
+  expect broken_rule("manager", db => change(edit db, 2, trade)).contains("moved")
+}
+
+test "the line is served in order, with holders first" {
+  expect broken_rule("bo", db => change(edit db, 3, :release("bo"))) == ""
+  expect broken_rule("zoe", db => change(edit db, 3, :release("yan"))).contains("in order")
+
+  // Ann keeps waiting in this day, though Yan has been served since the saved one.
+  skipped = day_after(usual_changes + [:release("bo"), :request("ann")])
+  expect broken_rule("bo", db => db.days.put(march(3), skipped)).contains("in order")
 }

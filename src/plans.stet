@@ -1,0 +1,109 @@
+// A person's own days: where they park, and whether they need a space.
+import calls
+import time { Date }
+import server/backend { Now, Tx, User }
+import ./calendar { days_after, days_ahead }
+import ./day { Change, Day }
+import ./schedule
+import ./state { State }
+
+pub type Dates = List<Date> where 1 <= it.size <= 100, "Choose from 1 to 100 days."
+
+pub data Place { label: Text, directions: Text }
+
+pub type Standing =
+  | own(Place)
+  | borrowed(place: Place, lender: Text?)
+  | waiting(position: Int)
+  | away(borrower: Text?)
+  | unbooked
+
+pub data MyDay { key date: Date, standing: Standing, free_count: Int, waiting_count: Int }
+
+// Books these days, or takes them back if the user holds a space. On a day when nothing is free,
+// they join the line.
+export mutation request(edit db: State, edit tx: Tx, dates: Dates) -> List<MyDay> {
+  change_days(edit db, dates, :request(tx.user_id), tx.now)
+  my_days(db, tx.user_id, dates)
+}
+
+// Lends the user's space on these days, or gives up their bookings and their turns in line.
+export mutation release(edit db: State, edit tx: Tx, dates: Dates) -> List<MyDay> {
+  change_days(edit db, dates, :release(tx.user_id), tx.now)
+  my_days(db, tx.user_id, dates)
+}
+
+fn change_days(edit db: State, dates: [Date], change: Change, now: Moment) {
+  today = db.calendar.today(now)
+  for date in dates {
+    if date < today {
+      fail calls.invalid("That day is over, so it can't be changed.")
+    }
+
+    if date > calendar.last_day(today) {
+      fail calls.invalid("You can only plan {days_ahead} days ahead.")
+    }
+
+    schedule.change_day(edit db, date, change, today)
+  }
+}
+
+pub fn my_days(db: State, person: Str, dates: [Date]) -> List<MyDay> {
+  dates.map(date => my_day(db, person, date))
+}
+
+fn my_day(db: State, person: Str, date: Date) -> MyDay {
+  day = db.day(date)
+  MyDay {
+    date,
+    standing: standing(db, day, person),
+    free_count: day.free_spaces().size,
+    waiting_count: day.line().size,
+  }
+}
+
+fn standing(db: State, day: Day, person: Str) -> Standing {
+  if day.parked.get(person) is some(space) {
+    if day.held.get(person) == space { return :own(place(db, space)) }
+    return :borrowed(place(db, space), day.holder_of(space).map(id => db.name_of(id)))
+  }
+
+  if day.line().find(person) is some(ahead) { return :waiting(ahead + 1) }
+  own = day.held.get(person) else return :unbooked
+  :away(day.driver_of(own).map(id => db.name_of(id)))
+}
+
+fn place(db: State, id: Str) -> Place {
+  space = db.space(id)
+  Place { label: space.label, directions: space.directions }
+}
+
+// ## The calendar
+
+// Each page of the calendar has four weeks, and the first begins with this one.
+pub type PageNumber = Int where 0 <= it <= 3
+
+const days_per_page = 28
+
+// `days` leaves out those of the page that are over, or too far ahead.
+pub data Plans {
+  own_space: Place?,
+  today: MyDay,
+  tomorrow: MyDay,
+  days: List<MyDay>,
+  last_day: Date,
+}
+
+export query mine(user: User, db: State, now: Now, page: PageNumber) -> Plans {
+  today = db.calendar.today(now)
+  last_day = calendar.last_day(today)
+  monday = days_after(today.monday(), page * days_per_page)
+  dates = monday.through(days_after(monday, days_per_page - 1))
+  Plans {
+    own_space: db.usual_day.held.get(user.id).map(id => place(db, id)),
+    today: my_day(db, user.id, today),
+    tomorrow: my_day(db, user.id, days_after(today, 1)),
+    days: my_days(db, user.id, dates.filter(date => today <= date <= last_day)),
+    last_day,
+  }
+}

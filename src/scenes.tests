@@ -1,0 +1,36 @@
+// What the scenes share. Each starts on Monday, March 1, 2027, just after 09:00 UTC.
+import time { Date }
+import server/scenarios { TestClient }
+import ./account { signed_in }
+import ./people { invited }
+import ./plans
+import ./spaces { Details }
+
+pub fn march(day: Int) -> Date { Date.of(2027, 3, day) else panic("March has no such day") }
+
+pub fn holder(name: Str, label: Str) -> TestClient {
+  (client, id) = invited(name)
+  _ = signed_in("admin").send(Server.spaces.add(Details { label }, id))
+  client
+}
+
+pub fn borrower(name: Str) -> TestClient { invited(name).0 }
+
+pub fn request(person: TestClient, days: [Int]) {
+  _ = person.send(Server.plans.request(days.map(march)))
+}
+
+pub fn release(person: TestClient, days: [Int]) {
+  _ = person.send(Server.plans.release(days.map(march)))
+}
+
+// Says where someone parks on a day in March, in a word or two.
+pub fn parking(person: TestClient, day: Int) -> Text {
+  days = person.send(Server.plans.mine(0)).days
+  match (days.first_where(it => it.date == march(day)) else panic("it isn't shown")).standing {
+    :own(place) | :borrowed(place, _) => place.label
+    :waiting(position) => "waiting {position}"
+    :away(_) => "away"
+    :unbooked => "none"
+  }
+}

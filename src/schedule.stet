@@ -1,0 +1,25 @@
+// Makes changes to the saved days. Every mutation that affects parking goes through here.
+import time { Date }
+import ./day { Change, Status }
+import ./state { State }
+
+pub fn change_day(edit db: State, date: Date, change: Change, today: Date) {
+  var day = db.day(date)
+  day.apply(change, has_begun: date <= today)
+  db.days.put(date, day)
+}
+
+// Changes a space on every day from today on.
+pub fn set_status(edit db: State, space: Str, status: Status, now: Moment) {
+  today = db.calendar.today(now)
+  change = Change.set_status(space, status)
+
+  // Today gets a plan of its own first, or it would follow the usual day and move people.
+  change_day(edit db, today, change, today)
+  change_later_days(edit db, change, today)
+  db.usual_day.apply(change, has_begun: false)
+}
+
+fn change_later_days(edit db: State, change: Change, today: Date) {
+  for date in db.days.all().after(today).keys() { change_day(edit db, date, change, today) }
+}
