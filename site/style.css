@@ -29,3 +29,34 @@
 .sign-in-again > .row { order: -1 }
 .sign-in-again::backdrop { background: var(--background) }
 fieldset[name=code] { display: contents }
+
+/* The colors that say where someone stands on a day, or what a space is doing. */
+.is-own, .is-full {
+  --tone-fill: var(--card);
+  --tone-edge: var(--border);
+  --tone-ink: var(--foreground);
+}
+
+.is-borrowed {
+  --tone-fill: light-dark(#e8efff, #15234a);
+  --tone-edge: light-dark(#b3c8fa, #2c4690);
+  --tone-ink: light-dark(#1a44b5, #a9c2ff);
+}
+
+.is-free {
+  --tone-fill: light-dark(#e7f8ee, #0f2c1e);
+  --tone-edge: light-dark(#9bdcb5, #216040);
+  --tone-ink: light-dark(#12693a, #7fe0a8);
+}
+
+.is-waiting {
+  --tone-fill: light-dark(#fff5dc, #33260a);
+  --tone-edge: light-dark(#efcf7e, #70541a);
+  --tone-ink: light-dark(#835400, #ffd277);
+}
+
+.is-away {
+  --tone-fill: repeating-linear-gradient(135deg, var(--muted) 0 8px, var(--card) 8px 16px);
+  --tone-edge: var(--border);
+  --tone-ink: var(--foreground);
+}

@@ -1,7 +1,8 @@
 import tasks
-import server/scenarios { anonymous, kill, start, wait }
+import test_tabs { css }
+import server/scenarios { anonymous, becomes_true, kill, start, wait }
 import ./main { play }
-import ./scenes { borrower, holder, march, parking }
+import ./scenes { borrower, card, holder, march, parking }
 
 with scenarios
 
@@ -70,5 +71,89 @@ test "a booking of several days is all or nothing, even if the server crashes or
     expect parking(xi, 2) == parking(xi, 3)
     scenes.request(xi, [2, 3])
     expect parking(xi, 2) == "A1" and parking(xi, 3) == "A1"
+  })
+}
+
+// ## Through the page
+
+test "each person's calendar follows a loan, a booking and a change of mind" with test_tabs {
+  play(() => {
+    (ann, bo) = (holder("ann", "A1").open_tab("/"), holder("bo", "B1").open_tab("/"))
+    xi = borrower("xi").open_tab("/")
+    expect card(xi, 2) == "Not booked: Full" and card(ann, 2) == "Park in A1: Your own space"
+
+    ann.click("Lend it on Tue, Mar 2")
+    wait(5s)
+    expect card(ann, 2) == "You're away: Nobody has booked it"
+    expect card(xi, 2) == "Not booked: 1 space free"
+
+    xi.click("Book on Tue, Mar 2")
+    wait(5s)
+    expect card(xi, 2) == "Park in A1: ann's space" and card(ann, 2) == "You're away: Lent to xi"
+    expect xi.texts(css(".sign strong")) == ["Not booked", "Park in A1"]
+
+    ann.click("Come back on Tue, Mar 2")
+    wait(5s)
+    expect card(ann, 2) == "1st in line: You're next for a space"
+
+    bo.click("Lend it on Tue, Mar 2")
+    expect bo.has_text(css("dialog"), "Someone is waiting")
+    bo.click("Lend it")
+    wait(5s)
+    expect card(xi, 2) == "Park in B1: bo's space" and card(ann, 2) == "Park in A1: Your own space"
+  })
+}
+
+test "someone who books the last space too late is told that they're in line" with test_tabs {
+  play(() => {
+    scenes.release(holder("ann", "A1"), [2])
+    (xi, yan) = (borrower("xi").open_tab("/"), borrower("yan").open_tab("/"))
+    yan.set_network(:late_request(2s))
+    yan.click("Book on Tue, Mar 2")
+    xi.click("Book on Tue, Mar 2")
+    expect becomes_true(10s, () => yan.is_visible("Tue, Mar 2: 1st in line."))
+    expect card(borrower("zoe").open_tab("/"), 2) == "Not booked: Full, 1 waiting"
+  })
+}
+
+test "a day is booked and given up, whatever the network does" with test_tabs {
+  play(() => {
+    scenes.release(holder("ann", "A1"), [2])
+    tab = borrower("xi").open_tab("/")
+    tab.set_network(each(:lost_request(1), :lost_reply(1), :repeat(30s)))
+    tab.click("Book on Tue, Mar 2")
+    expect becomes_true(25s, () => tab.is_visible("Tue, Mar 2: Park in A1."))
+    wait(1s)
+    tab.click("Give it up on Tue, Mar 2")
+    wait(1m)
+    expect card(tab, 2) == "Not booked: 1 space free"
+  })
+}
+
+test "the calendar reaches 90 days ahead, and hides only weekends that have no plans"
+    with test_tabs {
+  play(() => {
+    ann = holder("ann", "A1")
+    scenes.release(ann, [6])
+    tab = ann.open_tab("/")
+    expect tab.count(css(".day")) == 28 and tab.is_disabled("Earlier weeks")
+    tab.click("Later weeks")
+    expect tab.count(css(".day")) == 20 and tab.is_visible("Mar 29 – Apr 25")
+    tab.click("Weekends")
+    for _ in 0..2 { tab.click("Later weeks") }
+    expect tab.count(css(".day")) == 7 and tab.is_visible("May 24 – May 30")
+    expect tab.is_disabled("Later weeks")
+  })
+}
+
+test "a page that's left open overnight moves on to the new day" with test_tabs {
+  play(() => {
+    ann = holder("ann", "A1")
+    scenes.release(ann, [2])
+    wait(14h + 58m)
+    tab = ann.open_tab("/")
+    expect tab.texts(css(".sign strong")) == ["Park in A1", "You're away"]
+    wait(3m)
+    expect tab.texts(css(".sign strong")) == ["You're away", "Park in A1"] and card(tab, 1) == ""
   })
 }

@@ -1,4 +1,5 @@
 // What the scenes share. Each starts on Monday, March 1, 2027, just after 09:00 UTC.
+import test_tabs { BrowserTab, css }
 import time { Date }
 import server/scenarios { TestClient }
 import ./account { signed_in }
@@ -33,4 +34,9 @@ pub fn parking(person: TestClient, day: Int) -> Text {
     :away(_) => "away"
     :unbooked => "none"
   }
+}
+
+// Reads the calendar's card for a day in March.
+pub fn card(tab: BrowserTab, day: Int) -> Text {
+  tab.texts(css(".day:has(time[datetime='{march(day)}']) :is(strong, small)")).join(": ")
 }

@@ -7,7 +7,7 @@ test "spaces are listed in the order that they're numbered" with scenarios, test
   play(() => {
     admin = signed_in("admin")
     for label in ["A10", "B1", "A2"] { _ = admin.send(Server.spaces.add(Details { label }, none)) }
-    expect admin.open_tab("/").texts(css("main li")) == ["A2", "A10", "B1"]
+    expect admin.open_tab("/spaces").texts(css("main li")) == ["A2", "A10", "B1"]
   })
 }
 

@@ -35,8 +35,9 @@ pub view Shell(children: view()) in Layout {
         <span class="logo" aria-hidden="true">"P"</span>"Borrow My Space"
       </a>
       <nav>
+        <NavLink section=""><Icon name={icons.car_front}/>"My parking"</NavLink>
         if @me.is_manager {
-          <NavLink section=""><Icon name={icons.square_parking}/>"Spaces"</NavLink>
+          <NavLink section="spaces"><Icon name={icons.square_parking}/>"Spaces"</NavLink>
           <NavLink section="people"><Icon name={icons.users}/>"People"</NavLink>
         }
       </nav>

@@ -2,7 +2,7 @@
 import ../../src/spaces
 import ./layout { Shell }
 
-view SpacesScreen() at "/" in Shell {
+view SpacesScreen() at "/spaces" in Shell {
   live listed = await Server.spaces.list()
 
   <h1>"Spaces"</h1>

@@ -1,0 +1,68 @@
+// The one thing that a person can do with a day, given where they stand on it.
+import time { Date }
+import widgets/dialog
+import widgets/toasts
+import ../../src/plans { MyDay }
+import ./wording { short_date }
+
+table Move   | label: Str       | needs_space: Bool {
+  lend       | "Lend it"        | false
+  take_back  | "Come back"      | true
+  book       | "Book"           | true
+  cancel     | "Give it up"     | false
+  join_line  | "Join the line"  | true
+  leave_line | "Leave the line" | false
+}
+
+fn move_for(day: MyDay) -> Move {
+  match day.standing {
+    :own(_) => :lend
+    :away(_) => :take_back
+    :borrowed(_, _) => :cancel
+    :waiting(_) => :leave_line
+    :unbooked => if day.free_count > 0 { :book } else { :join_line }
+  }
+}
+
+// Returns a warning if someone else is waiting, so that the move couldn't simply be undone.
+fn warning_for(day: MyDay) -> Str? {
+  match day.standing {
+    :own(_) | :borrowed(_, _) if day.waiting_count > 0 => "Someone is waiting, and will get the space at once. If you change your mind, you'll have to wait for another."
+    :waiting(_) if day.waiting_count > 1 => "You'll lose your turn."
+    else => none
+  }
+}
+
+pub view DayButton(day: MyDay) {
+  live move = move_for(day)
+
+  <button
+    class="small"
+    class.primary={@move is :book}
+    aria-label="{@move.label} on {short_date(day.date)}"
+    on.click={await make_move(day)}
+  >
+    {@move.label}
+  </button>
+}
+
+fn make_move(take day: MyDay) {
+  move = move_for(day)
+  if warning_for(day) is some(warning) {
+    question = "{move.label} on {short_date(day.date)}?"
+    if not await dialog.confirm(question, detail: warning, accept: move.label) { return }
+  }
+
+  await save_days([day.date], move.needs_space)
+}
+
+pub fn save_days(take dates: List<Date>, needs_space: Bool) {
+  days = if needs_space {
+    await Server.plans.request(dates)
+  } else {
+    await Server.plans.release(dates)
+  }
+
+  is_waiting = days.any(day => day.standing is :waiting(_))
+  toasts.show(wording.outcome(days), kind: if is_waiting { :info } else { :success })
+}

@@ -1,0 +1,126 @@
+// The first screen, which says where to park today and on each day ahead.
+import icons { Icon }
+import locale
+import router
+import time { Date }
+import ../../src/plans { MyDay, PageNumber }
+import ./day_button { DayButton }
+import ./layout { Shell }
+import ./wording { short_date }
+
+view ParkingScreen(page: PageNumber = 0, edit weekends: Bool = false) at "/" in Shell {
+  live mine = await Server.plans.mine(page)
+
+  // A weekend that has plans is always shown.
+  live has_weekend_plans =
+    @mine.days.any(day => is_weekend(day.date) and day.standing is not :own(_) | :unbooked)
+  live shows_weekends = @weekends or @has_weekend_plans
+
+  <title>"My parking"</title>
+  <header>
+    <hgroup>
+      <h1>"My parking"</h1>
+      if @mine.own_space is some(space) {
+        <p>
+          "You hold {space.label}. Lend it when you're away, and come back if your plans change."
+        </p>
+      } else {
+        <p>
+          "Book the days that you drive. Once a day is yours, you'll always have a space on it."
+        </p>
+      }
+    </hgroup>
+  </header>
+  <div class="signs">
+    <Sign title="Today" day={@mine.today}/>
+    <Sign title="Tomorrow" day={@mine.tomorrow} may_move={true}/>
+  </div>
+  <div class="row calendar-bar">
+    <h2>{date_span(@mine.days)}</h2>
+    <label class="end">
+      <input
+        type="checkbox"
+        role="switch"
+        checked={@shows_weekends}
+        disabled={@has_weekend_plans}
+        on.change={@weekends = checked}
+      />
+      "Weekends"
+    </label>
+    <Pager page={page} weekends={@weekends}/>
+  </div>
+  <ol class="calendar" class.with-weekends={@shows_weekends}>
+    for day in @mine.days if @shows_weekends or not is_weekend(day.date) {
+      <DayCard day={day} is_today={day.date == @mine.today.date}/>
+    }
+  </ol>
+}
+
+fn is_weekend(date: Date) -> Bool { date.weekday() >= 6 }
+
+fn date_span(days: [MyDay]) -> Text {
+  (some(first), some(last)) = (days.first(), days.last()) else return ""
+  "{locale.date(first.date, :month_and_day)} – {locale.date(last.date, :month_and_day)}"
+}
+
+view Sign(title: Str, day: MyDay, may_move: Bool = false) {
+  <article class="sign {wording.tone(day)}" aria-label={title}>
+    <span class="sign-symbol" aria-hidden="true">
+      match day.standing {
+        :own(_) | :borrowed(_, _) => "P"
+        :waiting(_) => <Icon name={icons.hourglass}/>
+        :away(_) => <Icon name={icons.house}/>
+        :unbooked => <Icon name={icons.circle_parking_off}/>
+      }
+    </span>
+    <div>
+      <h2>"{title} · {short_date(day.date)}"</h2>
+      <strong>{wording.headline(day)}</strong>
+      <p>
+        {wording.detail(day)}
+        if day.standing is :own(place) | :borrowed(place, _) and not place.directions.is_blank() {
+          " · {place.directions}"
+        }
+      </p>
+      if may_move and day.standing is :borrowed(_, _) {
+        <small>"Which space you get can change until midnight."</small>
+      }
+    </div>
+  </article>
+}
+
+view Pager(page: PageNumber, weekends: Bool) {
+  fn go(step: Int) { router.push("/?page={page + step}&weekends={weekends}") }
+
+  <div class="row">
+    <button
+      class="icon"
+      aria-label="Earlier weeks"
+      disabled={PageNumber.of(page - 1) is none}
+      on.click={go(-1)}
+    >
+      <Icon name={icons.chevron_left}/>
+    </button>
+    <button
+      class="icon"
+      aria-label="Later weeks"
+      disabled={PageNumber.of(page + 1) is none}
+      on.click={go(1)}
+    >
+      <Icon name={icons.chevron_right}/>
+    </button>
+  </div>
+}
+
+view DayCard(day: MyDay, is_today: Bool) {
+  <li
+    class="day {wording.tone(day)}"
+    style.--weekday="{day.date.weekday()}"
+    aria-current={if is_today { "date" }}
+  >
+    <time datetime="{day.date}">{short_date(day.date)}</time>
+    <strong>{wording.headline(day)}</strong>
+    <small>{wording.detail(day)}</small>
+    <DayButton day={day}/>
+  </li>
+}
