@@ -38,7 +38,6 @@ pub view DayButton(day: MyDay) {
 
   <button
     class="small"
-    class.primary={@move is :book}
     aria-label="{@move.label} on {short_date(day.date)}"
     on.click={await make_move(day)}
   >

@@ -11,6 +11,8 @@
   overflow-wrap: anywhere;
 }
 
+.sign :is(span, div, p) { margin: 0 }
+.sign small { color: var(--muted-foreground) }
 .sign h2 { font-size: 0.8rem; letter-spacing: 0.06em; text-transform: uppercase; opacity: 0.85 }
 .sign strong { display: block; color: var(--tone-ink); font-size: 1.7em; line-height: 1.25 }
 .sign:first-child strong { font-size: 2.75em; letter-spacing: -0.02em }
@@ -41,6 +43,7 @@
   color: white;
 }
 
+.calendar-bar { margin-top: 2rem }
 .calendar { display: grid; grid-template-columns: repeat(5, minmax(0, 1fr)); gap: 0.6rem; padding: 0 }
 .calendar.with-weekends { grid-template-columns: repeat(7, minmax(0, 1fr)) }
 
@@ -59,11 +62,14 @@
 .day time { color: var(--muted-foreground); font-size: 0.8rem; font-weight: 600 }
 .day strong { color: var(--tone-ink); font-size: 1.05rem }
 .day small { color: var(--muted-foreground) }
-.day :global(button) { margin-top: 0.6rem }
 .day:is(.is-free, .is-full) strong { color: var(--muted-foreground); font-weight: 500 }
 .day.is-free small { color: var(--tone-ink); font-weight: 600 }
-.is-free { --tone-fill: var(--card); --tone-edge: var(--border) }
+.day.is-free, .sign.is-free { border-color: var(--border); background: var(--card) }
 .sign.is-free { --tone-ink: var(--foreground) }
+
+.day :global(button) { margin-top: 0.6rem; border: 1px solid var(--tone-edge); background: var(--card) }
+.day :global(button:hover) { border-color: var(--tone-ink) }
+.day.is-free :global(button) { background: var(--tone-fill); color: var(--tone-ink); font-weight: 600 }
 
 @media (max-width: 52rem) {
   .signs, .calendar, .calendar.with-weekends { grid-template-columns: 1fr }
