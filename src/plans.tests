@@ -157,3 +157,39 @@ test "a page that's left open overnight moves on to the new day" with test_tabs 
     expect tab.texts(css(".sign strong")) == ["You're away", "Park in A1"] and card(tab, 1) == ""
   })
 }
+
+test "a holder lends every Friday, and a borrower asks for two weeks" with test_tabs {
+  play(() => {
+    (ann, xi) = (holder("ann", "A1").open_tab("/"), borrower("xi").open_tab("/"))
+    ann.click("Plan several days")
+    ann.type("Last day", "2027-03-26")
+    for weekday in ["Mon", "Tue", "Wed", "Thu"] { ann.click(weekday) }
+    ann.click("Lend 4 days")
+    expect ann.is_visible("Your space is lent on 4 days.")
+    expect ann.texts(css(".day.is-away time"))
+      == ["Fri, Mar 5", "Fri, Mar 12", "Fri, Mar 19", "Fri, Mar 26"]
+
+    xi.click("Plan several days")
+    xi.type("Last day", "2027-03-14")
+    xi.click("Book 9 days")
+    expect xi.is_visible("You have a space on 2 days, and are in line on 7.")
+    xi.click("Plan several days")
+    xi.click("I don't need a space")
+    xi.click("Give up 5 days")
+    expect xi.texts(css(".day.is-borrowed time")) == ["Fri, Mar 12"]
+  })
+}
+
+test "a range that can't be planned is explained" with test_tabs {
+  play(() => {
+    tab = borrower("xi").open_tab("/")
+    tab.click("Plan several days")
+    (field, date, message) = each(
+      ("First day", "2027-02-28", "The first day is already over."),
+      ("Last day", "2027-03-01", "The last day is before the first."),
+      ("Last day", "9999-01-01", "You can plan as far as Sun, May 30."),
+    )
+    tab.type(field, date)
+    expect tab.is_visible(message) and tab.is_disabled(css("dialog .primary"))
+  })
+}

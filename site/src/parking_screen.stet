@@ -6,10 +6,12 @@ import time { Date }
 import ../../src/plans { MyDay, PageNumber }
 import ./day_button { DayButton }
 import ./layout { Shell }
+import ./range_dialog { RangeDialog }
 import ./wording { short_date }
 
 view ParkingScreen(page: PageNumber = 0, edit weekends: Bool = false) at "/" in Shell {
   live mine = await Server.plans.mine(page)
+  var is_planning = false
 
   // A weekend that has plans is always shown.
   live has_weekend_plans =
@@ -30,7 +32,19 @@ view ParkingScreen(page: PageNumber = 0, edit weekends: Bool = false) at "/" in 
         </p>
       }
     </hgroup>
+    <button class="primary" on.click={@is_planning = true}>
+      <Icon name={icons.calendar_range}/>
+      "Plan several days"
+    </button>
   </header>
+  if @is_planning {
+    <RangeDialog
+      is_holder={@mine.own_space is not none}
+      today={@mine.today.date}
+      last_day={@mine.last_day}
+      on.close={@is_planning = false}
+    />
+  }
   <div class="signs">
     <Sign title="Today" day={@mine.today}/>
     <Sign title="Tomorrow" day={@mine.tomorrow} may_move={true}/>
