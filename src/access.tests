@@ -42,7 +42,7 @@ const only_for_admins = """
 fn set_up_users(name: Str) -> Customer {
   ((user, user_id), (signed_out, _)) = (invited(name), invited("old-{name}"))
   admin = signed_in("admin")
-  _ = admin.send(Server.spaces.add(Details { label: name }, user_id))
+  _ = admin.send(Server.spaces.add(Details { label: name, holder: user_id }))
   expect signed_out.post("/_calls/sign_out", "").status() == 204
   ((clerk, _), (leaver, leaver_id)) =
     (invited("clerk-{name}", :manager), invited("left-{name}", :manager))

@@ -11,7 +11,7 @@ pub fn march(day: Int) -> Date { Date.of(2027, 3, day) else panic("March has no 
 
 pub fn holder(name: Str, label: Str) -> TestClient {
   (client, id) = invited(name)
-  _ = signed_in("admin").send(Server.spaces.add(Details { label }, id))
+  _ = signed_in("admin").send(Server.spaces.add(Details { label, holder: id }))
   client
 }
 

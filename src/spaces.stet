@@ -1,38 +1,99 @@
-// The manager's register of parking spaces.
-import calls
+// The manager's register of parking spaces, and of who holds each.
+import calls { Edit, Seen }
+import time { Date }
 import unicode
 import extra/text_order
-import server/backend { Staff, Tx }
+import server/backend { Now, Staff, Tx }
 import ./day { Status }
 import ./schedule
-import ./state { Directions, Label, Space, State }
+import ./state { Directions, Label, State }
 
-pub data Details { label: Label, directions: Directions = "" }
+// `holder` is an account's id.
+pub data Details { label: Label, directions: Directions = "", holder: Text? = none }
 
-pub data ListedSpace { key id: Text, details: Details }
+pub data Space { key id: Text, details: Details, is_closed: Bool }
 
-export query list(_: Staff, db: State) -> List<ListedSpace> {
-  var listed = db.spaces.all().to_list().map(((id, space)) => ListedSpace {
+// `needed_until` is the last day on which someone still parks in a closed space.
+pub data ListedSpace { space: Space, holder_name: Text?, needed_until: Date? }
+
+fn shown(db: State, id: Str) -> Space {
+  saved = db.spaces.get(id) else fail calls.not_found("There's no such space.")
+  holder = db.usual_day.holder_of(id)
+  Space {
     id,
-    details: Details { label: space.label, directions: space.directions },
+    details: Details { label: saved.label, directions: saved.directions, holder },
+    is_closed: not db.usual_day.open.has(id),
+  }
+}
+
+export query list(_: Staff, db: State, now: Now) -> List<ListedSpace> {
+  last_uses = last_uses_of_closed_spaces(db, db.calendar.today(now))
+  var listed = db.spaces.all().keys().map(id => {
+    space = shown(db, id)
+    holder_name = space.details.holder.map(holder => db.name_of(holder))
+    ListedSpace { space, holder_name, needed_until: last_uses.get(id) }
   })
 
-  text_order.sort_by(edit listed, space => space.details.label)
+  text_order.sort_by(edit listed, it => it.space.details.label)
   listed
 }
 
-export mutation add(
+fn last_uses_of_closed_spaces(db: State, today: Date) -> Map<Text, Date> {
+  var last_uses = Map<Text, Date>()
+  for row in db.days.all().from(today) {
+    day = row.value()
+    for _, space in day.parked {
+      if not day.open.has(space) { last_uses[space] = row.key() }
+    }
+  }
+
+  last_uses
+}
+
+export mutation add(_: Staff, edit db: State, edit tx: Tx, details: Details) -> Text {
+  id = tx.new_id()
+  save_label(edit db, id, details)
+  schedule.set_status(edit db, id, status_for(tx, details.holder), tx.now)
+  id
+}
+
+export mutation update(
   _: Staff,
   edit db: State,
   edit tx: Tx,
-  details: Details,
-  holder: Text?,
-) -> Text {
-  id = tx.new_id()
-  check_label_is_free(db, id, details.label)
-  db.spaces.insert(id, Space { label: details.label, directions: details.directions })
-  schedule.set_status(edit db, id, status_for(tx, holder), tx.now)
-  id
+  id: Text,
+  change: Edit<Details>,
+) -> Details {
+  saved = shown(db, id)
+  details = change.over(saved.details)
+  save_label(edit db, id, details)
+  if details.holder != saved.details.holder {
+    if saved.is_closed {
+      fail calls.invalid("That space is closed. Reopen it before you assign it.")
+    }
+
+    schedule.set_status(edit db, id, status_for(tx, details.holder), tx.now)
+  }
+
+  details
+}
+
+export mutation close(_: Staff, edit db: State, now: Now, seen: Seen<Space>) {
+  seen.check_unchanged(shown(db, seen.value.id))
+  schedule.set_status(edit db, seen.value.id, :closed, now)
+}
+
+export mutation reopen(_: Staff, edit db: State, now: Now, id: Text) {
+  if shown(db, id).is_closed { schedule.set_status(edit db, id, :unassigned, now) }
+}
+
+fn save_label(edit db: State, id: Str, details: Details) {
+  namesake = db.spaces.find(it => it.label, unicode.name_key(details.label))
+  if namesake is some((other_id, other)) and other_id != id {
+    fail calls.invalid("There's already a space called {other.label}.", field: "label")
+  }
+
+  db.spaces.put(id, state.Space { label: details.label, directions: details.directions })
 }
 
 fn status_for(tx: Tx, holder: Text?) -> Status {
@@ -42,11 +103,4 @@ fn status_for(tx: Tx, holder: Text?) -> Status {
   }
 
   :held(id)
-}
-
-fn check_label_is_free(db: State, id: Str, label: Str) {
-  if db.spaces.find(it => it.label, unicode.name_key(label)) is some((other_id, other))
-      and other_id != id {
-    fail calls.invalid("There's already a space called {other.label}.", field: "label")
-  }
 }

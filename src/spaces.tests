@@ -1,21 +1,108 @@
-import test_tabs { css }
-import server/scenarios
+import test_tabs { BrowserTab, css }
+import server/scenarios { wait }
 import ./account { signed_in }
 import ./main { play }
+import ./people { invited }
+import ./scenes { borrower, card, holder, parking, release, request }
 
-test "spaces are listed in the order that they're numbered" with scenarios, test_tabs {
+with scenarios
+
+fn first_space() -> Space { copy signed_in("admin").send(Server.spaces.list())[0].space }
+
+fn column(tab: BrowserTab, number: Int) -> List<Text> {
+  tab.texts(css("tbody tr > :nth-child({number})"))
+}
+
+test "a manager adds spaces, which are listed in the order of their numbers" with test_tabs {
   play(() => {
-    admin = signed_in("admin")
-    for label in ["A10", "B1", "A2"] { _ = admin.send(Server.spaces.add(Details { label }, none)) }
-    expect admin.open_tab("/spaces").texts(css("main li")) == ["A2", "A10", "B1"]
+    (ann, tab) = (borrower("ann"), signed_in("admin").open_tab("/spaces"))
+    tab.click("Add spaces")
+    tab.type("Directions", "By the gate")
+    tab.type("Holder", "an")
+    tab.click(css("[role=option]", text: "ann"))
+    for label in ["A10", "B1", "A2"] {
+      tab.type("Label", label)
+      tab.click("Add this space")
+    }
+
+    tab.type("Label", " a2 ")
+    tab.click("Add this space")
+    expect tab.is_visible("There's already a space called A2.")
+    tab.click("Done")
+    expect column(tab, 1) == ["A2", "A10", "B1"] and column(tab, 2) == ["", "ann", ""]
+    expect column(tab, 4) == ["Open to all", "Assigned", "Open to all"]
+    expect ann.open_tab("/").texts(css(".sign p"))[0] == "Your own space · By the gate"
+    expect card(borrower("xi").open_tab("/"), 9) == "Not booked: 2 spaces free"
   })
 }
 
-test "two spaces can't have one label, however it's typed" with scenarios {
+test "a new holder waits for promised days, and the old one keeps today" with test_tabs {
   play(() => {
-    admin = signed_in("admin")
-    _ = admin.send(Server.spaces.add(Details { label: "A1" }, none))
-    expect admin.send(Server.spaces.add(Details { label: " a1 " }, none)) fails e
-      and e.message == "There's already a space called A1."
+    (ann, bo, xi) = (holder("ann", "A1"), borrower("bo"), borrower("xi"))
+    release(ann, [2, 3])
+    request(xi, [2, 4])
+    tab = signed_in("admin").open_tab("/spaces")
+    tab.click("Change A1")
+    tab.click("Edit or assign")
+    tab.type("Holder", "b")
+    tab.click(css("[role=option]", text: "bo"))
+    tab.click("Save")
+
+    days = [1, 2, 3, 4, 5]
+    expect days.map(day => parking(ann, day)) == ["A1", "none", "none", "none", "none"]
+    expect days.map(day => parking(bo, day)) == ["waiting 1", "waiting 1", "A1", "A1", "A1"]
+    expect days.map(day => parking(xi, day)) == ["none", "A1", "none", "waiting 1", "none"]
+  })
+}
+
+test "closing a space strands nobody, and the manager sees how long it's needed" with test_tabs {
+  play(() => {
+    (ann, xi) = (holder("ann", "A1"), borrower("xi"))
+    release(ann, [2, 3, 4])
+    request(xi, [2, 3])
+    release(holder("bo", "B1"), [3])
+    tab = signed_in("admin").open_tab("/spaces")
+    tab.click("Change A1")
+    tab.click("Close")
+    tab.click("Close the space")
+    request(xi, [4])
+    expect [2, 3, 4].map(day => parking(xi, day)) == ["A1", "B1", "waiting 1"]
+    expect column(tab, 4) == ["Closed In use until Tue, Mar 2", "Assigned"]
+
+    tab.click("Change A1")
+    tab.click("Reopen")
+    expect parking(xi, 4) == "A1" and parking(ann, 5) == "none"
+  })
+}
+
+test "a manager whose screen is out of date can't undo another's assignment" {
+  play(() => {
+    (admin, _, (bo, bo_id)) = (signed_in("admin"), holder("ann", "A1"), invited("bo"))
+    seen = first_space()
+    assigning = Edit.of(seen.details, Details { ..seen.details, holder: bo_id })
+    _ = admin.send(Server.spaces.update(seen.id, assigning))
+
+    renaming = Edit.of(seen.details, Details { ..seen.details, label: "Z9" })
+    expect admin.send(Server.spaces.update(seen.id, renaming)) fails e
+      and e.code == "changed_elsewhere"
+    expect admin.send(Server.spaces.close(Seen.of(seen))) fails e and e.code == "changed_elsewhere"
+    admin.send(Server.spaces.reopen(seen.id))
+    expect parking(bo, 2) == "A1"
+  })
+}
+
+test "a space can't go to someone who has no account, or be assigned while it's closed" {
+  play(() => {
+    (admin, (_, left_id), (_, bo_id)) = (signed_in("admin"), invited("ann"), invited("bo"))
+    admin.send(Server.people.set_disabled(left_id, true))
+    for id in [left_id, "nobody"] {
+      expect admin.send(Server.spaces.add(Details { label: "A1", holder: id })) fails e
+        and e.message.contains("no longer has an account")
+    }
+
+    id = admin.send(Server.spaces.add(Details { label: "A1" }))
+    admin.send(Server.spaces.close(Seen.of(first_space())))
+    assigning = Edit.of(Details { label: "A1" }, Details { label: "A1", holder: bo_id })
+    expect admin.send(Server.spaces.update(id, assigning)) fails e and e.message.contains("closed")
   })
 }
