@@ -8,7 +8,9 @@ import widgets/menus
 import ../../src/spaces { ListedSpace, Space }
 import ./layout { Shell }
 import ./space_dialog { EditSpaceDialog, NewSpaceDialog }
+import ./time_zone { TimeZoneNotice }
 import ./wording { short_date }
+import ../../src/office
 
 // The table sorts and searches by these texts.
 data Row { label: Text, holder: Text, directions: Text, status: Text, listed: ListedSpace }
@@ -34,6 +36,7 @@ table status(is_closed: Bool, is_held: Bool) -> Str {
 
 view SpacesScreen() at "/spaces" in Shell {
   live listed = await Server.spaces.list()
+  live zone = await Server.office.time_zone()
   var is_adding = false
   var edited_id: Text? = none
 
@@ -55,6 +58,7 @@ view SpacesScreen() at "/spaces" in Shell {
       <Icon name={icons.plus}/>"Add spaces"
     </button>
   </header>
+  <TimeZoneNotice zone={@zone}/>
   <DataTable
     table={@table}
     label="Spaces"

@@ -1,0 +1,55 @@
+import test_tabs { css }
+import server/scenarios { TestClient, wait }
+import ./account { signed_in }
+import ./main { play }
+import ./scenes { borrower, holder, march, parking, release, request }
+import ./plans
+
+with scenarios
+
+fn choose_zone(name: Str) {
+  admin = signed_in("admin")
+  change = Edit.of(admin.send(Server.office.time_zone()), some(Text(name)))
+  _ = admin.send(Server.office.set_time_zone(change))
+}
+
+fn today_for(person: TestClient) -> Int { person.send(Server.plans.mine(0)).today.date.day }
+
+test "a day begins at midnight in the time zone that the manager chooses" with test_tabs {
+  play(() => {
+    admin = signed_in("admin")
+    tab = admin.open_tab("/spaces")
+    tab.click("Choose the time zone")
+    tab.type("Time zone", "new york")
+    tab.click(css("[role=option]", text: "America/New York"))
+    tab.click("Save")
+    expect tab.has_text(css("main"), "Each day begins at midnight in America/New York.")
+    tab.close()
+
+    wait(19h + 55m)
+    expect today_for(admin) == 1
+    wait(5m)
+    expect today_for(admin) == 2
+    expect choose_zone("Mars/Olympus") fails e and e.message == "Choose a time zone from the list."
+  })
+}
+
+test "a new time zone can't make a borrower movable again" {
+  play(() => {
+    (ann, bo, xi) = (holder("ann", "A1"), holder("bo", "B1"), borrower("xi"))
+    release(ann, [2])
+    request(xi, [2])
+    release(bo, [2])
+    wait(15h)
+    for name in ["America/Lima", "Pacific/Honolulu"] { choose_zone(name) }
+    request(ann, [2])
+    expect today_for(ann) == 2 and parking(xi, 2) == "A1"
+  })
+}
+
+test "a new office's date follows its time zone at once" {
+  play(() => {
+    choose_zone("Pacific/Honolulu")
+    expect today_for(signed_in("admin")) == 28
+  })
+}
