@@ -1,3 +1,4 @@
+import calls { Edit }
 import server/access_test { Customer }
 import server/scenarios { anonymous }
 import server/two_worlds
@@ -5,6 +6,7 @@ import ./account { signed_in }
 import ./main { play }
 import ./people { invited }
 import ./spaces { Details }
+import ./office
 
 // This fails if a user can see or change what's another's, or use what's only for managers. It
 // finds each export by itself.
@@ -12,6 +14,7 @@ test "each route keeps users apart" with scenarios {
   set_time_limit(5m)
   access_test.run(play, set_up_users, [
     :shared("/_calls/reset/*"),
+    :shared_reply("/_calls/board/on_day"),
     :shared_table("days"),  // A day has everyone's plans. `State.rules` says who may change what.
   ])
 }
@@ -28,6 +31,9 @@ test "only managers can tell what a member's email address is" with scenarios {
       () => admin.post_call(Server.people.invite("Ann", "ann@example.com", :coworker)),
       () => admin.post_call(Server.people.invite("Ann", "amy@example.com", :coworker)),
     )
+    for outsider in [bo, anonymous()] {
+      _ = outsider.post_call(Server.office.set_time_zone(Edit<Text?>.of(none, "UTC")))
+    }
   })
 }
 
@@ -42,7 +48,9 @@ const only_for_admins = """
 fn set_up_users(name: Str) -> Customer {
   ((user, user_id), (signed_out, _)) = (invited(name), invited("old-{name}"))
   admin = signed_in("admin")
-  _ = admin.send(Server.spaces.add(Details { label: name, holder: user_id }))
+  details = Details { label: name, holder: user_id }
+  space_id = admin.send(Server.spaces.add(details))
+  _ = admin.send(Server.spaces.update(space_id, Edit.of(details, details)))
   expect signed_out.post("/_calls/sign_out", "").status() == 204
   ((clerk, _), (leaver, leaver_id)) =
     (invited("clerk-{name}", :manager), invited("left-{name}", :manager))

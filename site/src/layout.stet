@@ -36,6 +36,7 @@ pub view Shell(children: view()) in Layout {
       </a>
       <nav>
         <NavLink section=""><Icon name={icons.car_front}/>"My parking"</NavLink>
+        <NavLink section="board"><Icon name={icons.layout_grid}/>"Board"</NavLink>
         if @me.is_manager {
           <NavLink section="spaces"><Icon name={icons.square_parking}/>"Spaces"</NavLink>
           <NavLink section="people"><Icon name={icons.users}/>"People"</NavLink>

@@ -1,0 +1,42 @@
+import test_tabs { css }
+import server/scenarios { anonymous }
+import ./main { play }
+import ./scenes { borrower, holder, march, release, request }
+
+with scenarios
+
+test "the board shows who is in each space, and the line in its order" with test_tabs {
+  play(() => {
+    (ann, bo, _) = (holder("ann", "A10"), holder("bo", "A2"), holder("cy", "C1"))
+    (xi, yan, zoe) = (borrower("xi"), borrower("yan"), borrower("zoe"))
+    release(ann, [2, 3])
+    release(bo, [3])
+    for person in [xi, zoe, copy yan, ann] { request(person, [2]) }
+
+    tab = yan.open_tab("/board")
+    expect tab.texts(css(".stats dd")) == ["3", "0", "0", "0"] and tab.is_disabled("Previous day")
+
+    tab.click("Next day")
+    expect tab.texts(css(".stats dd")) == ["2", "1", "0", "3"]
+    expect tab.texts(css(".bay b")) == ["A2", "A10", "C1"]
+    expect tab.texts(css(".bay strong")) == ["bo", "xi", "cy"]
+    expect tab.texts(css(".bay small")) == ["Own space", "From ann", "Own space"]
+    expect tab.texts(css("aside li div > *")) == ["ann", "Holder coming back", "zoe", "You"]
+
+    request(yan, [3])
+    tab.type("Day", "2027-03-03")
+    expect tab.texts(css(".stats dd")) == ["1", "1", "1", "0"]
+    expect tab.texts(css(".bay strong")) == ["Free", "You", "cy"]
+    tab.type("Find a person or a space", "ann")
+    expect tab.texts(css(".bay b")) == ["A10"]
+  })
+}
+
+test "the board is for coworkers, and doesn't show the past" with test_tabs {
+  play(() => {
+    expect anonymous().send(Server.board.on_day(none)) fails e and e.kind is :signed_out
+    tab = borrower("xi").open_tab("/board?date=2027-02-26")
+    expect tab.value("Day") == "2027-03-01"
+    expect tab.is_visible("Facilities hasn't opened any spaces yet.")
+  })
+}
