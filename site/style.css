@@ -17,6 +17,22 @@
   line-height: 1;
 }
 
+nav a:has(.new-count) { position: relative }
+
+.new-count {
+  position: absolute;
+  inset: -0.2rem -0.3rem auto auto;
+  min-width: 1.1rem;
+  padding-inline: 0.25rem;
+  border-radius: 1rem;
+  background: #d92d20;
+  color: white;
+  font-size: 0.7rem;
+  font-weight: 700;
+  line-height: 1.1rem;
+  text-align: center;
+}
+
 .account-link { --gap: 0.5rem; color: inherit; text-decoration: none }
 
 .welcome { display: grid; gap: 2rem; max-width: 24rem; margin: 6vh auto 0 }

@@ -3,12 +3,15 @@
 import time { Date }
 import unicode
 import server/members
+import server/private_rows { Private }
 import server/saved_state
 import server/store
 import ./calendar { Calendar }
 import ./day { Day }
 import ./day_rules
+import ./events { Event }
 import ./roles { Role }
+import ./updates
 
 // A form shows the message that follows each `where`.
 pub type UserName = Text
@@ -20,7 +23,7 @@ pub type Label = Text
 
 pub type Directions = Text where it.char_count() <= 100, "Keep the directions to 100 characters."
 
-pub data Profile { name: UserName }
+pub data Profile { name: UserName, last_read_update: Text = "" }
 
 pub data Space { label: Label, directions: Directions = "" }
 
@@ -32,6 +35,9 @@ pub SpaceIndexes is store.Indexes<Text, Space> {
   }
 }
 
+// All that one change meant for one person.
+pub data Update { at: Moment, events: List<Event> }
+
 pub type State {
   pub profiles: store.Table<Text, Profile> = store.Table(),  // by account id
   pub spaces: store.Table<Text, Space, store.InMemory, SpaceIndexes> = store.Table(),
@@ -40,6 +46,9 @@ pub type State {
   // The plan for any day that nobody has changed, which is also the record of who holds what.
   pub usual_day: Day = Day(),
   pub days: store.Table<Date, Day> = store.Table(),
+
+  // By account id, and then by an id that grows with time.
+  pub updates: store.Table<(Text, Text), Private<Update>> = store.Table(),
 }
 
 pub State is store.Tables
@@ -62,10 +71,14 @@ pub State is saved_state.Stored {
   keeps_jobs = true
   staff_role = Role.manager.rank()  // The lowest rank for an export that takes `Staff`.
 
+  fn add_to_change(before: State, edit after: State, edit tx: saved_state.Tx) {
+    updates.record(before, edit after, edit tx)
+  }
+
   // This runs after every change, whichever mutation or job made it. If a rule is broken, nothing
   // is saved.
   fn rules(before: State, after: State, edit tx: saved_state.Tx) {
-    State { profiles, spaces, calendar, usual_day, days: _ } = after
+    State { profiles, spaces, calendar, usual_day, days: _, updates: _ } = after
     is_manager = tx.role >= Role.manager.rank()
 
     only_own_profile = profiles.all_changes(before.profiles, (id, _, _) => id == tx.user_id)
@@ -81,6 +94,9 @@ pub State is saved_state.Stored {
       "only a manager can change the spaces or the time zone",
       same_office or is_manager,
     )
+
+    spaces_stay = spaces.all_changes(before.spaces, (_, _, space) => space is not none)
+    tx.guard_rule("a space is never removed", spaces_stay)
 
     guard_dates(before, after, edit tx)
     guard_days(before, after, edit tx)

@@ -11,7 +11,7 @@ const usual_changes: List<Change> = [
 
 fn sample_state() -> State {
   var sample = State { usual_day: day_after([]) }
-  sample.spaces.insert("A", Space { label: "A" })
+  for label in ["A", "B", "C"] { sample.spaces.insert(label, Space { label }) }
   for date in 1..=3 { sample.days.insert(march(date), day_after(usual_changes)) }
   sample
 }
@@ -37,6 +37,10 @@ test "only a manager can change the spaces or the time zone" {
   expect broken_rule("ann", db => db.usual_day.apply(:release("bo"), false)).contains("the spaces")
   expect broken_rule("manager", db => relabel(edit db)) == ""
   expect broken_rule("ann", db => relabel(edit db)).contains("change the spaces")
+}
+
+test "a space is never removed" {
+  expect broken_rule("manager", db => db.spaces.remove("A")).contains("never removed")
 }
 
 fn relabel(edit db: State) {

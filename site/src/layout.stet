@@ -7,6 +7,7 @@ import widgets/toasts
 import widgets/tooltips
 import ../../src/account
 import ./sign_in { SignInAgain }
+import ../../src/updates
 
 // Goes around every screen.
 pub view Layout(children: view()) {
@@ -26,6 +27,7 @@ pub view Plain(children: view()) in Layout { <main class="flow narrow">children(
 // Goes around the screens that need an account.
 pub view Shell(children: view()) in Layout {
   live me = await Server.account.me()
+  live new_count = await Server.updates.new_count()
 
   task live { await Server.follow_changes() }
 
@@ -37,6 +39,11 @@ pub view Shell(children: view()) in Layout {
       <nav>
         <NavLink section=""><Icon name={icons.car_front}/>"My parking"</NavLink>
         <NavLink section="board"><Icon name={icons.layout_grid}/>"Board"</NavLink>
+        <NavLink section="updates">
+          <Icon name={icons.bell}/>
+          "Updates"
+          if @new_count > 0 { <span class="new-count">"{@new_count}"</span> }
+        </NavLink>
         if @me.is_manager {
           <NavLink section="spaces"><Icon name={icons.square_parking}/>"Spaces"</NavLink>
           <NavLink section="people"><Icon name={icons.users}/>"People"</NavLink>

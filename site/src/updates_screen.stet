@@ -1,0 +1,51 @@
+// What other people's changes have meant for this person's parking.
+import icons { Icon }
+import widgets/relative_time { RelativeTime }
+import ../../src/events { Event }
+import ../../src/updates { ShownUpdate }
+import ./layout { Shell }
+import ./wording { short_date }
+
+view UpdatesScreen() at "/updates" in Shell {
+  live listed = await Server.updates.list()
+
+  <title>"Updates"</title>
+  <header>
+    <hgroup><h1>"Updates"</h1><p>"Changes to your parking in the last 30 days."</p></hgroup>
+    if @listed.first() is some(newest) and newest.is_new {
+      <button on.click={await Server.updates.mark_read(newest.id)}>
+        <Icon name={icons.check}/>"Mark all as read"
+      </button>
+    }
+  </header>
+  if @listed.is_empty() {
+    <p class="empty">
+      "Nothing yet. You'll hear here when your turn comes, or if you're moved to another space."
+    </p>
+  }
+  <ul class="list">
+    for update in @listed { <UpdateRow update={update}/> }
+  </ul>
+}
+
+view UpdateRow(update: ShownUpdate) {
+  <li>
+    <div>
+      for i, event in update.events key i { <p>{sentence(event)}</p> }
+      <small><RelativeTime at={update.at} is_past={true}/></small>
+    </div>
+    if update.is_new { <span class="badge primary">"New"</span> }
+  </li>
+}
+
+fn sentence(event: Event) -> Text {
+  match event {
+    :served(date, space) => "Your turn has come for {short_date(date)}. Park in {space}."
+    :moved(date, from, to) =>
+      "You've been moved on {short_date(date)}. Park in {to} instead of {from}."
+    :assigned(space) => "You now hold {space}."
+    :unassigned(space) => "You no longer hold {space}. Book the days that you drive."
+    :must_wait(date) => "Someone else has it on {short_date(date)}, so you're in line that day."
+    :must_stay(date, space) => "On {short_date(date)}, you still park in {space}."
+  }
+}

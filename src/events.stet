@@ -1,0 +1,74 @@
+// Works out what a change means for each person, by comparing the plans before and after it.
+import time { Date }
+import ./day { Day }
+import ./state { State }
+
+// Each text is a space's label, as it was at the time.
+pub type Event =
+  | served(date: Date, space: Text)
+  | moved(date: Date, from: Text, to: Text)
+  | assigned(space: Text)
+  | unassigned(space: Text)
+  | must_wait(date: Date)               // A new holder's space has been promised to someone.
+  | must_stay(date: Date, space: Text)  // A new holder can't move to their space yet.
+
+pub data News { person: Text, event: Event }
+
+pub fn between(before: State, after: State) -> List<News> {
+  var news = of_holders(before.usual_day, after)
+  _ = after.days.all_changes(before.days, (date, _, changed) => {
+    day = changed else return true
+    earlier = before.day(date)
+    for person, _ in day.needs {
+      if event_on(date, earlier, day, person, after) is some(event) {
+        news.push(News { person, event })
+      }
+    }
+
+    true
+  })
+
+  news
+}
+
+fn of_holders(earlier: Day, db: State) -> List<News> {
+  var news = List<News>()
+  for person, space in earlier.held {
+    if not db.usual_day.held.has(person) {
+      news.push(News { person, event: :unassigned(db.space(space).label) })
+    }
+  }
+
+  for person, space in db.usual_day.held {
+    if earlier.held.get(person) != space {
+      news.push(News { person, event: :assigned(db.space(space).label) })
+    }
+  }
+
+  news
+}
+
+fn event_on(date: Date, before: Day, after: Day, person: Str, db: State) -> Event? {
+  own = after.held.get(person)
+  if own is not none and own != before.held.get(person) {
+    space = after.parked.get(person) else return :must_wait(date)
+    return if own == space { none } else { :must_stay(date, db.space(space).label) }
+  }
+
+  // Someone who has only just asked gets their answer on the screen.
+  if not before.needs.has(person) { return none }
+  space = try after.parked.get(person)
+  old_space = before.parked.get(person) else return :served(date, db.space(space).label)
+  if old_space == space {
+    none
+  } else {
+    :moved(date, db.space(old_space).label, db.space(space).label)
+  }
+}
+
+pub fn date_of(event: Event) -> Date? {
+  match event {
+    :served(date, _) | :moved(date, _, _) | :must_wait(date) | :must_stay(date, _) => date
+    :assigned(_) | :unassigned(_) => none
+  }
+}

@@ -1,0 +1,66 @@
+import calls { Edit }
+import test_tabs { css }
+import server/scenarios { TestClient }
+import ./account { signed_in }
+import ./main { play }
+import ./people { invited }
+import ./scenes { borrower, holder, release, request }
+import ./spaces { Details }
+
+with scenarios
+
+fn sentences(person: TestClient) -> List<Text> {
+  person.open_tab("/updates").texts(css("main li p"))
+}
+
+test "those who are served or moved are told, and nobody else is" with test_tabs {
+  play(() => {
+    (ann, bo, xi, yan) = (holder("ann", "A1"), holder("bo", "B1"), borrower("xi"), borrower("yan"))
+    release(ann, [2])
+    request(xi, [2, 3])
+    request(yan, [2])
+    request(ann, [2])
+    release(bo, [3, 2])
+    expect sentences(ann) == ["Your turn has come for Tue, Mar 2. Park in A1.", "You now hold A1."]
+    expect sentences(xi) == [
+      "You've been moved on Tue, Mar 2. Park in B1 instead of A1.",
+      "Your turn has come for Wed, Mar 3. Park in B1.",
+    ]
+    expect sentences(bo) == ["You now hold B1."] and sentences(yan).is_empty()
+  })
+}
+
+test "a new holder is warned of the days when the space isn't theirs yet" with test_tabs {
+  play(() => {
+    (admin, ann, (bo, bo_id)) = (signed_in("admin"), holder("ann", "A1"), invited("bo"))
+    release(ann, [2, 3])
+    request(borrower("xi"), [2])
+    release(holder("cy", "C1"), [1])
+    request(bo, [1])
+    space = copy admin.send(Server.spaces.list())[0].space
+    assigning = Edit.of(space.details, Details { label: "A1", holder: bo_id })
+    _ = admin.send(Server.spaces.update(space.id, assigning))
+    expect sentences(ann)[0] == "You no longer hold A1. Book the days that you drive."
+    expect sentences(bo) == [
+      "You now hold A1.",
+      "On Mon, Mar 1, you still park in C1.",
+      "Someone else has it on Tue, Mar 2, so you're in line that day.",
+    ]
+  })
+}
+
+test "marking updates as read leaves one that came later" with test_tabs {
+  play(() => {
+    (ann, xi) = (holder("ann", "A1"), borrower("xi"))
+    request(xi, [2, 3, 4])
+    release(ann, [2])
+    seen_id = copy xi.send(Server.updates.list())[0].id
+    for day in [3, 4] { release(ann, [day]) }
+    xi.send(Server.updates.mark_read(seen_id))
+
+    tab = xi.open_tab("/updates")
+    expect tab.texts(css("nav .new-count")) == ["2"] and tab.count(css("main .badge")) == 2
+    tab.click("Mark all as read")
+    expect tab.count(css("nav .new-count")) == 0 and tab.count(css("main .badge")) == 0
+  })
+}
