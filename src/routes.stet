@@ -10,6 +10,7 @@ import ./plans
 import ./reset
 import ./spaces
 import ./state { database }
+import ./update_mail
 import ./updates
 
 // To keep one user from filling the server, add `calls_per_tenant` (`stet doc OVERLOAD`).
@@ -31,6 +32,7 @@ pub fn add(edit router: backend.Router) {
   updates.add_routes(edit router)
   backend.add_sign_out(edit router, database)
   router.background(() => account_mail.send_links(database))
+  router.background(() => update_mail.send_queued())
 }
 
 // Says who sent each request.

@@ -23,7 +23,7 @@ pub type Label = Text
 
 pub type Directions = Text where it.char_count() <= 100, "Keep the directions to 100 characters."
 
-pub data Profile { name: UserName, last_read_update: Text = "" }
+pub data Profile { name: UserName, wants_mail: Bool = true, last_read_update: Text = "" }
 
 pub data Space { label: Label, directions: Directions = "" }
 

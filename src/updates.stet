@@ -4,6 +4,7 @@ import server/private_rows { Private }
 import ./access
 import ./events { Event }
 import ./state { State, Update }
+import ./update_mail
 
 // This runs as part of every change, so no mutation can move someone without telling them.
 pub fn record(before: State, edit after: State, edit tx: Tx) {
@@ -18,6 +19,8 @@ pub fn record(before: State, edit after: State, edit tx: Tx) {
       at: tx.now,
       events: in_order,
     }))
+
+    update_mail.queue(edit tx, person, in_order.filter_map(events.date_of))
   }
 }
 
