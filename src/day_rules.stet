@@ -1,29 +1,29 @@
 // How a saved day may change, for `State.rules`. These read a day's fields and not its methods, so
-// that a mistake there isn't repeated here. `asker` is whoever may be giving the day up.
+// that a mistake there isn't repeated here. `may_leave` says whose day this change may give up.
 import ./day { Day }
 
-pub fn keeps_promises(before: Day, after: Day, asker: Str) -> Bool {
+pub fn keeps_promises(before: Day, after: Day, may_leave: fn(Str) -> Bool) -> Bool {
   before.needs.all((person, need) => {
     is_promised = need.is_borrower and before.parked.has(person)
-    not is_promised or person == asker or after.parked.has(person)
+    not is_promised or after.parked.has(person) or may_leave(person)
   })
 }
 
-pub fn moves_nobody(before: Day, after: Day, asker: Str) -> Bool {
+pub fn moves_nobody(before: Day, after: Day, may_leave: fn(Str) -> Bool) -> Bool {
   before.parked.all((person, space) => match after.parked.get(person) {
     some(new_space) => new_space == space
-    none => person == asker
+    none => may_leave(person)
   })
 }
 
-pub fn respects_line(before: Day, after: Day, asker: Str) -> Bool {
-  keeps_turns(before, after, asker) and serves_in_order(before, after)
+pub fn respects_line(before: Day, after: Day, may_leave: fn(Str) -> Bool) -> Bool {
+  keeps_turns(before, after, may_leave) and serves_in_order(before, after)
 }
 
-fn keeps_turns(before: Day, after: Day, asker: Str) -> Bool {
+fn keeps_turns(before: Day, after: Day, may_leave: fn(Str) -> Bool) -> Bool {
   before.needs.all((person, need) => {
     is_former_holder = not need.is_borrower and not after.held.has(person)
-    person == asker or is_former_holder or after.needs.get(person) == need
+    is_former_holder or after.needs.get(person) == need or may_leave(person)
   })
 }
 

@@ -1,10 +1,12 @@
-import test_tabs { open_tab }
+import test_tabs { css }
 import server/scenarios { TestClient, anonymous, checkpoint }
 import ./account { mailed_code, signed_in }
 import ./main { play }
 import ./people
 import ./reset
 import ./roles { Role }
+import ./scenes { borrower, holder, parking, release, request }
+import ./spaces { Details }
 
 // Returns someone whom the admin has invited, and their account's id.
 pub fn invited(name: Str, role: Role = :coworker) -> (TestClient, Text) {
@@ -24,17 +26,24 @@ test "an admin invites someone as a manager, demotes them, and disables them"
   play(() => {
     (office, since) = (signed_in("admin").open_tab("/account"), checkpoint())
     office.click("People")
+    office.click("Invite people")
     office.type("Their name", "ann")
     office.type("Their email", "ann@example.com")
     office.type("Their role", "manager")
-    office.click("Invite")
+    office.click("Send invitation")
+    office.click("Done")
+    expect office.texts(css("tbody .badge")) == ["Active", "Invited"]
     anonymous().send(Server.reset.set_password(mailed_code("ann", since), "a-password"))
 
     ann = signed_in("ann")
     expect ann.send(Server.people.list()).size == 2
-    office.click("Make ann@example.com coworker")
+    office.click("Change ann@example.com")
+    office.click("Make coworker")
     expect ann.send(Server.people.list()) fails e and e.kind is :forbidden
-    office.click("Disable ann@example.com")
+    office.click("Change ann@example.com")
+    office.click("Close account")
+    office.click("Close their account")
+    expect office.texts(css("tbody .badge")) == ["Active", "Closed"]
     expect ann.send(Server.people.list()) fails e and e.kind is :signed_out
   })
 }
@@ -56,5 +65,43 @@ test "an admin can disable another, even the first, but not themselves" with sce
     ann.send(Server.people.set_disabled(id_of(ann, "admin"), true))
     expect first.send(Server.people.list()) fails e and e.kind is :signed_out
     expect ann.send(Server.people.set_disabled(ann_id, true)) fails e and e.kind is :forbidden
+  })
+}
+
+test "closing an account frees its later bookings and its turns, but not today's space"
+    with scenarios {
+  play(() => {
+    (admin, ann) = (signed_in("admin"), holder("ann", "A1"))
+    (xi, yan, zoe) = (borrower("xi"), borrower("yan"), borrower("zoe"))
+    release(ann, [1, 2])
+    for person in [xi, yan, copy zoe] { request(person, [1, 2]) }
+    for name in ["xi", "yan"] {
+      admin.send(Server.people.set_disabled(id_of(admin, name), true))
+    }
+
+    expect parking(zoe, 1) == "waiting 1" and parking(zoe, 2) == "A1"
+  })
+}
+
+test "when a holder leaves, their borrowers stay and their space opens to all" with scenarios {
+  play(() => {
+    (admin, ann, xi) = (signed_in("admin"), holder("ann", "A1"), borrower("xi"))
+    release(ann, [2])
+    request(xi, [2, 3])
+    request(ann, [2])
+    admin.send(Server.people.set_disabled(id_of(admin, "ann"), true))
+    request(xi, [4])
+    expect [2, 3, 4].map(day => parking(xi, day)) == ["A1", "A1", "A1"]
+  })
+}
+
+test "withdrawing an invitation frees the space that was assigned to it" with scenarios {
+  play(() => {
+    admin = signed_in("admin")
+    admin.send(Server.people.invite("ann", "ann@example.com", :coworker))
+    _ = admin.send(Server.spaces.add(Details { label: "A1", holder: id_of(admin, "ann") }))
+    request(admin, [2])
+    admin.send(Server.people.withdraw(id_of(admin, "ann")))
+    expect parking(admin, 2) == "A1"
   })
 }

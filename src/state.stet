@@ -118,22 +118,30 @@ fn guard_dates(before: State, after: State, edit tx: saved_state.Tx) {
 // wrong person or the wrong time, or that replaces a whole day.
 fn guard_days(before: State, after: State, edit tx: saved_state.Tx) {
   today = before.calendar.today(tx.now)
-  asker = copy tx.user_id
 
   promises_kept = after.days.all_changes(before.days, (date, _, day) => {
-    day_rules.keeps_promises(before.day(date), day else return true, asker)
+    day_rules.keeps_promises(
+      before.day(date),
+      day else return true,
+      person => may_leave(tx, person),
+    )
   })
 
   tx.guard_rule("a borrower keeps a promised day unless they give it up", promises_kept)
 
-  nobody_moved = day_rules.moves_nobody(before.day(today), after.day(today), asker)
+  nobody_moved =
+    day_rules.moves_nobody(before.day(today), after.day(today), person => person == tx.user_id)
   tx.guard_rule("nobody is moved once the day has begun", nobody_moved)
 
   line_kept = after.days.all_changes(before.days, (date, _, day) => {
-    day_rules.respects_line(before.day(date), day else return true, asker)
+    day_rules.respects_line(before.day(date), day else return true, person => may_leave(tx, person))
   })
 
   tx.guard_rule("the line is served in order, with holders first", line_kept)
+}
+
+fn may_leave(tx: saved_state.Tx, person: Str) -> Bool {
+  person == tx.user_id or tx.members.get(person)?.disabled == true
 }
 
 pub fn State.day(self, date: Date) -> Day { @days.get(date) else @usual_day }
