@@ -1,9 +1,11 @@
 // The server's routes.
 import server/backend
 import server/http
+import server/jobs
 import ./account
 import ./account_mail
 import ./board
+import ./history
 import ./office
 import ./people
 import ./plans
@@ -24,6 +26,7 @@ pub fn config() -> http.Config {
 pub fn add(edit router: backend.Router) {
   account.add_routes(edit router)
   board.add_routes(edit router)
+  history.add_routes(edit router)
   office.add_routes(edit router)
   people.add_routes(edit router)
   plans.add_routes(edit router)
@@ -33,6 +36,7 @@ pub fn add(edit router: backend.Router) {
   backend.add_sign_out(edit router, database)
   router.background(() => account_mail.send_links(database))
   router.background(() => update_mail.send_queued())
+  router.background(() => jobs.every(database, "forget old days", 24h, history.forget_old_days))
 }
 
 // Says who sent each request.

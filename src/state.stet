@@ -38,6 +38,15 @@ pub SpaceIndexes is store.Indexes<Text, Space> {
 // All that one change meant for one person.
 pub data Update { at: Moment, events: List<Event> }
 
+pub data UpdateIndexes { at: store.Index<Moment> }
+
+pub UpdateIndexes is store.Indexes<(Text, Text), Private<Update>> {
+  fn add_keys(edit self, _key: (Text, Text), stored: Private<Update>) {
+    at = stored.read_for_index(@at).at
+    @at.add(at)
+  }
+}
+
 pub type State {
   pub profiles: store.Table<Text, Profile> = store.Table(),  // by account id
   pub spaces: store.Table<Text, Space, store.InMemory, SpaceIndexes> = store.Table(),
@@ -48,7 +57,8 @@ pub type State {
   pub days: store.Table<Date, Day> = store.Table(),
 
   // By account id, and then by an id that grows with time.
-  pub updates: store.Table<(Text, Text), Private<Update>> = store.Table(),
+  pub updates: store.Table<(Text, Text), Private<Update>, store.InMemory, UpdateIndexes> =
+    store.Table(),
 }
 
 pub State is store.Tables

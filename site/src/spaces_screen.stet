@@ -11,6 +11,7 @@ import ./space_dialog { EditSpaceDialog, NewSpaceDialog }
 import ./time_zone { TimeZoneNotice }
 import ./wording { short_date }
 import ../../src/office
+import ../../src/history
 
 // The table sorts and searches by these texts.
 data Row { label: Text, holder: Text, directions: Text, status: Text, listed: ListedSpace }
@@ -37,6 +38,7 @@ table status(is_closed: Bool, is_held: Bool) -> Str {
 view SpacesScreen() at "/spaces" in Shell {
   live listed = await Server.spaces.list()
   live zone = await Server.office.time_zone()
+  live usage = await Server.history.usage()
   var is_adding = false
   var edited_id: Text? = none
 
@@ -76,6 +78,16 @@ view SpacesScreen() at "/spaces" in Shell {
       }
     }
   </DataTable>
+  if not @listed.is_empty() {
+    <section>
+      <h2>"The last 30 days"</h2>
+      <dl class="stats">
+        <div><dt>"Days borrowed"</dt><dd>"{@usage.borrowed}"</dd></div>
+        <div><dt>"Waited and got no space"</dt><dd>"{@usage.turned_away}"</dd></div>
+        <div><dt>"Lent and not booked"</dt><dd>"{@usage.lent_unused}"</dd></div>
+      </dl>
+    </section>
+  }
   if @is_adding { <NewSpaceDialog on.close={@is_adding = false}/> }
   if @listed.first_where(it => it.space.id == @edited_id) is some(edited) {
     <EditSpaceDialog listed={edited} on.close={@edited_id = none}/>
