@@ -36,6 +36,9 @@ nav a:has(.new-count) { position: relative }
 .account-link { --gap: 0.5rem; color: inherit; text-decoration: none }
 .person { display: inline-flex; align-items: center; gap: 0.6rem }
 
+[role=combobox] { width: 100% }
+.columns { align-items: start }
+
 .welcome { display: grid; gap: 2rem; max-width: 24rem; margin: 6vh auto 0 }
 .welcome .logo { font-size: 2.25rem }
 

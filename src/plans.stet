@@ -87,6 +87,7 @@ const days_per_page = 28
 
 // `days` leaves out those of the page that are over, or too far ahead.
 pub data Plans {
+  has_spaces: Bool,
   own_space: Place?,
   today: MyDay,
   tomorrow: MyDay,
@@ -100,6 +101,7 @@ export query mine(user: User, db: State, now: Now, page: PageNumber) -> Plans {
   monday = days_after(today.monday(), page * days_per_page)
   dates = monday.through(days_after(monday, days_per_page - 1))
   Plans {
+    has_spaces: db.spaces.size() > 0,
     own_space: db.usual_day.held.get(user.id).map(id => place(db, id)),
     today: my_day(db, user.id, today),
     tomorrow: my_day(db, user.id, days_after(today, 1)),

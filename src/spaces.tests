@@ -15,7 +15,8 @@ fn column(tab: BrowserTab, number: Int) -> List<Text> {
 
 test "a manager adds spaces, which are listed in the order of their numbers" with test_tabs {
   play(() => {
-    (ann, tab) = (borrower("ann"), signed_in("admin").open_tab("/spaces"))
+    (ann, tab) = (borrower("ann"), signed_in("admin").open_tab("/"))
+    tab.click("Set up the spaces")
     tab.click("Add spaces")
     tab.type("Directions", "By the gate")
     tab.type("Holder", "an")
@@ -104,5 +105,20 @@ test "a space can't go to someone who has no account, or be assigned while it's 
     admin.send(Server.spaces.close(Seen.of(first_space())))
     assigning = Edit.of(Details { label: "A1" }, Details { label: "A1", holder: bo_id })
     expect admin.send(Server.spaces.update(id, assigning)) fails e and e.message.contains("closed")
+  })
+}
+
+test "clearing the holder opens a space to all" with test_tabs {
+  play(() => {
+    (ann, xi) = (holder("ann", "A1"), borrower("xi"))
+    request(xi, [2])
+    tab = signed_in("admin").open_tab("/spaces")
+    tab.click("Change A1")
+    tab.click("Edit or assign")
+    tab.type("Holder", "")
+    tab.click("Save")
+    expect column(tab, 4) == ["Open to all"]
+      and parking(xi, 2) == "A1"
+      and parking(ann, 2) == "none"
   })
 }

@@ -1,4 +1,4 @@
-.board { display: grid; grid-template-columns: minmax(0, 1fr) 17rem; align-items: start; gap: 1.25rem }
+.board { display: grid; grid-template-columns: minmax(0, 1fr) 17rem; align-items: start; gap: 1.25rem; margin-top: 1.75rem }
 .day-picker { flex-wrap: nowrap }
 .day-picker select { width: 9.5rem }
 

@@ -8,6 +8,7 @@ import ./day_button { DayButton }
 import ./layout { Shell }
 import ./range_dialog { RangeDialog }
 import ./wording { short_date }
+import ../../src/account
 
 view ParkingScreen(page: PageNumber = 0, edit weekends: Bool = false) at "/" in Shell {
   live mine = await Server.plans.mine(page)
@@ -45,6 +46,7 @@ view ParkingScreen(page: PageNumber = 0, edit weekends: Bool = false) at "/" in 
       on.close={@is_planning = false}
     />
   }
+  if not @mine.has_spaces { <NoSpacesYet/> }
   <div class="signs">
     <Sign title="Today" day={@mine.today}/>
     <Sign title="Tomorrow" day={@mine.tomorrow} may_move={true}/>
@@ -75,6 +77,15 @@ fn is_weekend(date: Date) -> Bool { date.weekday() >= 6 }
 fn date_span(days: [MyDay]) -> Text {
   (some(first), some(last)) = (days.first(), days.last()) else return ""
   "{locale.date(first.date, :month_and_day)} – {locale.date(last.date, :month_and_day)}"
+}
+
+view NoSpacesYet() {
+  live me = Server.account.me()
+
+  <div class="alert warning row">
+    <p>"There's nothing to book until facilities has added the office's spaces."</p>
+    if @me?.is_manager == true { <a class="button end" href="/spaces">"Set up the spaces"</a> }
+  </div>
 }
 
 view Sign(title: Str, day: MyDay, may_move: Bool = false) {

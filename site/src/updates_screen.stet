@@ -23,19 +23,28 @@ view UpdatesScreen() at "/updates" in Shell {
       "Nothing yet. You'll hear here when your turn comes, or if you're moved to another space."
     </p>
   }
-  <ul class="list">
+  <ul class="updates">
     for update in @listed { <UpdateRow update={update}/> }
   </ul>
 }
 
 view UpdateRow(update: ShownUpdate) {
-  <li>
+  <li class="card update">
     <div>
-      for i, event in update.events key i { <p>{sentence(event)}</p> }
+      for i, event in update.events key i { <p><EventIcon event={event}/>{sentence(event)}</p> }
       <small><RelativeTime at={update.at} is_past={true}/></small>
     </div>
     if update.is_new { <span class="badge primary">"New"</span> }
   </li>
+}
+
+view EventIcon(event: Event) {
+  match event {
+    :served(_, _) | :assigned(_) | :must_stay(_, _) => <Icon name={icons.circle_parking}/>
+    :moved(_, _, _) => <Icon name={icons.arrow_left_right}/>
+    :unassigned(_) => <Icon name={icons.circle_parking_off}/>
+    :must_wait(_) => <Icon name={icons.hourglass}/>
+  }
 }
 
 fn sentence(event: Event) -> Text {
