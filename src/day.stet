@@ -123,6 +123,14 @@ pub fn Day.apply(edit self, change: Change, has_begun: Bool) {
     (old @needs).get(person) == need or every _, earlier in old @needs { earlier.turn < need.turn }
   }
 
+  // Whoever asks without holding a space is a borrower, and so has the promise above.
+  claim if change is :request(person) and not (old @needs).has(person) {
+    @needs.get(person)?.is_borrower == some(not @held.has(person))
+  }
+
+  // Lending and borrowing never change who holds a space, or which are open.
+  claim change is :set_status(_, _) or (@held == old @held and @open == old @open)
+
   // The change itself is made.
   claim match change {
     :request(person) => @needs.has(person)

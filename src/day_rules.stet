@@ -42,3 +42,5 @@ fn serves_in_order(before: Day, after: Day) -> Bool {
   taken = Set.of(after.parked.values())
   served.all(place => place <= first_waiting) and after.open.all(space => taken.has(space))
 }
+
+pub fn has_same_spaces(a: Day, b: Day) -> Bool { a.open == b.open and a.held == b.held }

@@ -148,6 +148,24 @@ fn guard_days(before: State, after: State, edit tx: saved_state.Tx) {
   })
 
   tx.guard_rule("the line is served in order, with holders first", line_kept)
+
+  tx.guard_rule(
+    "every day from today on has the same spaces and holders",
+    days_match_spaces(before, after, today),
+  )
+}
+
+fn days_match_spaces(before: State, after: State, today: Date) -> Bool {
+  if after.usual_day != before.usual_day {
+    return after.days.all()
+      .from(today)
+      .values()
+      .all(day => day_rules.has_same_spaces(day, after.usual_day))
+  }
+
+  after.days.all_changes(before.days, (_, _, day) => {
+    day_rules.has_same_spaces(day else return true, after.usual_day)
+  })
 }
 
 fn may_leave(tx: saved_state.Tx, person: Str) -> Bool {

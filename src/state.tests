@@ -73,10 +73,22 @@ test "a borrower keeps a promised day unless they give it up" {
 }
 
 test "nobody is moved once the day has begun" {
+  expect broken_rule("manager", db => trade_spaces(edit db, today_has_begun: true)) == ""
+  expect broken_rule("manager", db => trade_spaces(edit db, today_has_begun: false))
+    .contains("moved")
+}
+
+fn trade_spaces(edit db: State, today_has_begun: Bool) {
   trade = Change.set_status("A", :held("bo"))
-  expect broken_rule("manager", db => change(edit db, 3, trade)) == ""
-  expect broken_rule("manager", db => change(edit db, 2, trade, has_begun: true)) == ""
-  expect broken_rule("manager", db => change(edit db, 2, trade)).contains("moved")
+  change(edit db, 2, trade, has_begun: today_has_begun)
+  change(edit db, 3, trade)
+  db.usual_day.apply(trade, has_begun: false)
+}
+
+test "every day from today on has the same spaces and holders" {
+  closing = Change.set_status("C", :closed)
+  expect broken_rule("manager", db => db.usual_day.apply(closing, false)).contains("same spaces")
+  expect broken_rule("xi", db => change(edit db, 3, closing)).contains("same spaces")
 }
 
 test "the line is served in order, with holders first" {
