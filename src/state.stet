@@ -92,21 +92,24 @@ pub State is saved_state.Stored {
     is_manager = tx.role >= Role.manager.rank()
 
     only_own_profile = profiles.all_changes(before.profiles, (id, _, _) => id == tx.user_id)
-    tx.guard_rule(
+    kept_profiles = tx.keeps_rule(
       "only a manager can change someone else's profile",
       only_own_profile or is_manager,
     )
+    proved require kept_profiles
 
     same_office = spaces.all_changes(before.spaces, (_, _, _) => false)
       and usual_day == before.usual_day
       and calendar == before.calendar
-    tx.guard_rule(
+    kept_office = tx.keeps_rule(
       "only a manager can change the spaces or the time zone",
       same_office or is_manager,
     )
+    proved require kept_office
 
     spaces_stay = spaces.all_changes(before.spaces, (_, _, space) => space is not none)
-    tx.guard_rule("a space is never removed", spaces_stay)
+    kept_spaces = tx.keeps_rule("a space is never removed", spaces_stay)
+    proved require kept_spaces
 
     guard_dates(before, after, edit tx)
     guard_days(before, after, edit tx)
@@ -121,7 +124,8 @@ fn guard_dates(before: State, after: State, edit tx: saved_state.Tx) {
   tx.guard_rule("a day that's over can only be forgotten, and no other can be", past_is_fixed)
 
   goes_forward = after.calendar.today(tx.now) >= today or after.days.size() == 0
-  tx.guard_rule("a day that has begun doesn't become tomorrow again", goes_forward)
+  kept_date = tx.keeps_rule("a day that has begun doesn't become tomorrow again", goes_forward)
+  proved require kept_date
 }
 
 // `Day.apply` is proved to keep these rules. Here they also catch a mutation that gives it the
