@@ -1,0 +1,120 @@
+#!/usr/bin/env python3
+"""Runs a large office through the built server: 300 spaces, with plans on all 91 days.
+
+Coworkers lend and book at the same time. The server is then killed and started again, and has to
+show the same board.
+"""
+import contextlib
+import datetime
+import http.cookiejar
+import json
+import os
+import re
+import socket
+import subprocess
+import tempfile
+import time
+import urllib.request
+from concurrent.futures import ThreadPoolExecutor
+
+SPACES, LENDERS, BORROWERS = 300, 3, 5
+PASSWORD = "a-long-password"
+
+with socket.socket() as probe:
+    probe.bind(("127.0.0.1", 0))
+    PORT = probe.getsockname()[1]
+SITE = f"http://127.0.0.1:{PORT}"
+
+
+class Client:
+    def __init__(self, email=None):
+        cookies = urllib.request.HTTPCookieProcessor(http.cookiejar.CookieJar())
+        self.opener = urllib.request.build_opener(urllib.request.ProxyHandler({}), cookies)
+        if email:
+            self.call("account/sign_in", email=email, password=PASSWORD)
+
+    def call(self, export, /, **arguments):
+        headers = {"content-type": "application/json", "origin": SITE}
+        request = urllib.request.Request(f"{SITE}/_calls/{export}", json.dumps(arguments).encode(), headers)
+        return json.loads(self.opener.open(request, timeout=60).read() or "null")
+
+
+def wait_for(find):
+    deadline = time.monotonic() + 60
+    while time.monotonic() < deadline:
+        with contextlib.suppress(OSError):
+            if found := find():
+                return found
+        time.sleep(0.05)
+    raise TimeoutError
+
+
+@contextlib.contextmanager
+def timed(label):
+    start = time.monotonic()
+    yield
+    print(f"{label}: {time.monotonic() - start:.3f} s")
+
+
+@contextlib.contextmanager
+def server(folder):
+    settings = {"PORT": str(PORT), "DATA": f"{folder}/data", "SMTP": "log"}
+    settings |= {"ADMIN_EMAIL": "admin@example.com", "ADMIN_PASSWORD": PASSWORD}
+    with open(f"{folder}/log", "a") as log:
+        process = subprocess.Popen([os.environ["PROGRAM"]], env=os.environ | settings, stdout=log, stderr=log)
+    try:
+        with timed("starting"):
+            wait_for(lambda: Client().opener.open(f"{SITE}/healthz", timeout=5))
+        yield Client("admin@example.com")
+    finally:
+        process.kill()
+        process.wait()
+
+
+def invite(admin, name):
+    admin.call("people/invite", name=name, email=f"{name}@example.com", role="coworker")
+
+
+def joined(admin, folder, name):
+    with open(f"{folder}/log") as log:
+        log.read()
+        invite(admin, name)
+        code = wait_for(lambda: re.search(r"/reset#([\w.-]+)", log.read()))[1]
+    Client().call("reset/set_password", code=code, password=PASSWORD)
+    return Client(f"{name}@example.com")
+
+
+def add_spaces(admin):
+    for number in range(LENDERS, SPACES):
+        invite(admin, f"holder{number}")
+    ids = {person["name"]: person["id"] for person in admin.call("people/list")}
+    for number in range(SPACES):
+        admin.call("spaces/add", details={"label": f"A{number}", "holder": ids[f"holder{number}"]})
+
+
+with tempfile.TemporaryDirectory() as folder:
+    with server(folder) as admin:
+        lenders = [joined(admin, folder, f"holder{n}") for n in range(LENDERS)]
+        borrowers = [joined(admin, folder, f"borrower{n}") for n in range(BORROWERS)]
+        with timed("adding the spaces"):
+            add_spaces(admin)
+
+        # These start tomorrow, so that none is over if midnight passes meanwhile.
+        today = datetime.date.fromisoformat(admin.call("board/on_day", wanted=None)["today"])
+        dates = [str(today + datetime.timedelta(days)) for days in range(1, 91)]
+        moves = [(it, "plans/request") for it in borrowers] + [(it, "plans/release") for it in lenders]
+        with timed("everyone planning 90 days at once"), ThreadPoolExecutor(len(moves)) as pool:
+            list(pool.map(lambda move: move[0].call(move[1], dates=dates), moves))
+        with timed("adding one more space to every day"):
+            admin.call("spaces/add", details={"label": "Visitors"})
+        with timed("reading a calendar"):
+            borrowers[0].call("plans/mine", page=1)
+        with timed("reading the board"):
+            board = admin.call("board/on_day", wanted=dates[-1])
+
+        assert len({bay["driver"] for bay in board["bays"]} - {None}) == SPACES + 1
+        assert len(board["line"]) == BORROWERS - LENDERS - 1
+
+    with server(folder) as admin:
+        restarted = admin.call("board/on_day", wanted=dates[-1])
+        assert (restarted["bays"], restarted["line"]) == (board["bays"], board["line"])
