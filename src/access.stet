@@ -1,9 +1,9 @@
 // Who may see and do what. An export that's only for managers takes `Staff` in place of `User`.
 import calls
-import server/backend { Staff, User }
+import server/backend { User }
 import server/private_rows { Private }
 import ./roles { Role }
-import ./state { Profile, Space, State }
+import ./state { Profile, State }
 
 pub fn has_role(user: User, least: Role) -> Bool { user.role >= least.rank() }
 
