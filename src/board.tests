@@ -1,7 +1,10 @@
+import calls { Seen }
 import test_tabs { css }
 import server/scenarios { anonymous }
+import ./account { signed_in }
 import ./main { play }
 import ./scenes { borrower, holder, march, release, request }
+import ./spaces
 
 with scenarios
 
@@ -38,5 +41,16 @@ test "the board is for coworkers, and doesn't show the past" with test_tabs {
     tab = borrower("xi").open_tab("/board?date=2027-02-26")
     expect tab.value("Day") == "2027-03-01"
     expect tab.is_visible("Facilities hasn't opened any spaces yet.")
+  })
+}
+
+test "a closed space is on the board only while someone parks in it" {
+  play(() => {
+    (admin, ann) = (signed_in("admin"), holder("ann", "A1"))
+    release(ann, [2])
+    request(borrower("xi"), [2])
+    admin.send(Server.spaces.close(Seen.of(admin.send(Server.spaces.list())[0].space)))
+    expect ann.send(Server.board.on_day(march(2))).bays.map(bay => bay.driver else "") == ["xi"]
+    expect ann.send(Server.board.on_day(march(3))).bays.is_empty()
   })
 }

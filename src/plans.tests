@@ -193,3 +193,29 @@ test "a range that can't be planned is explained" with test_tabs {
     expect tab.is_visible(message) and tab.is_disabled(css("dialog .primary"))
   })
 }
+
+test "someone joins the line, and is asked before they lose their turn" with test_tabs {
+  play(() => {
+    (tab, yan) = (borrower("xi").open_tab("/"), borrower("yan"))
+    tab.click("Join the line on Tue, Mar 2")
+    scenes.request(yan, [2])
+    wait(5s)
+    tab.click("Leave the line on Tue, Mar 2")
+    tab.click("Cancel")
+    expect card(yan.open_tab("/"), 2) == "2nd in line: No space for you yet"
+    tab.click("Leave the line on Tue, Mar 2")
+    tab.click("Leave the line")
+    expect parking(yan, 2) == "waiting 1"
+  })
+}
+
+test "in the middle of a week, each day is still in its weekday's column" with test_tabs {
+  play(() => {
+    wait(48h)
+    tab = borrower("xi").open_tab("/")
+    expect tab.texts(css(".day time"))[..4]
+      == ["Wed, Mar 3", "Thu, Mar 4", "Fri, Mar 5", "Mon, Mar 8"]
+    boxes = tab.bounding_boxes(css(".day"))
+    expect boxes[0].x == boxes[5].x and boxes[3].x < boxes[0].x
+  })
+}
