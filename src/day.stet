@@ -96,6 +96,15 @@ pub fn Day.apply(edit self, change: Change, has_begun: Bool) {
     if (old self).is_promised(person) and change != :release(person) { @is_promised(person) }
   }
 
+  // So does a holder who has a space that day, for as long as they hold one.
+  claim every person, _ in old @parked {
+    if @held.has(person) and change != :release(person) { @parked.has(person) }
+  }
+
+  // A change to one space leaves the others open or closed as they were, and with the same holders
+  // unless it's a trade.
+  claim if change is :set_status(space, status) { @changes_one_space(old self, space, status) }
+
   // Once the day has begun, nobody is moved.
   claim every person, space in old @parked {
     if has_begun and change != :release(person) { @parked.get(person) == space }

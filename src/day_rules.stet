@@ -5,14 +5,25 @@ import ./day { Day }
 pub fn keeps_promises(before: Day, after: Day, may_leave: fn(Str) -> Bool) -> Bool {
   before.needs.all((person, need) => {
     is_promised = need.is_borrower and before.parked.has(person)
-    not is_promised or after.parked.has(person) or may_leave(person)
+    not is_promised or after.parked.has(person) or has_left(after, person, may_leave)
   })
+}
+
+pub fn keeps_holders_parked(before: Day, after: Day, may_leave: fn(Str) -> Bool) -> Bool {
+  after.held.all((holder, _) => {
+    after.parked.has(holder) or not before.parked.has(holder) or has_left(after, holder, may_leave)
+  })
+}
+
+// Someone who is put back in line hasn't given up their day, even if the change is their own.
+fn has_left(after: Day, person: Str, may_leave: fn(Str) -> Bool) -> Bool {
+  not after.needs.has(person) and may_leave(person)
 }
 
 pub fn moves_nobody(before: Day, after: Day, may_leave: fn(Str) -> Bool) -> Bool {
   before.parked.all((person, space) => match after.parked.get(person) {
     some(new_space) => new_space == space
-    none => may_leave(person)
+    none => has_left(after, person, may_leave)
   })
 }
 

@@ -54,3 +54,13 @@ spec fn Day.has_space_back(self, holder: Str) -> Bool {
     space == own
   }
 }
+
+// Whoever held the space now has what its new holder held before, which may be nothing.
+spec fn Day.changes_one_space(self, before: Day, space: Str, status: Status) -> Bool {
+  traded = if status is :held(holder) { before.held.get(holder) } else { none }
+  (every other: Text { other == space or @open.has(other) == before.open.has(other) })
+    and every person: Text {
+      had = before.held.get(person)
+      status == :held(person) or @held.get(person) == if had == space { traded } else { had }
+    }
+}

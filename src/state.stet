@@ -132,22 +132,24 @@ fn guard_dates(before: State, after: State, edit tx: saved_state.Tx) {
 fn guard_days(before: State, after: State, edit tx: saved_state.Tx) {
   today = before.calendar.today(tx.now)
 
-  promises_kept = after.days.all_changes(before.days, (date, _, day) => {
-    day_rules.keeps_promises(
-      before.day(date),
-      day else return true,
-      person => may_leave(tx, person),
-    )
+  promises_kept = all_changed_days(before, after, (was, now) => {
+    day_rules.keeps_promises(was, now, person => may_leave(tx, person))
   })
 
   tx.guard_rule("a borrower keeps a promised day unless they give it up", promises_kept)
+
+  holders_kept = all_changed_days(before, after, (was, now) => {
+    day_rules.keeps_holders_parked(was, now, person => may_leave(tx, person))
+  })
+
+  tx.guard_rule("a holder who has a space keeps one unless they lend it", holders_kept)
 
   nobody_moved =
     day_rules.moves_nobody(before.day(today), after.day(today), person => person == tx.user_id)
   tx.guard_rule("nobody is moved once the day has begun", nobody_moved)
 
-  line_kept = after.days.all_changes(before.days, (date, _, day) => {
-    day_rules.respects_line(before.day(date), day else return true, person => may_leave(tx, person))
+  line_kept = all_changed_days(before, after, (was, now) => {
+    day_rules.respects_line(was, now, person => may_leave(tx, person))
   })
 
   tx.guard_rule("the line is served in order, with holders first", line_kept)
@@ -166,8 +168,14 @@ fn days_match_spaces(before: State, after: State, today: Date) -> Bool {
       .all(day => day_rules.has_same_spaces(day, after.usual_day))
   }
 
-  after.days.all_changes(before.days, (_, _, day) => {
-    day_rules.has_same_spaces(day else return true, after.usual_day)
+  all_changed_days(before, after, (_, now) => day_rules.has_same_spaces(now, after.usual_day))
+}
+
+// Tests each plan that this change saves. A day's first plan is compared with the usual day.
+fn all_changed_days(before: State, after: State, rule: fn(Day, Day) -> Bool) -> Bool {
+  after.days.all_changes(before.days, (_, saved, changed) => {
+    now = changed else return true
+    if saved is some(was) { rule(was, now) } else { rule(before.usual_day, now) }
   })
 }
 

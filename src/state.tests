@@ -72,6 +72,23 @@ test "a borrower keeps a promised day unless they give it up" {
   expect broken_rule(other, db => db.days.put(march(3), day_after([]))).contains("promised")
 }
 
+test "a holder who has a space keeps one unless they lend it" {
+  date = each(3, 4)  // March 4 has no plan of its own yet.
+  expect broken_rule("bo", db => change(edit db, date, :release("bo"))) == ""
+  expect broken_rule(each("yan", "manager", ""), db => change(edit db, date, :release("bo")))
+    .contains("a holder who has a space")
+}
+
+test "someone's own change can't swap their space for a place in line" {
+  expect broken_rule("bo", db => ask_afresh(edit db, "bo")).contains("a holder who has a space")
+  expect broken_rule("xi", db => ask_afresh(edit db, "xi")).contains("promised")
+}
+
+fn ask_afresh(edit db: State, person: Str) {
+  change(edit db, 3, :release(person))
+  change(edit db, 3, :request(person))
+}
+
 test "nobody is moved once the day has begun" {
   expect broken_rule("manager", db => trade_spaces(edit db, today_has_begun: true)) == ""
   expect broken_rule("manager", db => trade_spaces(edit db, today_has_begun: false))
