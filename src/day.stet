@@ -132,6 +132,16 @@ pub fn Day.apply(edit self, change: Change, has_begun: Bool) {
     (old @needs).get(person) == need or every _, earlier in old @needs { earlier.turn < need.turn }
   }
 
+  // Nobody is booked or brought back unless they ask, or have just become a holder.
+  claim every person, need in @needs {
+    (old @needs).get(person) == need
+      or change == :request(person)
+      or (@held.has(person) and not (old @held).has(person) and not need.is_borrower)
+  }
+
+  // A new holder is expected, so their space isn't lent until they lend it.
+  claim every holder, _ in @held { (old @held).has(holder) or @needs.has(holder) }
+
   // Whoever asks without holding a space is a borrower, and so has the promise above.
   claim if change is :request(person) and not (old @needs).has(person) {
     @needs.get(person)?.is_borrower == some(not @held.has(person))

@@ -20,6 +20,15 @@ fn has_left(after: Day, person: Str, may_leave: fn(Str) -> Bool) -> Bool {
   not after.needs.has(person) and may_leave(person)
 }
 
+// A new holder is expected on every day, without asking.
+pub fn asks_only_for(before: Day, after: Day, user: Str) -> Bool {
+  after.needs.all((person, need) => {
+    is_new_holder = after.held.has(person) and not before.held.has(person)
+    before.needs.get(person) == need or person == user or is_new_holder
+  })
+    and after.held.all((holder, _) => before.held.has(holder) or after.needs.has(holder))
+}
+
 pub fn moves_nobody(before: Day, after: Day, may_leave: fn(Str) -> Bool) -> Bool {
   before.parked.all((person, space) => match after.parked.get(person) {
     some(new_space) => new_space == space
@@ -55,3 +64,9 @@ fn serves_in_order(before: Day, after: Day) -> Bool {
 }
 
 pub fn has_same_spaces(a: Day, b: Day) -> Bool { a.open == b.open and a.held == b.held }
+
+// Each holder is in their own space, and nobody else has asked for one.
+pub fn has_no_plans(day: Day) -> Bool {
+  day.parked == day.held
+    and day.needs.all((person, need) => day.held.has(person) and not need.is_borrower)
+}

@@ -154,6 +154,17 @@ fn guard_days(before: State, after: State, edit tx: saved_state.Tx) {
 
   tx.guard_rule("the line is served in order, with holders first", line_kept)
 
+  only_own_days =
+    all_changed_days(before, after, (was, now) => { day_rules.asks_only_for(was, now, tx.user_id) })
+
+  tx.guard_rule("people plan only their own days", only_own_days)
+
+  // Otherwise one change could book or lend all the days that have no plan of their own.
+  tx.guard_rule(
+    "nobody books or lends the usual day",
+    after.usual_day == before.usual_day or day_rules.has_no_plans(after.usual_day),
+  )
+
   tx.guard_rule(
     "every day from today on has the same spaces and holders",
     days_match_spaces(before, after, today),

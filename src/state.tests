@@ -89,17 +89,42 @@ fn ask_afresh(edit db: State, person: Str) {
   change(edit db, 3, :request(person))
 }
 
+test "nobody books a day for someone else, puts them in line or brings them back" {
+  (person, date) = (each("ann", "wu"), each(2, 3))
+  expect broken_rule(person, db => change(edit db, date, :request(person))) == ""
+  other = each("bo", "manager", "")
+  expect broken_rule(other, db => change(edit db, date, :request(person))).contains("own days")
+  expect broken_rule("bo", db => {
+    change(edit db, 4, :release("bo"))
+    change(edit db, 4, :request("wu"))
+  }).contains("own days")
+}
+
+test "a new holder is expected on every day, and only they can lend one" {
+  assigning = Change.set_status("C", :held("wu"))
+  expect broken_rule("manager", db => change_every_day(edit db, assigning)) == ""
+  expect broken_rule("manager", db => {
+    change_every_day(edit db, assigning)
+    change(edit db, 3, :release("wu"))
+  }).contains("own days")
+}
+
+test "nobody books or lends the usual day" {
+  plan = each(Change.release("bo"), Change.request("xi"))
+  expect broken_rule("manager", db => db.usual_day.apply(plan, false)).contains("usual day")
+}
+
 test "nobody is moved once the day has begun" {
-  expect broken_rule("manager", db => trade_spaces(edit db, today_has_begun: true)) == ""
-  expect broken_rule("manager", db => trade_spaces(edit db, today_has_begun: false))
+  trade = Change.set_status("A", :held("bo"))
+  expect broken_rule("manager", db => change_every_day(edit db, trade)) == ""
+  expect broken_rule("manager", db => change_every_day(edit db, trade, today_has_begun: false))
     .contains("moved")
 }
 
-fn trade_spaces(edit db: State, today_has_begun: Bool) {
-  trade = Change.set_status("A", :held("bo"))
-  change(edit db, 2, trade, has_begun: today_has_begun)
-  change(edit db, 3, trade)
-  db.usual_day.apply(trade, has_begun: false)
+fn change_every_day(edit db: State, made: Change, today_has_begun: Bool = true) {
+  change(edit db, 2, made, has_begun: today_has_begun)
+  change(edit db, 3, made)
+  db.usual_day.apply(made, has_begun: false)
 }
 
 test "every day from today on has the same spaces and holders" {
