@@ -11,6 +11,13 @@ pub fn day_after(changes: [Change]) -> Day {
   day
 }
 
+// Does what `Day.apply` never would, so that the store's checks have something to refuse.
+pub fn with_need(take day: Day, person: Str, need: Need) -> Day {
+  day.next_turn = max(day.next_turn, need.turn + 1)
+  day.needs[person] = need
+  day
+}
+
 // Gives a text such as "A=xi B=bo | ann", in which the line follows the bar.
 fn summary(day: Day) -> Text {
   places = day.parked.map((person, space) => "{space}={person}").sorted()

@@ -37,13 +37,22 @@ pub fn moves_nobody(before: Day, after: Day, may_leave: fn(Str) -> Bool) -> Bool
 }
 
 pub fn respects_line(before: Day, after: Day, may_leave: fn(Str) -> Bool) -> Bool {
-  keeps_turns(before, after, may_leave) and serves_in_order(before, after)
+  keeps_turns(before, after, may_leave) and joins_at_the_back(before, after) and serves_in_order(before, after)
 }
 
 fn keeps_turns(before: Day, after: Day, may_leave: fn(Str) -> Bool) -> Bool {
   before.needs.all((person, need) => {
     is_former_holder = not need.is_borrower and not after.held.has(person)
     is_former_holder or after.needs.get(person) == need or may_leave(person)
+  })
+}
+
+// A new turn is later than all the old ones, and is a borrower's unless its owner holds a space.
+fn joins_at_the_back(before: Day, after: Day) -> Bool {
+  after.needs.all((person, need) => {
+    if before.needs.get(person) == need { return true }
+    need.is_borrower != after.held.has(person)
+      and before.needs.all((_, earlier) => earlier.turn < need.turn)
   })
 }
 

@@ -1,6 +1,6 @@
 // These tests break each rule in `State.rules` on purpose. The mutations never do, so nothing else
 // would notice if a rule were weakened or removed.
-import ./day { Change, day_after }
+import ./day { Change, Need, day_after, with_need }
 import ./scenes { march }
 
 // It's just after midnight on March 2. On that day and those around it, Xi has Ann's space, and Yan
@@ -140,4 +140,22 @@ test "the line is served in order, with holders first" {
   // Ann keeps waiting in this day, though Yan has been served since the saved one.
   skipped = day_after(usual_changes + [:release("bo"), :request("ann")])
   expect broken_rule("bo", db => db.days.put(march(3), skipped)).contains("in order")
+}
+
+fn put_in_line(edit db: State, person: Str, turn: Int, is_borrower: Bool = true) {
+  db.days.put(march(3), with_need(db.day(march(3)), person, Need { turn, is_borrower }))
+}
+
+// Yan's turn is 4, and Zoe's is 5.
+test "nobody gets an earlier turn than those who are already waiting" {
+  person = each("wu", "zoe")
+  expect broken_rule(person, db => put_in_line(edit db, person, 6)) == ""
+  expect broken_rule(person, db => put_in_line(edit db, person, 0)).contains("in order")
+}
+
+test "whoever asks is a borrower if they hold no space, and not otherwise" {
+  (person, is_borrower) = each(("wu", true), ("ann", false))
+  expect broken_rule(person, db => put_in_line(edit db, person, 6, is_borrower)) == ""
+  expect broken_rule(person, db => put_in_line(edit db, person, 6, not is_borrower))
+    .contains("in order")
 }
