@@ -110,6 +110,10 @@ pub fn Day.apply(edit self, change: Change, has_begun: Bool) {
     if has_begun and change != :release(person) { @parked.get(person) == space }
   }
 
+  // Before then, someone is moved only out of a closed space, out of one that its holder has come
+  // back to, or into their own.
+  claim @moves_only_for_cause(old @parked)
+
   // Nobody is served ahead of someone who goes before them, or waits while a space is free.
   claim @served_in_order(old @parked)
   claim @is_settled()
@@ -166,10 +170,7 @@ pub fn Day.apply(edit self, change: Change, has_begun: Bool) {
   }
 
   @serve_line()
-  if not has_begun {
-    @empty_closed_spaces()
-    @return_spaces()
-  }
+  if not has_begun { @move_drivers() }
 }
 
 fn Day.add_need(edit self, person: Str) {

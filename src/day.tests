@@ -11,10 +11,17 @@ pub fn day_after(changes: [Change]) -> Day {
   day
 }
 
-// Does what `Day.apply` never would, so that the store's checks have something to refuse.
+// These two do what `Day.apply` never would, so that the store's checks have something to refuse.
 pub fn with_need(take day: Day, person: Str, need: Need) -> Day {
   day.next_turn = max(day.next_turn, need.turn + 1)
   day.needs[person] = need
+  day
+}
+
+pub fn with_driver(take day: Day, person: Str, space: Str) -> Day {
+  require day.needs.has(person) and day.driver_of(space) is none
+
+  day.parked[person] = space
   day
 }
 

@@ -36,6 +36,20 @@ pub fn moves_nobody(before: Day, after: Day, may_leave: fn(Str) -> Bool) -> Bool
   })
 }
 
+pub fn moves_only_for_cause(before: Day, after: Day) -> Bool {
+  before.parked.all((person, was) => {
+    space = after.parked.get(person) else return true
+    space == was
+      or not after.open.has(was)
+      or after.held.get(person) == space
+      or after.held.any((holder, own) => own == was and after.parked.get(holder) == was)
+  })
+}
+
+pub fn sends_to_open_spaces(before: Day, after: Day) -> Bool {
+  after.parked.all((person, space) => after.open.has(space) or before.parked.get(person) == space)
+}
+
 pub fn respects_line(before: Day, after: Day, may_leave: fn(Str) -> Bool) -> Bool {
   keeps_turns(before, after, may_leave) and joins_at_the_back(before, after) and serves_in_order(before, after)
 }

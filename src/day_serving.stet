@@ -27,6 +27,14 @@ fn Day.serve_line(edit self) {
   }
 }
 
+fn Day.move_drivers(edit self) {
+  claim @only_moved(old self)
+  claim every holder, _ in @held { @has_space_back(holder) }
+
+  @empty_closed_spaces()
+  @return_spaces()
+}
+
 fn Day.empty_closed_spaces(edit self) {
   claim @only_moved(old self)
 

@@ -30,11 +30,16 @@ spec fn Day.served_in_order(self, were_parked: Map<Text, Text>) -> Bool {
   }
 }
 
-// The same people have spaces as before, and none of them has been moved to a closed one.
+// The same people have spaces as before. None of them has been moved to a closed one, without
+// cause, or out of their own.
 spec fn Day.only_moved(self, before: Day) -> Bool {
   @only_parking_differs(before)
     and (every person: Text { @parked.has(person) == before.parked.has(person) })
     and @sends_to_open_spaces(before.parked)
+    and @moves_only_for_cause(before.parked)
+    and (every holder, own in @held {
+      if before.parked.get(holder) == own { @parked.get(holder) == own }
+    })
     and (if before.is_settled() { @is_settled() })
 }
 
@@ -46,6 +51,18 @@ spec fn Day.only_parking_differs(self, before: Day) -> Bool {
 
 spec fn Day.sends_to_open_spaces(self, were_parked: Map<Text, Text>) -> Bool {
   every person, space in @parked { @open.has(space) or were_parked.get(person) == space }
+}
+
+spec fn Day.moves_only_for_cause(self, were_parked: Map<Text, Text>) -> Bool {
+  every person, was in were_parked {
+    if @parked.get(person) is some(space) and space != was {
+      not @open.has(was) or @is_taken_back(was) or @held.get(person) == space
+    }
+  }
+}
+
+spec fn Day.is_taken_back(self, space: Str) -> Bool {
+  any holder, own in @held { own == space and @parked.get(holder) == space }
 }
 
 // A new holder who was borrowing a closed space may have to stay in it.

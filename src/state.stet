@@ -148,6 +148,16 @@ fn guard_days(before: State, after: State, edit tx: saved_state.Tx) {
     day_rules.moves_nobody(before.day(today), after.day(today), person => person == tx.user_id)
   tx.guard_rule("nobody is moved once the day has begun", nobody_moved)
 
+  tx.guard_rule(
+    "a borrower's space changes only if it's wanted back or closed",
+    all_changed_days(before, after, day_rules.moves_only_for_cause),
+  )
+
+  tx.guard_rule(
+    "nobody is newly sent to a closed space",
+    all_changed_days(before, after, day_rules.sends_to_open_spaces),
+  )
+
   line_kept = all_changed_days(before, after, (was, now) => {
     day_rules.respects_line(was, now, person => may_leave(tx, person))
   })

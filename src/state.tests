@@ -1,6 +1,6 @@
 // These tests break each rule in `State.rules` on purpose. The mutations never do, so nothing else
 // would notice if a rule were weakened or removed.
-import ./day { Change, Need, day_after, with_need }
+import ./day { Change, Need, day_after, with_driver, with_need }
 import ./scenes { march }
 
 // It's just after midnight on March 2. On that day and those around it, Xi has Ann's space, and Yan
@@ -18,7 +18,10 @@ fn sample_state() -> State {
 
 // Returns the name of the rule that this edit breaks, or "". The user "manager" has that role.
 fn broken_rule(user_id: Str, make_edit: fn(edit State)) -> Text {
-  before = sample_state()
+  broken_rule_from(sample_state(), user_id, make_edit)
+}
+
+fn broken_rule_from(before: State, user_id: Str, make_edit: fn(edit State)) -> Text {
   role: Role = if user_id == "manager" { :manager } else { :coworker }
   var after = copy before, tx = saved_state.fake_tx(user_id, march(2).start_of_day(), role.rank())
   make_edit(edit after)
@@ -125,6 +128,27 @@ fn change_every_day(edit db: State, made: Change, today_has_begun: Bool = true) 
   change(edit db, 2, made, has_begun: today_has_begun)
   change(edit db, 3, made)
   db.usual_day.apply(made, has_begun: false)
+}
+
+fn send_to(edit db: State, person: Str, space: Str) {
+  db.days.put(march(3), with_driver(db.day(march(3)), person, space))
+}
+
+test "a borrower's space changes only if it's wanted back or closed" {
+  var before = sample_state()
+  for person in ["zoe", "yan", "bo"] { change(edit before, 3, :release(person)) }
+  expect broken_rule_from(before, "ann", db => change(edit db, 3, :request("ann"))) == ""
+  closing = Change.set_status("A", :closed)
+  expect broken_rule_from(before, "manager", db => change_every_day(edit db, closing)) == ""
+  expect broken_rule_from(before, each("ann", "manager"), db => send_to(edit db, "xi", "B"))
+    .contains("wanted back")
+}
+
+test "nobody is newly sent to a closed space" {
+  var before = sample_state()
+  change_every_day(edit before, :set_status("C", :closed))
+  expect broken_rule_from(before, "yan", db => send_to(edit db, "yan", "C"))
+    .contains("closed space")
 }
 
 test "every day from today on has the same spaces and holders" {
