@@ -24,6 +24,9 @@ pub data Board { date: Date, today: Date, last_day: Date, bays: List<Bay>, line:
 
 // A date that can't be planned, as in an old link, gives the nearest one that can.
 export query on_day(user: User, db: State, now: Now, wanted: Date?) -> Board {
+  // The line is shown in full, and in its order.
+  claim succeeds and is_shown_in_order(result.line, db.day(result.date).line(), db, user.id)
+
   today = db.calendar.today(now)
   last_day = calendar.last_day(today)
   date = min(max(wanted else today, today), last_day)
@@ -35,6 +38,12 @@ export query on_day(user: User, db: State, now: Now, wanted: Date?) -> Board {
   })
 
   Board { date, today, last_day, bays: bays(db, day, user.id), line }
+}
+
+spec fn is_shown_in_order(shown: [Waiter], line: [Text], db: State, viewer: Str) -> Bool {
+  shown.size == line.size and every i, person in line {
+    shown[i].name == db.name_of(person) and shown[i].is_me == (person == viewer)
+  }
 }
 
 // A closed space is shown only if someone parks in it.

@@ -30,6 +30,11 @@ pub type Day {
   claim every person, _ in @parked { @needs.has(person) }
   claim every _, space in @held { @open.has(space) }
   claim every _, need in @needs { need.turn < @next_turn }
+  // No two people have the same turn, so the line has no ties.
+  // allow(slow-guard): as above.
+  claim every a, first in @needs {
+    every b, second in @needs { first.turn != second.turn or a == b }
+  }
 
 pub Day is store.Row
 
@@ -79,14 +84,32 @@ fn Day.place(self, person: Str) -> (Bool, Int) {
 
 // Those who are waiting, in the order that they'll be served.
 pub fn Day.line(self) -> List<Text> {
+  claim is_permutation(result, @waiting())
   claim every person in result { @is_waiting(person) }
   claim every person, _ in @needs {
-    if @is_waiting(person) {
-      not result.is_empty() and @place(result[0]) <= @place(person)
-    }
+    if @is_waiting(person) { result.has(person) and @place(result[0]) <= @place(person) }
+  }
+
+  // Each goes before all who follow, so nobody is listed twice.
+  claim every later in 0..result.size {
+    every earlier in 0..later { @goes_before(result[earlier], result[later]) }
   }
 
   @needs.keys().filter(person => not @parked.has(person)).sorted_by(person => @place(person))
+}
+
+// The number that someone who is waiting is shown. It's 1 if they're next.
+pub fn Day.position(self, person: Str) -> Int? {
+  claim (result is not none) == (@needs.has(person) and not @parked.has(person))
+  claim if result is some(position) { position == @count_ahead_of(person) + 1 }
+
+  line = @line()
+  ahead = try line.find(person)
+  prove line[..ahead].count(other => @goes_before(other, person)) == ahead
+  prove line[ahead..].count(other => @goes_before(other, person)) == 0
+  proof count_join(line[..ahead], line[ahead..], other => @goes_before(other, person))
+  prove line.count(other => @goes_before(other, person)) == ahead
+  ahead + 1
 }
 
 // This is the only way to change a day, so its claims cover every change.

@@ -25,8 +25,7 @@ pub fn asks_only_for(before: Day, after: Day, user: Str) -> Bool {
   after.needs.all((person, need) => {
     is_new_holder = after.held.has(person) and not before.held.has(person)
     before.needs.get(person) == need or person == user or is_new_holder
-  })
-    and after.held.all((holder, _) => before.held.has(holder) or after.needs.has(holder))
+  }) and after.held.all((holder, _) => before.held.has(holder) or after.needs.has(holder))
 }
 
 pub fn moves_nobody(before: Day, after: Day, may_leave: fn(Str) -> Bool) -> Bool {
@@ -51,7 +50,9 @@ pub fn sends_to_open_spaces(before: Day, after: Day) -> Bool {
 }
 
 pub fn respects_line(before: Day, after: Day, may_leave: fn(Str) -> Bool) -> Bool {
-  keeps_turns(before, after, may_leave) and joins_at_the_back(before, after) and serves_in_order(before, after)
+  keeps_turns(before, after, may_leave)
+    and joins_at_the_back(before, after)
+    and serves_in_order(before, after)
 }
 
 fn keeps_turns(before: Day, after: Day, may_leave: fn(Str) -> Bool) -> Bool {

@@ -23,6 +23,12 @@ spec fn Day.goes_before(self, a: Str, b: Str) -> Bool {
   @needs.get(a) is some(first) and @needs.get(b) is some(second) and first.turn < second.turn
 }
 
+spec fn Day.waiting(self) -> [Text] { @needs.keys().filter(person => not @parked.has(person)) }
+
+pub spec fn Day.count_ahead_of(self, person: Str) -> Int {
+  @waiting().count(other => @goes_before(other, person))
+}
+
 spec fn Day.served_in_order(self, were_parked: Map<Text, Text>) -> Bool {
   every served, _ in @parked {
     were_parked.has(served)

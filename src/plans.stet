@@ -49,10 +49,15 @@ fn change_days(edit db: State, dates: [Date], change: Change, now: Moment) {
 }
 
 pub fn my_days(db: State, person: Str, dates: [Date]) -> List<MyDay> {
+  claim result.size == dates.size
+  claim every i, shown in result { shown.date == dates[i] and is_accurate(shown, db, person) }
+
   dates.map(date => my_day(db, person, date))
 }
 
 fn my_day(db: State, person: Str, date: Date) -> MyDay {
+  claim result.date == date and is_accurate(result, db, person)
+
   day = db.day(date)
   MyDay {
     date,
@@ -68,9 +73,23 @@ fn standing(db: State, day: Day, person: Str) -> Standing {
     return :borrowed(place(db, space), day.holder_of(space).map(id => db.name_of(id)))
   }
 
-  if day.line().find(person) is some(ahead) { return :waiting(ahead + 1) }
+  if day.position(person) is some(position) { return :waiting(position) }
   own = day.held.get(person) else return :unbooked
   :away(day.driver_of(own).map(id => db.name_of(id)))
+}
+
+// The space or the position that's shown is the one in that day's plan.
+spec fn is_accurate(shown: MyDay, db: State, person: Str) -> Bool {
+  day = db.days.row(shown.date) else db.usual_day
+  match shown.standing {
+    :own(at) | :borrowed(at, _) =>
+      day.parked.get(person) is some(space) and db.spaces.row(space)?.label == at.label
+    :waiting(position) => day.needs.has(person)
+      and not day.parked.has(person)
+      and position == day.count_ahead_of(person) + 1
+    :away(_) => day.held.has(person) and not day.needs.has(person)
+    :unbooked => not day.held.has(person) and not day.needs.has(person)
+  }
 }
 
 fn place(db: State, id: Str) -> Place {
@@ -96,6 +115,11 @@ pub data Plans {
 }
 
 export query mine(user: User, db: State, now: Now, page: PageNumber) -> Plans {
+  claim succeeds
+    and is_accurate(result.today, db, user.id)
+    and is_accurate(result.tomorrow, db, user.id)
+    and every shown in result.days { is_accurate(shown, db, user.id) }
+
   today = db.calendar.today(now)
   last_day = calendar.last_day(today)
   monday = days_after(today.monday(), page * days_per_page)
