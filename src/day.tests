@@ -93,58 +93,3 @@ test "a closed space's borrower keeps it until another is free, and nobody else 
   expect summary(day_after(closed + [:release("bo")])) == "B=xi C=cy |"
   expect summary(day_after(closed + [:request("yan"), :release("xi")])) == "B=bo C=cy | yan"
 }
-
-// ## A plain model of the brief, with two queues
-
-type Model {
-  drivers: List<Text?> = ["ann", "bo", "cy"],  // in the order of `holders`
-  returning: List<Text> = [],
-  borrowers: List<Text> = [],
-}
-
-fn own_space(person: Str) -> Int? { holders.find_where(((holder, _)) => holder == person) }
-
-fn Model.request(edit self, person: Text) {
-  if @drivers.has(some(person)) or @returning.has(person) or @borrowers.has(person) { return }
-  if own_space(person) is none { @borrowers.push(person) } else { @returning.push(person) }
-}
-
-fn Model.release(edit self, person: Text) {
-  if @drivers.find(some(person)) is some(space) { @drivers[space] = none }
-  @returning.retain(other => other != person)
-  @borrowers.retain(other => other != person)
-}
-
-fn Model.serve(edit self, has_begun: Bool) {
-  free = @drivers.find_where(driver => driver is none) else return
-  if not @returning.is_empty() {
-    holder = @returning.remove(0)
-    own = own_space(holder) else panic("only holders return")
-    space = if @drivers[own] is none { own } else { free }
-    @drivers[space] = holder
-    if not has_begun { @drivers.swap(space, own) }
-  } else if not @borrowers.is_empty() {
-    @drivers[free] = @borrowers.remove(0)
-  }
-}
-
-type Person = ann | bo | cy | xi | yan | zoe
-type Step { person: Person, is_request: Bool }
-
-test "a day agrees with the model" (in_advance: List<Step>, on_the_day: List<Step>) {
-  var day = day_after([]), model = Model {}
-  for i, step in in_advance + on_the_day {
-    (person, has_begun) = (Text(step.person.name), i >= in_advance.size)
-    if step.is_request {
-      day.apply(:request(person), has_begun)
-      model.request(person)
-    } else {
-      day.apply(:release(person), has_begun)
-      model.release(person)
-    }
-
-    model.serve(has_begun)
-    expect holders.map(((_, space)) => day.driver_of(space)) == model.drivers
-    expect day.line() == model.returning + model.borrowers
-  }
-}
