@@ -1,4 +1,6 @@
 // Works out what a change means for each person, by comparing the plans before and after it.
+part event_specs
+
 import time { Date }
 import ./day { Day }
 import ./state { State }
@@ -17,21 +19,34 @@ pub data News { person: Text, event: Event }
 pub fn between(before: State, after: State) -> List<News> {
   var news = of_holders(before.usual_day, after)
   _ = after.days.all_changes(before.days, (date, _, changed) => {
-    day = changed else return true
-    earlier = before.day(date)
-    for person, _ in day.needs {
-      if event_on(date, earlier, day, person, after) is some(event) {
-        news.push(News { person, event })
-      }
-    }
-
+    if changed is some(day) { news.append(of_day(date, before.day(date), day, after)) }
     true
   })
 
   news
 }
 
+fn of_day(date: Date, before: Day, after: Day, db: State) -> List<News> {
+  claim every person: Text { tells(result, person, date, before, after, db) }
+  claim every item in result { is_true(item, date, after, db) }
+
+  var news = List<News>()
+  for person, _ in after.needs {
+    invariant every other: Text {
+      _rest.has(other) or tells(news, other, date, before, after, db)
+    }
+
+    if event_on(date, before, after, person, db) is some(event) {
+      news.push(News { person, event })
+    }
+  }
+
+  news
+}
+
 fn of_holders(earlier: Day, db: State) -> List<News> {
+  claim tells_new_holders(result, earlier, db)
+
   var news = List<News>()
   for person, space in earlier.held {
     if not db.usual_day.held.has(person) {
