@@ -49,6 +49,13 @@ pub fn sends_to_open_spaces(before: Day, after: Day) -> Bool {
   after.parked.all((person, space) => after.open.has(space) or before.parked.get(person) == space)
 }
 
+// Someone who has only just asked gets their answer on the screen.
+pub fn tells_whoever_moves(before: Day, after: Day, is_told: fn(Str) -> Bool) -> Bool {
+  after.parked.all((person, space) => {
+    before.parked.get(person) == space or not before.needs.has(person) or is_told(person)
+  })
+}
+
 pub fn respects_line(before: Day, after: Day, may_leave: fn(Str) -> Bool) -> Bool {
   keeps_turns(before, after, may_leave)
     and joins_at_the_back(before, after)

@@ -1,10 +1,13 @@
+import server/private_rows
 import server/saved_state
 import ./calendar { days_after }
+import ./events { Event }
 import ./roles { Role }
 import ./scenes { march }
 import ./state { Space }
+import ./updates
 
-type Person = ann | bo | cy | xi
+type Person = ann | bo | cy | xi | yan
 type Label = a | b | c
 type DaysAhead = Int where 0 <= it <= 2
 
@@ -14,10 +17,19 @@ type Step =
   | assign(Label, Person)
   | unassign(Label)
   | close(Label)
+  | leave(Person)
   | midnight
 
-// Returns who took the step.
-fn take_step(edit db: State, edit today: Date, step: Step) -> Text {
+// A fake Tx has no accounts to close, so a leaver stands in for the manager who removes them.
+fn taker_of(step: Step) -> (Text, Role) {
+  match step {
+    :request(person, _) | :release(person, _) => (person.name, :coworker)
+    :leave(person) => (person.name, :manager)
+    else => ("manager", :manager)
+  }
+}
+
+fn take_step(edit db: State, edit today: Date, step: Step) {
   now = today.start_of_day()
   match step {
     :request(person, ahead) =>
@@ -27,22 +39,101 @@ fn take_step(edit db: State, edit today: Date, step: Step) -> Text {
     :assign(space, person) => set_status(edit db, space.name, :held(person.name), now)
     :unassign(space) => set_status(edit db, space.name, :unassigned, now)
     :close(space) => set_status(edit db, space.name, :closed, now)
+    :leave(person) => remove_person(edit db, person.name, now)
     :midnight => today = days_after(today, 1)
   }
+}
 
-  if step is :request(person, _) | :release(person, _) { person.name } else { "manager" }
+// One step, with the updates that it saved for each person.
+data Outcome { step: Step, today: Date, before: State, after: State, told: Map<Text, List<Event>> }
+
+// A busy office has lent spaces and lines from the start, so that most steps serve or move someone.
+const busy_start: List<Step> = [
+  :assign(:a, :ann), :assign(:b, :bo), :assign(:c, :cy),
+  :release(:ann, 1), :request(:xi, 1), :request(:yan, 1), :request(:ann, 1),
+  :release(:ann, 2), :request(:xi, 2), :release(:bo, 2),
+]
+
+// Takes each step as the store would, and expects its rules to pass.
+fn run_steps(steps: [Step], look_at: fn(Outcome)) {
+  var db = State {}, today = march(1)
+  for label in Label.all {
+    db.spaces.insert(label.name, Space { label: label.name.upper_ascii() })
+  }
+
+  for step in steps {
+    db.updates.clear()
+    before = copy db
+    take_step(edit db, edit today, step)
+    (user_id, role) = taker_of(step)
+    var tx = saved_state.fake_tx(user_id, today.start_of_day(), role.rank())
+    saved_state.run_rules(before, db, edit tx)
+    expect tx.broken_rule is none
+
+    // `run_rules` only recorded them in a copy.
+    updates.record(before, edit db, edit tx)
+    var told = Map<Text, List<Event>>()
+    for stored in db.updates.all().values() {
+      update = stored.read(private_rows.read_as(stored.owner)) else panic("it's read as its owner")
+      told.get_or_insert(stored.owner, []).extend(update.events)
+    }
+
+    look_at(Outcome { step, today, before, after: copy db, told })
+  }
 }
 
 // A rule that was too strict would show up here, instead of as an error for some unlucky user.
 test "no mix of lending, booking and managing breaks a rule of the store" (steps: List<Step>) {
-  var db = State {}, today = march(1)
-  for label in Label.all { db.spaces.insert(label.name, Space { label: label.name }) }
-  for step in steps {
-    before = copy db
-    user_id = take_step(edit db, edit today, step)
-    role: Role = if user_id == "manager" { :manager } else { :coworker }
-    var tx = saved_state.fake_tx(user_id, today.start_of_day(), role.rank())
-    saved_state.run_rules(before, db, edit tx)
-    expect tx.broken_rule is none
+  run_steps(steps, _ => {})
+}
+
+fn label_on(db: State, date: Date, person: Str) -> Text? {
+  db.day(date).parked.get(person).map(id => id.upper_ascii())
+}
+
+// Where someone would drive to who had only read their updates.
+fn follow(events: [Event], date: Date, known: Text?) -> Text? {
+  var label = known
+  for event in events {
+    match event {
+      :assigned(space) => label = space
+      :served(on, space) | :must_stay(on, space) => if on == date { label = space }
+      :moved(on, from, to) => if on == date and label == from { label = to }
+      :must_wait(on) => if on == date { label = none }
+      :unassigned(_) => {}
+    }
   }
+
+  label
+}
+
+fn expect_informed(outcome: Outcome, person: Person) {
+  Outcome { step, today, before, after, told } = outcome
+  events = told.get(person.name) else []
+  var has_news = before.usual_day.held.get(person.name) != after.usual_day.held.get(person.name)
+
+  // The last of these days never has a plan of its own.
+  for ahead in 0..=3 {
+    if step is :request(who, on) | :release(who, on) and who == person and on == ahead { continue }
+    date = days_after(today, ahead)
+    (was, now) = (label_on(before, date, person.name), label_on(after, date, person.name))
+    if was != now { has_news = true }
+    if after.day(date).needs.has(person.name) {
+      expect follow(events, date, was) == now
+    } else if before.day(date).needs.has(person.name) {
+      expect events.any(event => event is :unassigned(_))
+    }
+  }
+
+  expect events.is_empty() != has_news
+}
+
+test "whoever follows their updates parks in the right space, and nobody gets one for nothing" (
+  steps: List<Step>,
+) {
+  run_steps(busy_start + steps, outcome => {
+    for person in Person.all {
+      if outcome.step != :leave(person) { expect_informed(outcome, person) }
+    }
+  })
 }

@@ -112,6 +112,7 @@ pub State is saved_state.Stored {
 
     guard_dates(before, after, edit tx)
     guard_days(before, after, edit tx)
+    guard_updates(before, after, edit tx)
   }
 }
 
@@ -179,6 +180,23 @@ fn guard_days(before: State, after: State, edit tx: saved_state.Tx) {
     "every day from today on has the same spaces and holders",
     days_match_spaces(before, after, today),
   )
+}
+
+fn guard_updates(before: State, after: State, edit tx: saved_state.Tx) {
+  all_told = all_changed_days(before, after, (was, now) => {
+    day_rules.tells_whoever_moves(was, now, person => {
+      after.updates.count_under(person) > before.updates.count_under(person)
+    })
+  })
+
+  tx.guard_rule("whoever is served or moved is told", all_told)
+
+  // A list of updates is found by its key, and opened by its owner.
+  is_theirs = after.updates.all_changes(before.updates, ((person, _), _, update) => {
+    update is none or update?.owner == person
+  })
+
+  tx.guard_rule("an update is filed under its owner", is_theirs)
 }
 
 fn days_match_spaces(before: State, after: State, today: Date) -> Bool {

@@ -121,7 +121,7 @@ test "nobody is moved once the day has begun" {
   trade = Change.set_status("A", :held("bo"))
   expect broken_rule("manager", db => change_every_day(edit db, trade)) == ""
   expect broken_rule("manager", db => change_every_day(edit db, trade, today_has_begun: false))
-    .contains("moved")
+    .contains("nobody is moved")
 }
 
 fn change_every_day(edit db: State, made: Change, today_has_begun: Bool = true) {
@@ -182,4 +182,32 @@ test "whoever asks is a borrower if they hold no space, and not otherwise" {
   expect broken_rule(person, db => put_in_line(edit db, person, 6, is_borrower)) == ""
   expect broken_rule(person, db => put_in_line(edit db, person, 6, not is_borrower))
     .contains("in order")
+}
+
+// `run_rules` would record the updates first, so this calls their rules alone.
+fn needs_an_update(before: State, made: Change) -> Bool {
+  var after = copy before, tx = saved_state.fake_tx("", march(2).start_of_day())
+  change(edit after, 3, made)
+  guard_updates(before, after, edit tx)
+  tx.broken_rule is not none
+}
+
+fn update_for(person: Str) -> Private<Update> {
+  Private(person, Update { at: march(2).start_of_day(), events: [] })
+}
+
+test "whoever is served or moved is told, and an older update doesn't count" {
+  var before = sample_state()
+  before.updates.insert(("xi", "1"), update_for("xi"))
+  expect needs_an_update(before, :release("bo"))
+
+  for person in ["zoe", "yan", "bo"] { change(edit before, 3, :release(person)) }
+  expect needs_an_update(before, :request("ann"))
+  expect not needs_an_update(before, :request(each("bo", "yan")))
+}
+
+test "an update is filed under its owner" {
+  expect broken_rule("ann", db => db.updates.insert(("xi", "1"), update_for("xi"))) == ""
+  expect broken_rule("ann", db => db.updates.insert(("ann", "1"), update_for("xi")))
+    .contains("its owner")
 }
