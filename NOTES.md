@@ -35,5 +35,5 @@ Each has the answer that the app gives today.
 - Assigning a space to someone who holds another makes the two spaces trade holders. Each keeps their days away.
 - Closing a space ends its assignment. Its borrowers move to a free space if there is one, and otherwise keep the closed one for that day.
 - Closing a holder's account, or withdrawing their invitation, leaves their space with no holder.
-- Whenever someone else's action changes where you park, you get an update, and an email unless you've turned that off. Updates are kept for 30 days.
+- Whenever someone else's action changes where you park, you get an update, and an email unless you've turned that off. Updates are kept for 30 days. An email that the relay refuses is tried again for some days.
 - If a new time zone would turn the date back while there are plans, the board stays on its date until the new zone catches up.

@@ -27,9 +27,15 @@ pub fn queue(edit tx: Tx, person: Str, take dates: List<Date>) {
   Notices {}.add(edit tx, person, Notice { person, dates })
 }
 
+// By default a mail is dropped as soon as the relay refuses it, though the cause may be a sending
+// limit or a full mailbox. Tries soon slow to one in five or ten minutes, so these last three days
+// or more.
+const max_tries = 900
+
 // Sends what's queued until the server stops.
 pub fn send_queued() {
-  Notices {}.run_calls(database, :one_peer, job => send(job.value))
+  options = jobs.Options { give_up: :after_tries(max_tries) }
+  Notices {}.run_calls(database, :one_peer, job => send(job.value), options)
 }
 
 fn send(notice: Notice) {
