@@ -1,4 +1,5 @@
 import test_tabs { css }
+import time
 import server/scenarios { TestClient, wait }
 import ./account { signed_in }
 import ./main { play }
@@ -31,6 +32,28 @@ test "a day begins at midnight in the time zone that the manager chooses" with t
     wait(5m)
     expect today_for(admin) == 2
     expect choose_zone("Mars/Olympus") fails e and e.message == "Choose a time zone from the list."
+  })
+}
+
+// New York's clocks skip 02:00 on March 14, and those of the Azores skip midnight on March 28.
+test "when the clocks change, a borrower can still be moved until the day begins, and not after" {
+  play(() => {
+    (name, day, start) = each(
+      ("America/New_York", 14, "2027-03-14T05:00:00Z"),
+      ("America/New_York", 15, "2027-03-15T04:00:00Z"),
+      ("Atlantic/Azores", 28, "2027-03-28T01:00:00Z"),
+    )
+    choose_zone(name)
+    (ann, bo, xi) = (holder("ann", "A1"), holder("bo", "B1"), borrower("xi"))
+    release(ann, [day])
+    request(xi, [day])
+    release(bo, [day])
+    until_start = (time.parse(start) else panic("that isn't a time")) - Clock.now()
+    has_begun = each(false, true)
+    wait(if has_begun { until_start + 1s } else { until_start - 1m })
+    request(ann, [day])
+    expect (today_for(xi), parking(xi, day))
+      == if has_begun { (day, "A1") } else { (day - 1, "B1") }
   })
 }
 
