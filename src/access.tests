@@ -5,8 +5,10 @@ import server/two_worlds
 import ./account { signed_in }
 import ./main { play }
 import ./people { invited }
+import ./scenes { borrower, holder, march, release, request }
 import ./spaces { Details }
 import ./office
+import ./updates
 
 // This fails if a user can see or change what's another's, or use what's only for managers. It
 // finds each export by itself.
@@ -32,6 +34,34 @@ test "only managers can tell what a member's email address is" with scenarios {
       () => admin.post_call(Server.people.invite("Ann", "amy@example.com", :coworker)),
     )
     for outsider in [bo, anonymous()] {
+      _ = outsider.post_call(Server.office.set_time_zone(Edit<Text?>.of(none, "UTC")))
+    }
+  })
+}
+
+// The board ends up the same either way, but Xi only gets an update by waiting for the space.
+test "nobody can tell that someone has an update, has read it or has turned email off"
+    with scenarios {
+  set_time_limit(5m)
+  two_worlds.run(play, worlds => {
+    (admin, ann, xi) = (signed_in("admin"), holder("ann", "A1"), borrower("xi"))
+    _ = worlds.secretly_either(
+      owner: xi,
+      outsiders: [ann, admin, anonymous()],
+      () => {
+        request(xi, [2])
+        release(ann, [2])
+        xi.send(Server.updates.mark_read(xi.send(Server.updates.list())[0].id))
+        xi.send(Server.account.set_wants_mail(false))
+        xi.post_call(Server.updates.list())
+      },
+      () => {
+        release(ann, [2])
+        request(xi, [2])
+        xi.post_call(Server.updates.list())
+      },
+    )
+    for outsider in [ann, admin, anonymous()] {
       _ = outsider.post_call(Server.office.set_time_zone(Edit<Text?>.of(none, "UTC")))
     }
   })
