@@ -16,6 +16,13 @@ fn sample_state() -> State {
   sample
 }
 
+// On March 3, Xi still has Ann's space, but Bo's is free and nobody is waiting.
+fn with_free_space() -> State {
+  var sample = sample_state()
+  for person in ["zoe", "yan", "bo"] { change(edit sample, 3, :release(person)) }
+  sample
+}
+
 // Returns the name of the rule that this edit breaks, or "". The user "manager" has that role.
 fn broken_rule(user_id: Str, make_edit: fn(edit State)) -> Text {
   broken_rule_from(sample_state(), user_id, make_edit)
@@ -25,6 +32,10 @@ fn broken_rule_from(before: State, user_id: Str, make_edit: fn(edit State)) -> T
   role: Role = if user_id == "manager" { :manager } else { :coworker }
   var after = copy before, tx = saved_state.fake_tx(user_id, march(2).start_of_day(), role.rank())
   make_edit(edit after)
+  rule_broken_by(before, after, edit tx)
+}
+
+fn rule_broken_by(before: State, after: State, edit tx: saved_state.Tx) -> Text {
   saved_state.run_rules(before, after, edit tx)
   if tx.broken_rule is some(rule) { "{rule.text()}" } else { "" }
 }
@@ -73,6 +84,25 @@ test "a borrower keeps a promised day unless they give it up" {
   other = each("ann", "manager", "")
   expect broken_rule(other, db => change(edit db, 3, :release("xi"))).contains("promised")
   expect broken_rule(other, db => db.days.put(march(3), day_after([]))).contains("promised")
+}
+
+test "a manager gives up someone's day only if their account is closed, and never today's" {
+  (is_closed, date, rule) = each(
+    (false, 3, "a borrower keeps a promised day unless they give it up"),
+    (true, 3, ""),
+    (true, 2, "nobody is moved once the day has begun"),
+  )
+  var tx = saved_state.fake_tx("manager", march(2).start_of_day(), Role.manager.rank())
+  id = copy members.add_account(edit tx, "xi@example.com", members.no_password(), database).id
+  if is_closed {
+    members.disable(edit tx, id, members.allowed_by_app(), database)
+  }
+
+  var before = sample_state()
+  before.days.put(march(date), day_after([:release("ann"), :request(id)]))
+  var after = copy before
+  change(edit after, date, :release(id))
+  expect rule_broken_by(before, after, edit tx) == rule
 }
 
 test "a holder who has a space keeps one unless they lend it" {
@@ -135,8 +165,7 @@ fn send_to(edit db: State, person: Str, space: Str) {
 }
 
 test "a borrower's space changes only if it's wanted back or closed" {
-  var before = sample_state()
-  for person in ["zoe", "yan", "bo"] { change(edit before, 3, :release(person)) }
+  before = with_free_space()
   expect broken_rule_from(before, "ann", db => change(edit db, 3, :request("ann"))) == ""
   closing = Change.set_status("A", :closed)
   expect broken_rule_from(before, "manager", db => change_every_day(edit db, closing)) == ""
@@ -154,7 +183,12 @@ test "nobody is newly sent to a closed space" {
 test "every day from today on has the same spaces and holders" {
   closing = Change.set_status("C", :closed)
   expect broken_rule("manager", db => db.usual_day.apply(closing, false)).contains("same spaces")
-  expect broken_rule("xi", db => change(edit db, 3, closing)).contains("same spaces")
+  on_one_day =
+    each(closing, Change.set_status("C", :unassigned), Change.set_status("D", :unassigned))
+  var before = sample_state()
+  before.spaces.insert("D", Space { label: "D" })
+  expect broken_rule_from(before, "xi", db => change(edit db, 3, on_one_day))
+    .contains("same spaces")
 }
 
 test "the line is served in order, with holders first" {
@@ -168,6 +202,19 @@ test "the line is served in order, with holders first" {
 
 fn put_in_line(edit db: State, person: Str, turn: Int, is_borrower: Bool = true) {
   db.days.put(march(3), with_need(db.day(march(3)), person, Need { turn, is_borrower }))
+}
+
+test "nobody else can take a waiting holder out of the line" {
+  var before = sample_state()
+  change(edit before, 3, :request("ann"))
+  expect broken_rule_from(before, "ann", db => change(edit db, 3, :release("ann"))) == ""
+  expect broken_rule_from(before, "yan", db => change(edit db, 3, :release("ann")))
+    .contains("in order")
+}
+
+test "nobody waits while a space is free" {
+  expect broken_rule_from(with_free_space(), "wu", db => put_in_line(edit db, "wu", 6))
+    .contains("in order")
 }
 
 // Yan's turn is 4, and Zoe's is 5.
@@ -197,11 +244,10 @@ fn update_for(person: Str) -> Private<Update> {
 }
 
 test "whoever is served or moved is told, and an older update doesn't count" {
-  var before = sample_state()
-  before.updates.insert(("xi", "1"), update_for("xi"))
-  expect needs_an_update(before, :release("bo"))
+  expect needs_an_update(sample_state(), :release("bo"))
 
-  for person in ["zoe", "yan", "bo"] { change(edit before, 3, :release(person)) }
+  var before = with_free_space()
+  before.updates.insert(("xi", "1"), update_for("xi"))
   expect needs_an_update(before, :request("ann"))
   expect not needs_an_update(before, :request(each("bo", "yan")))
 }
