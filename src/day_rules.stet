@@ -23,8 +23,9 @@ fn has_left(after: Day, person: Str, may_leave: fn(Str) -> Bool) -> Bool {
 // A new holder is expected on every day, without asking.
 pub fn asks_only_for(before: Day, after: Day, user: Str) -> Bool {
   after.needs.all((person, need) => {
+    if before.needs.get(person) == need { return true }
     is_new_holder = after.held.has(person) and not before.held.has(person)
-    before.needs.get(person) == need or person == user or is_new_holder
+    person == user or is_new_holder
   }) and after.held.all((holder, _) => before.held.has(holder) or after.needs.has(holder))
 }
 

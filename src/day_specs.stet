@@ -1,9 +1,9 @@
-// The terms that a day's claims are stated in. None of this runs.
+// The terms that a day's claims are stated in. Only `is_one_each` runs, to check a saved day.
 part of day
 
 spec fn is_one_each(spaces: Map<Text, Text>) -> Bool {
   every a, a_space in spaces {
-    every b, b_space in spaces { a == b or a_space != b_space }
+    every b, b_space in spaces { a_space != b_space or a == b }
   }
 }
 
