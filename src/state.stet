@@ -196,7 +196,8 @@ fn guard_updates(before: State, after: State, edit tx: saved_state.Tx) {
     update is none or update?.owner == person
   })
 
-  tx.guard_rule("an update is filed under its owner", is_theirs)
+  kept_owners = tx.keeps_rule("an update is filed under its owner", is_theirs)
+  proved require kept_owners
 }
 
 fn days_match_spaces(before: State, after: State, today: Date) -> Bool {
