@@ -10,18 +10,21 @@ Each has the answer that the app gives today.
 
 ## Rules that must always hold
 1. Once I've been promised a day, I have some space that day unless I give it up or my account is closed.
-2. Once a day has begun, I'm not moved.
-3. Holders waiting to come back are served before waiting borrowers, and each kind in the order they asked.
+2. Once a day has begun, I'm not moved. Before then, I'm moved only if my space is wanted back or closed, or into a space that I hold.
+3. Holders waiting to come back are served before waiting borrowers, and each kind in the order they asked. The position that I'm shown is my place in that order.
 4. No two people are sent to the same space, and nobody has two spaces on one day.
 5. Nobody waits while a space is free, and I keep my turn unless I leave the line, my account is closed, or I was waiting as the holder of a space that's no longer mine.
 6. A space has at most one holder, and a person holds at most one space.
 7. Nobody is newly sent to a closed space.
 8. A day that's over can't be changed, and a day that has begun doesn't become tomorrow again.
+9. If I'm a holder and have a space on a day, I keep one unless I lend it, stop being a holder or my account is closed.
+10. Nobody else books a day for me or brings me back, except that a new holder is expected on every day.
+11. If someone else's action serves or moves me, I get an update that says where to park.
 
 ### Who may see and do what
 - **A visitor** sees only the sign-in form. Nobody joins without an invitation.
 - **A coworker** sees who parks where and who is waiting, by name. They lend, book and give up only their own days, and read only their own updates.
-- **A facilities manager** also adds, assigns and closes spaces, sets the time zone, sees how the spaces were used, invites coworkers, closes their accounts, and sees email addresses. They can't break rules 1 to 8 either.
+- **A facilities manager** also adds, assigns and closes spaces, sets the time zone, sees how the spaces were used, invites coworkers, closes their accounts, and sees email addresses. They can't break rules 1 to 11 either.
 - **An admin** is a manager who also gives out roles.
 
 ## Other rules that a user would notice
@@ -31,9 +34,10 @@ Each has the answer that the app gives today.
 - A holder who comes back after the day has begun is sent to another free space, since their borrower can't be moved.
 - A space with no holder can be booked on any day. Those are handed out first, since nobody will want them back.
 - Someone who is assigned a space is treated as a holder who is coming back, on every day from today. So they wait on days when it's promised and nothing else is free.
+- Someone who is assigned a space is told so once, and is given dates only for the days when they can't park in it.
 - Someone whose space is taken away or closed keeps it for the rest of today, and keeps any day that they had booked as a borrower.
 - Assigning a space to someone who holds another makes the two spaces trade holders. Each keeps their days away.
 - Closing a space ends its assignment. Its borrowers move to a free space if there is one, and otherwise keep the closed one for that day.
 - Closing a holder's account, or withdrawing their invitation, leaves their space with no holder.
-- Whenever someone else's action changes where you park, you get an update, and an email unless you've turned that off. Updates are kept for 30 days. An email that the relay refuses is tried again for some days.
+- Each update comes with an email, unless you've turned that off. Updates are kept for 30 days. An email that the relay refuses is tried again for some days.
 - If a new time zone would turn the date back while there are plans, the board stays on its date until the new zone catches up.
