@@ -122,3 +122,21 @@ test "clearing the holder opens a space to all" with test_tabs {
       and parking(ann, 2) == "none"
   })
 }
+
+fn assign_first_space(holder_id: Str) {
+  space = first_space()
+  change = Edit.of(space.details, Details { ..space.details, holder: holder_id })
+  _ = signed_in("admin").send(Server.spaces.update(space.id, change))
+}
+
+test "a space that's assigned by mistake to someone in line can be given back" {
+  play(() => {
+    (ann, (xi, xi_id), yan) = (holder("ann", "A1"), invited("xi"), borrower("yan"))
+    ann_id = first_space().details.holder else panic("Ann holds it")
+    request(yan, [2])
+    request(xi, [2])
+    assign_first_space(xi_id)
+    assign_first_space(ann_id)
+    expect [ann, yan].map(it => parking(it, 2)) == ["A1", "waiting 1"]
+  })
+}
