@@ -141,6 +141,12 @@ pub fn Day.apply(edit self, change: Change, has_begun: Bool) {
   claim @served_in_order(old @parked)
   claim @is_settled()
 
+  // A promise can't be taken back, so nobody gets one while a holder, or a borrower who asked
+  // earlier, is left waiting.
+  claim every person, _ in @parked {
+    if @is_promised(person) and not (old self).is_promised(person) { @passes_nobody(person) }
+  }
+
   // Until the day begins, a holder who has been served has their own space back.
   claim has_begun or every holder, _ in @held { @has_space_back(holder) }
 

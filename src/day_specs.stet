@@ -36,6 +36,14 @@ spec fn Day.served_in_order(self, were_parked: Map<Text, Text>) -> Bool {
   }
 }
 
+// All who are waiting are borrowers who asked later.
+spec fn Day.passes_nobody(self, person: Str) -> Bool {
+  every other, theirs in @needs {
+    @parked.has(other)
+      or (not @held.has(other) and @needs.get(person) is some(need) and need.turn < theirs.turn)
+  }
+}
+
 // The same people have spaces as before. None of them has been moved to a closed one, without
 // cause, or out of their own.
 spec fn Day.only_moved(self, before: Day) -> Bool {
