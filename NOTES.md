@@ -35,7 +35,7 @@ Each has the answer that the app gives today.
 - A space with no holder can be booked on any day. Those are handed out first, since nobody will want them back.
 - Someone who is assigned a space is treated as a holder who is coming back, on every day from today. So they wait on days when it's promised and nothing else is free.
 - Someone who is assigned a space is told so once, and is given dates only for the days when they can't park in it.
-- Someone whose space is taken away or closed keeps it for the rest of today, and keeps any day that they had booked as a borrower.
+- Someone whose space is taken away or closed keeps it for the rest of today, and keeps any day that they were promised before they held it. If they're still in a line that they joined as a borrower, they keep that turn. They lose the days that they got as its holder.
 - Assigning a space to someone who holds another makes the two spaces trade holders. Each keeps their days away.
 - Closing a space ends its assignment. Its borrowers move to a free space if there is one, and otherwise keep the closed one for that day.
 - Closing a holder's account, or withdrawing their invitation, leaves their space with no holder.

@@ -6,7 +6,8 @@ part day_specs
 import server/store
 
 // Someone's need for a space. Whoever asked earlier has the lower `turn`. `is_borrower` says that
-// they held no space when they asked, and stays true if they're assigned one later.
+// they held no space when they asked, nor when they were served. It stays true if they're assigned
+// one after that.
 pub data Need { turn: Int, is_borrower: Bool }
 
 pub type Status = held(Text) | unassigned | closed
@@ -157,17 +158,17 @@ pub fn Day.apply(edit self, change: Change, has_begun: Bool) {
   // theirs.
   claim every person, need in old @needs {
     if change != :release(person) and (need.is_borrower or @held.has(person)) {
-      @needs.get(person) == need
+      @has_same_turn(old self, person)
     }
   }
 
   claim every person, need in @needs {
-    (old @needs).get(person) == need or every _, earlier in old @needs { earlier.turn < need.turn }
+    @has_same_turn(old self, person) or every _, earlier in old @needs { earlier.turn < need.turn }
   }
 
   // Nobody is booked or brought back unless they ask, or have just become a holder.
   claim every person, need in @needs {
-    (old @needs).get(person) == need
+    @has_same_turn(old self, person)
       or change == :request(person)
       or (@held.has(person) and not (old @held).has(person) and not need.is_borrower)
   }

@@ -80,6 +80,12 @@ test "a borrower who is assigned a space by mistake still has their day when it'
   expect day.is_promised("xi")
 }
 
+test "one who was in line for a day, and still is, has their turn as a borrower back" {
+  waiting: List<Change> = [:release("ann"), :request("zoe"), :request("yan"), :request("xi")]
+  day = day_after(waiting + [:set_status("A", :held("xi")), :set_status("A", :unassigned)])
+  expect day.line() == ["yan", "xi"]
+}
+
 test "holders who trade spaces keep their days away" {
   day = day_after([
     :release("ann"), :request("xi"), :request("yan"), :set_status("B", :held("ann")),

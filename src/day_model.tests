@@ -17,7 +17,7 @@ type Model {
     Bay { is_open: false },
   ],
   asked: List<Text> = ["ann", "bo", "cy"],  // everyone who needs a space, earliest first
-  borrowers: List<Text> = [],               // those of them who held none when they asked
+  borrowers: List<Text> = [],               // those who neither asked nor were served as holders
 }
 
 fn bay_number(label: Str) -> Int {
@@ -88,7 +88,13 @@ fn Model.apply(edit self, change: Change, has_begun: Bool, tried: [Int], drivers
     :set_status(label, status) => @set_status(bay_number(label), status, has_begun)
   }
 
-  for person in @line() { @find_space(person, tried) }
+  for person in @line() {
+    @find_space(person, tried)
+    if @own_bay(person) is not none and @used_bay(person) is not none {
+      @borrowers.retain(other => other != person)
+    }
+  }
+
   if has_begun { return }
   for person in drivers {
     if @used_bay(person) is some(at) and not @bays[at].is_open { @find_space(person, tried) }

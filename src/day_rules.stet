@@ -22,8 +22,8 @@ fn has_left(after: Day, person: Str, may_leave: fn(Str) -> Bool) -> Bool {
 
 // A new holder is expected on every day, without asking.
 pub fn asks_only_for(before: Day, after: Day, user: Str) -> Bool {
-  after.needs.all((person, need) => {
-    if before.needs.get(person) == need { return true }
+  after.needs.all((person, _) => {
+    if has_same_turn(before, after, person) { return true }
     is_new_holder = after.held.has(person) and not before.held.has(person)
     person == user or is_new_holder
   }) and after.held.all((holder, _) => before.held.has(holder) or after.needs.has(holder))
@@ -66,14 +66,22 @@ pub fn respects_line(before: Day, after: Day, may_leave: fn(Str) -> Bool) -> Boo
 fn keeps_turns(before: Day, after: Day, may_leave: fn(Str) -> Bool) -> Bool {
   before.needs.all((person, need) => {
     is_former_holder = not need.is_borrower and not after.held.has(person)
-    is_former_holder or after.needs.get(person) == need or may_leave(person)
+    is_former_holder or has_same_turn(before, after, person) or may_leave(person)
   })
+}
+
+// A borrower's turn becomes a holder's if they're served as one.
+fn has_same_turn(before: Day, after: Day, person: Str) -> Bool {
+  (some(was), some(need)) = (before.needs.get(person), after.needs.get(person)) else return false
+  if need == was { return true }
+  is_served = after.parked.has(person) and not before.parked.has(person)
+  is_served and after.held.has(person) and need.turn == was.turn and not need.is_borrower
 }
 
 // A new turn is later than all the old ones, and is a borrower's unless its owner holds a space.
 fn joins_at_the_back(before: Day, after: Day) -> Bool {
   after.needs.all((person, need) => {
-    if before.needs.get(person) == need { return true }
+    if has_same_turn(before, after, person) { return true }
     need.is_borrower != after.held.has(person)
       and before.needs.all((_, earlier) => earlier.turn < need.turn)
   })

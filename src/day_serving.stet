@@ -15,7 +15,11 @@ fn Day.best_free_space(self, person: Str) -> Text? {
 }
 
 fn Day.serve_line(edit self) {
-  claim @only_parking_differs(old self)
+  claim identical(@open, old @open) and identical(@held, old @held)
+  claim every person: Text {
+    if @needs.has(person) or (old @needs).has(person) { @has_same_turn(old self, person) }
+  }
+
   claim every person, space in old @parked { @parked.get(person) == space }
   claim @served_in_order(old @parked) and @sends_to_open_spaces(old @parked)
   claim @is_settled()
@@ -24,6 +28,9 @@ fn Day.serve_line(edit self) {
     next = @line().first() else return
     space = @best_free_space(next) else return
     @parked[next] = space
+
+    // A holder goes first, so they mustn't keep the day as a borrower if they lose their space.
+    if @held.has(next) and edit @needs.get(next) is some(need) { need.is_borrower = false }
   }
 }
 

@@ -36,6 +36,13 @@ spec fn Day.served_in_order(self, were_parked: Map<Text, Text>) -> Bool {
   }
 }
 
+// Their need is unchanged, except that it's no longer a borrower's once it's served as a holder's.
+spec fn Day.has_same_turn(self, before: Day, person: Str) -> Bool {
+  (some(was), some(need)) = (before.needs.get(person), @needs.get(person)) else return false
+  is_served_as_holder = @held.has(person) and @parked.has(person) and not before.parked.has(person)
+  need.turn == was.turn and need.is_borrower == (was.is_borrower and not is_served_as_holder)
+}
+
 // All who are waiting are borrowers who asked later.
 spec fn Day.passes_nobody(self, person: Str) -> Bool {
   every other, theirs in @needs {

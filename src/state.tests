@@ -231,6 +231,17 @@ test "whoever asks is a borrower if they hold no space, and not otherwise" {
     .contains("in order")
 }
 
+test "a new holder's promised day can't be turned into one that they could lose" {
+  var before = sample_state()
+  change_every_day(edit before, :set_status("A", :held("xi")))
+  expect broken_rule_from(before, "manager", db => put_in_line(edit db, "xi", 3)) == ""
+  expect broken_rule_from(
+    before,
+    "manager",
+    db => put_in_line(edit db, "xi", 3, is_borrower: false),
+  ).contains("in order")
+}
+
 // `run_rules` would record the updates first, so this calls their rules alone.
 fn needs_an_update(before: State, made: Change) -> Bool {
   var after = copy before, tx = saved_state.fake_tx("", march(2).start_of_day())
