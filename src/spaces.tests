@@ -140,3 +140,16 @@ test "a space that's assigned by mistake to someone in line can be given back" {
     expect [ann, yan].map(it => parking(it, 2)) == ["A1", "waiting 1"]
   })
 }
+
+test "a closed space's borrower who is given a space gets it ahead of waiting borrowers" {
+  play(() => {
+    (ann, (xi, xi_id), yan) = (holder("ann", "A1"), invited("xi"), borrower("yan"))
+    release(ann, [2])
+    request(xi, [2])
+    request(yan, [2])
+    admin = signed_in("admin")
+    admin.send(Server.spaces.close(Seen.of(first_space())))
+    _ = admin.send(Server.spaces.add(Details { label: "B1", holder: xi_id }))
+    expect [xi, yan].map(it => parking(it, 2)) == ["B1", "waiting 1"]
+  })
+}
