@@ -151,6 +151,11 @@ pub fn Day.apply(edit self, change: Change, has_begun: Bool) {
   // Until the day begins, a holder who has been served has their own space back.
   claim has_begun or every holder, _ in @held { @has_space_back(holder) }
 
+  // Until then, too, no borrower is served while a holder who is coming in is without their space.
+  claim has_begun or every served, _ in @parked {
+    (old @parked).has(served) or @held.has(served) or @holders_are_home()
+  }
+
   // Nobody is newly sent to a closed space.
   claim @sends_to_open_spaces(old @parked)
 

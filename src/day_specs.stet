@@ -93,6 +93,10 @@ spec fn Day.has_space_back(self, holder: Str) -> Bool {
   }
 }
 
+spec fn Day.holders_are_home(self) -> Bool {
+  every holder, own in @held { not @needs.has(holder) or @parked.get(holder) == own }
+}
+
 // Whoever held the space now has what its new holder held before, which may be nothing.
 spec fn Day.changes_one_space(self, before: Day, space: Str, status: Status) -> Bool {
   traded = if status is :held(holder) { before.held.get(holder) } else { none }
