@@ -37,7 +37,7 @@ Each has the answer that the app gives today.
 - Someone who is assigned a space is told so once, and is given dates only for the days when they can't park in it.
 - Someone whose space is taken away or closed keeps it for the rest of today, and keeps any day that they were promised before they held it. If they're still in a line that they joined as a borrower, they keep that turn. They lose the days that they got as its holder.
 - Assigning a space to someone who holds another makes the two spaces trade holders. Each keeps their days away.
-- Closing a space ends its assignment. Its borrowers move to a free space if there is one, and otherwise keep the closed one for that day.
+- Closing a space ends its assignment. Its borrowers move to a free space if there is one, and otherwise keep the closed one for that day. A space that comes free goes to the line first, except that one of them who has become a holder goes before waiting borrowers.
 - Closing a holder's account, or withdrawing their invitation, leaves their space with no holder.
 - Each update comes with an email, unless you've turned that off. Updates are kept for 30 days. An email that the relay refuses is tried again for some days.
 - If a new time zone would turn the date back while there are plans, the board stays on its date until the new zone catches up.

@@ -204,7 +204,7 @@ pub fn Day.apply(edit self, change: Change, has_begun: Bool) {
     :set_status(space, status) => @set_status(space, status, has_begun)
   }
 
-  @serve_line()
+  @hand_out_spaces(has_begun)
   if not has_begun { @move_drivers() }
 }
 

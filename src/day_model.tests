@@ -88,18 +88,19 @@ fn Model.apply(edit self, change: Change, has_begun: Bool, tried: [Int], drivers
     :set_status(label, status) => @set_status(bay_number(label), status, has_begun)
   }
 
-  for person in @line() {
+  waiting = @line()
+  in_closed_bays = drivers.filter(person => {
+    not has_begun and @used_bay(person) is some(at) and not @bays[at].is_open
+  })
+
+  for person in (waiting + in_closed_bays).sorted_by(it => @own_bay(it) is none) {
     @find_space(person, tried)
-    if @own_bay(person) is not none and @used_bay(person) is not none {
+    if waiting.has(person) and @own_bay(person) is not none and @used_bay(person) is not none {
       @borrowers.retain(other => other != person)
     }
   }
 
   if has_begun { return }
-  for person in drivers {
-    if @used_bay(person) is some(at) and not @bays[at].is_open { @find_space(person, tried) }
-  }
-
   for person in copy @asked { @return_space(person) }
 }
 
@@ -154,7 +155,8 @@ test "it still does while spaces are assigned, traded, closed and reopened" (
     has_begun = i >= in_advance.size
     for change in step.changes() {
       day.apply(change, has_begun)
-      model.apply(change, has_begun, day.open.map(label => bay_number(label)), day.parked.keys())
+      drivers = day.held.keys() + day.parked.keys().filter(person => not day.held.has(person))
+      model.apply(change, has_begun, day.open.map(label => bay_number(label)), drivers)
       expect_agreement(day, model)
     }
   }

@@ -51,6 +51,28 @@ spec fn Day.passes_nobody(self, person: Str) -> Bool {
   }
 }
 
+// The spaces, their holders and everyone's turns are as before, and nobody has been sent to a
+// closed space.
+spec fn Day.only_served(self, before: Day) -> Bool {
+  identical(@open, before.open)
+    and identical(@held, before.held)
+    and @sends_to_open_spaces(before.parked)
+    and every person: Text {
+      if @needs.has(person) or before.needs.has(person) { @has_same_turn(before, person) }
+    }
+}
+
+// They're parked in a closed space, though an open one is free.
+spec fn Day.could_leave(self, person: Str) -> Bool {
+  @parked.get(person) is some(used)
+    and not @open.has(used)
+    and any space in @open { @is_free(space) }
+}
+
+spec fn Day.holders_are_in_open_spaces(self) -> Bool {
+  every person, space in @parked { not @held.has(person) or @open.has(space) }
+}
+
 // The same people have spaces as before. None of them has been moved to a closed one, without
 // cause, or out of their own.
 spec fn Day.only_moved(self, before: Day) -> Bool {
