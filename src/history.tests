@@ -4,6 +4,7 @@ import server/scenarios { wait }
 import ./account { signed_in }
 import ./day { day_after }
 import ./main { play }
+import ./people { invited }
 import ./scenes { borrower, holder, march, release, request }
 import ./spaces { Details }
 import ./updates
@@ -19,6 +20,18 @@ test "usage counts only the days that are over" with scenarios, test_tabs {
     request(zoe, [3])
     wait(72h)
     expect admin.open_tab("/spaces").texts(css(".stats dd")) == ["3", "2", "1"]
+  })
+}
+
+test "a day in your own space isn't borrowed, even if you booked it before you held one"
+    with scenarios {
+  play(() => {
+    (admin, (xi, xi_id)) = (signed_in("admin"), invited("xi"))
+    release(holder("ann", "A1"), [2, 3])
+    request(xi, [2, 3])
+    _ = admin.send(Server.spaces.add(Details { label: "B1", holder: xi_id }))
+    wait(72h)
+    expect admin.send(Server.history.usage()) == Usage { borrowed: 0, lent_unused: 2 }
   })
 }
 
