@@ -2,8 +2,8 @@
 // who has asked.
 import ./day { Change, Day, Status, day_after }
 
-type Person = ann | bo | cy | xi | yan | zoe
-type Space = a | b | c | d
+pub type Person = ann | bo | cy | xi | yan | zoe
+pub type Space = a | b | c | d
 
 fn Space.label(self) -> Text { @name.upper_ascii() }
 
@@ -115,7 +115,7 @@ fn expect_agreement(day: Day, model: Model) {
   expect day.line() == model.line()
 }
 
-type Plan = request(Person) | release(Person)
+pub type Plan = request(Person) | release(Person)
 
 fn Plan.change(self) -> Change {
   match self {
@@ -135,9 +135,9 @@ test "a day agrees with the model" (in_advance: List<Plan>, on_the_day: List<Pla
 }
 
 // Assigning a space to someone who holds another is a trade, and opening a closed one reopens it.
-type Step = plans(Plan, Plan, Plan) | assign(Space, Person) | open_to_all(Space) | close(Space)
+pub type Step = plans(Plan, Plan, Plan) | assign(Space, Person) | open_to_all(Space) | close(Space)
 
-fn Step.changes(self) -> List<Change> {
+pub fn Step.changes(self) -> List<Change> {
   match self {
     :plans(first, second, third) => [first.change(), second.change(), third.change()]
     :assign(space, person) => [:set_status(space.label(), :held(person.name))]

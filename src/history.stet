@@ -1,4 +1,5 @@
 // The last 30 days: how the spaces were used, and forgetting whatever is older.
+import time { Date }
 import server/backend { Now, Staff, Tx }
 import ./calendar { days_after }
 import ./state { State }
@@ -9,7 +10,10 @@ const days_kept = 30
 pub data Usage { borrowed: Int = 0, turned_away: Int = 0, lent_unused: Int = 0 }
 
 export query usage(_: Staff, db: State, now: Now) -> Usage {
-  today = db.calendar.today(now)
+  usage_before(db, db.calendar.today(now))
+}
+
+fn usage_before(db: State, today: Date) -> Usage {
   var total = Usage {}
   for row in db.days.all().from(days_after(today, -days_kept)).before(today) {
     day = row.value()

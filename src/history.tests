@@ -3,10 +3,13 @@ import server/saved_state
 import server/scenarios { wait }
 import ./account { signed_in }
 import ./day { day_after }
+import ./day_model { Person, Step }
 import ./main { play }
 import ./people { invited }
+import ./plans
 import ./scenes { borrower, holder, march, release, request }
 import ./spaces { Details }
+import ./state { Space }
 import ./updates
 
 test "usage counts only the days that are over" with scenarios, test_tabs {
@@ -33,6 +36,23 @@ test "a day in your own space isn't borrowed, even if you booked it before you h
     wait(72h)
     expect admin.send(Server.history.usage()) == Usage { borrowed: 0, lent_unused: 2 }
   })
+}
+
+test "the figures add up what each person's calendar said" (
+  in_advance: List<Step>,
+  on_the_day: List<Step>,
+) {
+  var db = State {}, day = day_after(in_advance.flat_map(step => step.changes()))
+  for change in on_the_day.flat_map(step => step.changes()) { day.apply(change, has_begun: true) }
+  for label in ["A", "B", "C", "D"] { db.spaces.insert(label, Space { label }) }
+  db.days.insert(march(1), day)
+
+  shown = Person.all.flat_map(person => plans.my_days(db, person.name, [march(1)]))
+  expect usage_before(db, march(2)) == Usage {
+    borrowed: shown.count(it => it.standing is :borrowed(_, _)),
+    turned_away: shown.count(it => it.standing is :waiting(_)),
+    lent_unused: shown.count(it => it.standing is :away(none)),
+  }
 }
 
 test "a day is forgotten after 30 days" {
