@@ -40,4 +40,5 @@ Each has the answer that the app gives today.
 - Closing a space ends its assignment. Its borrowers move to a free space if there is one, and otherwise keep the closed one for that day. A space that comes free goes to the line first, except that one of them who has become a holder goes before waiting borrowers.
 - Closing a holder's account, or withdrawing their invitation, leaves their space with no holder.
 - Each update comes with an email, unless you've turned that off. Updates are kept for 30 days. An email that the relay refuses is tried again for some days.
+- "Days borrowed" counts whoever the board showed as borrowing, which is anyone in a space that they didn't hold.
 - If a new time zone would turn the date back while there are plans, the board stays on its date until the new zone catches up.

@@ -17,9 +17,11 @@ fn usage_before(db: State, today: Date) -> Usage {
   var total = Usage {}
   for row in db.days.all().from(days_after(today, -days_kept)).before(today) {
     day = row.value()
-    total.borrowed += day.parked.count((person, _) => day.is_promised(person))
+    total.borrowed += day.parked.count((person, space) => day.held.get(person) != space)
     total.turned_away += day.line().size
-    total.lent_unused += day.free_spaces().count(space => day.holder_of(space) is not none)
+    total.lent_unused += day.free_spaces().count(space => {
+      day.holder_of(space) is some(holder) and not day.needs.has(holder)
+    })
   }
 
   total
