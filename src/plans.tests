@@ -209,6 +209,21 @@ test "someone joins the line, and is asked before they lose their turn" with tes
   })
 }
 
+test "someone whose turn comes while they're asked about leaving the line keeps the space"
+    with test_tabs {
+  play(() => {
+    (ann, xi, yan) = (holder("ann", "A1"), borrower("xi"), borrower("yan"))
+    scenes.request(xi, [2])
+    scenes.request(yan, [2])
+    tab = xi.open_tab("/")
+    tab.click("Leave the line on Tue, Mar 2")
+    scenes.release(ann, [2])
+    wait(5s)
+    tab.click("Leave the line")
+    expect parking(xi, 2) == "A1"
+  })
+}
+
 test "in the middle of a week, each day is still in its weekday's column" with test_tabs {
   play(() => {
     wait(48h)
