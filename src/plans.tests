@@ -224,6 +224,30 @@ test "someone whose turn comes while they're asked about leaving the line keeps 
   })
 }
 
+test "leaving the line ends a wait and never takes a space, whatever happened just before"
+    with test_tabs {
+  play(() => {
+    (ann, bo, xi, yan) = (holder("ann", "A1"), holder("bo", "B1"), borrower("xi"), borrower("yan"))
+    (day, is_holder) = (each(1, 2), each(false, true))
+    scenes.release(ann, [day])
+    scenes.request(xi, [day])
+    waiter = if is_holder { ann } else { yan }
+    scenes.request(waiter, [day])
+    tab = waiter.open_tab("/")
+    tab.set_network(:late_request(2s))
+    tab.click(css(".day.is-waiting button"))
+
+    meanwhile = each("lent", "given up", "nothing")
+    if meanwhile == "lent" { scenes.release(bo, [day]) }
+    if meanwhile == "given up" { scenes.release(xi, [day]) }
+    before = parking(waiter, day)
+    expect (before == "waiting 1") == (meanwhile == "nothing")
+    wait(10s)
+    after_leaving: Text = if is_holder { "away" } else { "none" }
+    expect parking(waiter, day) == if meanwhile == "nothing" { after_leaving } else { before }
+  })
+}
+
 test "in the middle of a week, each day is still in its weekday's column" with test_tabs {
   play(() => {
     wait(48h)
