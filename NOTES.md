@@ -31,6 +31,7 @@ Each has the answer that the app gives today.
 - Plans can be made for today and the next 90 days. A day is forgotten after 30 days.
 - A holder is expected in their space on every day that they haven't lent it, weekends too.
 - A holder can't borrow a second space. Someone who asks when nothing is free joins the line, and is given the next space without being asked again.
+- If someone's turn comes just as they press "Leave the line", they keep the space and are told so. Giving up several days at once gives up spaces and turns alike.
 - A holder who comes back after the day has begun is sent to another free space, since their borrower can't be moved.
 - A space with no holder can be booked on any day. Those are handed out first, since nobody will want them back.
 - Someone who is assigned a space is treated as a holder who is coming back, on every day from today. So they wait on days when it's promised and nothing else is free.

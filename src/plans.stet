@@ -33,6 +33,17 @@ export mutation release(edit db: State, edit tx: Tx, dates: Dates) -> List<MyDay
   my_days(db, tx.user_id, dates)
 }
 
+// The user's turn may have come since they decided to stop waiting. They haven't agreed to give up
+// a space, so then this is refused.
+export mutation leave_line(edit db: State, edit tx: Tx, date: Date) -> MyDay {
+  if db.day(date).parked.has(tx.user_id) {
+    fail calls.invalid("Your turn has just come, so you now have a space that day.")
+  }
+
+  change_days(edit db, [date], :release(tx.user_id), tx.now)
+  my_day(db, tx.user_id, date)
+}
+
 fn change_days(edit db: State, dates: [Date], change: Change, now: Moment) {
   today = db.calendar.today(now)
   for date in dates {

@@ -221,6 +221,7 @@ test "someone whose turn comes while they're asked about leaving the line keeps 
     wait(5s)
     tab.click("Leave the line")
     expect parking(xi, 2) == "A1"
+    expect tab.screen().contains("Your turn has just come, so you now have a space that day.")
   })
 }
 

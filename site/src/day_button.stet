@@ -5,13 +5,13 @@ import widgets/toasts
 import ../../src/plans { MyDay }
 import ./wording { short_date }
 
-table Move   | label: Str       | needs_space: Bool {
-  lend       | "Lend it"        | false
-  take_back  | "Come back"      | true
-  book       | "Book"           | true
-  cancel     | "Give it up"     | false
-  join_line  | "Join the line"  | true
-  leave_line | "Leave the line" | false
+table Move   | label: Str {
+  lend       | "Lend it"
+  take_back  | "Come back"
+  book       | "Book"
+  cancel     | "Give it up"
+  join_line  | "Join the line"
+  leave_line | "Leave the line"
 }
 
 fn move_for(day: MyDay) -> Move {
@@ -52,7 +52,11 @@ fn make_move(take day: MyDay) {
     if not await dialog.confirm(question, detail: warning, accept: move.label) { return }
   }
 
-  await save_days([day.date], move.needs_space)
+  match move {
+    :take_back | :book | :join_line => await save_days([day.date], needs_space: true)
+    :lend | :cancel => await save_days([day.date], needs_space: false)
+    :leave_line => show_outcome([await Server.plans.leave_line(day.date)])
+  }
 }
 
 pub fn save_days(take dates: List<Date>, needs_space: Bool) {
@@ -62,6 +66,10 @@ pub fn save_days(take dates: List<Date>, needs_space: Bool) {
     await Server.plans.release(dates)
   }
 
+  show_outcome(days)
+}
+
+fn show_outcome(days: [MyDay]) {
   is_waiting = days.any(day => day.standing is :waiting(_))
   toasts.show(wording.outcome(days), kind: if is_waiting { :info } else { :success })
 }
