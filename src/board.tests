@@ -1,10 +1,10 @@
 import calls { Seen }
 import test_tabs { css }
-import server/scenarios { anonymous }
+import server/scenarios { anonymous, wait }
 import ./account { signed_in }
 import ./main { play }
 import ./scenes { borrower, holder, march, release, request }
-import ./spaces
+import ./spaces { Details }
 
 with scenarios
 
@@ -52,5 +52,16 @@ test "a closed space is on the board only while someone parks in it" {
     admin.send(Server.spaces.close(Seen.of(admin.send(Server.spaces.list())[0].space)))
     expect ann.send(Server.board.on_day(march(2))).bays.map(bay => bay.driver else "") == ["xi"]
     expect ann.send(Server.board.on_day(march(3))).bays.is_empty()
+  })
+}
+
+test "a space's directions can be read with only a keyboard" with test_tabs {
+  play(() => {
+    admin = signed_in("admin")
+    _ = admin.send(Server.spaces.add(Details { label: "A1", directions: "By the gate" }))
+    tab = admin.open_tab("/board")
+    tab.press_in("Find a person or a space", "tab")
+    wait(1s)
+    expect tab.is_visible("By the gate")
   })
 }
