@@ -65,3 +65,14 @@ test "a space's directions can be read with only a keyboard" with test_tabs {
     expect tab.is_visible("By the gate")
   })
 }
+
+// The markup check doesn't look for this.
+test "on every screen, the keyboard can reach whatever has a tooltip" with test_tabs {
+  play(() => {
+    admin = signed_in("admin")
+    _ = admin.send(Server.spaces.add(Details { label: "A1", directions: "By the gate" }))
+    request(admin, [1, 3])
+    tab = admin.open_tab(each("/", "/board", "/updates", "/spaces", "/people", "/account"))
+    expect tab.count(css("[data-tip]:not(button, a[href], [tabindex='0'])")) == 0
+  })
+}
