@@ -89,6 +89,7 @@ view BayTile(bay: Bay) {
     class="bay {bay.use.name}"
     class.mine={bay.is_mine}
     data-tip={if not bay.directions.is_blank() { bay.directions }}
+    tabindex={if not bay.directions.is_blank() { 0 }}
   >
     <b>{bay.label}</b>
     <Icon name={if bay.use is :free { icons.circle_parking } else { icons.car_front }}/>
