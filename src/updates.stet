@@ -30,7 +30,7 @@ export query list(user: User, db: State) -> List<ShownUpdate> {
   last_read = copy access.own_profile(db, user).last_read_update
   var shown = List<ShownUpdate>()
   for ((_, id), stored) in db.updates.all().under(user.id).reversed().to_list() {
-    update = access.own(user, stored) else continue
+    update = access.own(user, stored) else panic("an update is filed under its owner")
     shown.push(ShownUpdate { id, at: update.at, events: update.events, is_new: id > last_read })
   }
 
