@@ -3,9 +3,14 @@
 ## Open questions
 Each has the answer that the app gives today.
 
-- **Does a promise outlast the borrower's job?** No. Closing someone's account gives up their days from tomorrow on, since they can no longer do that themselves. It's the only way to lose a day without asking to.
+- **Does a promise outlast the borrower's job?** No. Closing someone's account gives up their days from tomorrow on, since they can no longer do that themselves. It's the only way to lose a promised day without asking to, and the brief has no such exception. If the account is reopened, the days don't come back, and nothing tells its owner. The alternative is to keep them, which leaves a leaver's spaces empty for up to 90 days.
 - **Ann and then Bo are waiting to come back, and Bo's borrower cancels. Who is served?** Ann, because she asked first. Her borrower moves into Bo's space, and Bo goes on waiting.
-- **When does a day begin?** At midnight, in the time zone that the manager has chosen for the office.
+- **Xi joins the line as a borrower, Ann asks to come back, and then Xi is assigned a space. Who is served?** Xi, who asked first, though Ann was shown as next. The alternative is to count Xi's turn from the assignment.
+- **Can a manager undo taking a space from its holder?** Not always. If it's left open with no holder even for a moment, as it is when it's reopened, it's promised to whoever is in line, and the holder waits on those days. The alternative is a delay before it's handed out.
+- **Should a closed space be emptied before the line is served?** It isn't, unless its driver is a holder. So more people park, but a borrower may stay in the closed space while a later one gets an open one.
+- **Should a space's drivers be told when its label changes?** They aren't, since it's the same space. The screens show the new label, and earlier updates and emails have the old one.
+- **When does a day begin?** At midnight, in the time zone that the manager has chosen for the office. If they pick one by mistake where it's already tomorrow, today is over for good.
+- **What if the machine's clock is set back past midnight?** The board follows it, so rules 2 and 8 can be broken: a borrower can be moved on a day that had begun. The alternative is to remember the latest date, but then a clock that once ran fast would hold the board in the future.
 - **Should one person be able to book every day?** They can. It's first come, first served, with no quota.
 
 ## Rules that must always hold
@@ -20,11 +25,12 @@ Each has the answer that the app gives today.
 9. If I'm a holder and have a space on a day, I keep one unless I lend it, stop being a holder or my account is closed.
 10. Nobody else books a day for me or brings me back, except that a new holder is expected on every day.
 11. If someone else's action serves or moves me, I get an update that says where to park.
+12. Nobody is promised a day while a holder, or a borrower who asked earlier, is waiting for it. Until it begins, no borrower is served while a holder who is coming in is without their own space.
 
 ### Who may see and do what
 - **A visitor** sees only the sign-in form. Nobody joins without an invitation.
 - **A coworker** sees who parks where and who is waiting, by name. They lend, book and give up only their own days, and read only their own updates.
-- **A facilities manager** also adds, assigns and closes spaces, sets the time zone, sees how the spaces were used, invites coworkers, closes their accounts, and sees email addresses. They can't break rules 1 to 11 either.
+- **A facilities manager** also adds, assigns and closes spaces, sets the time zone, sees how the spaces were used, invites coworkers, closes their accounts, and sees email addresses. They can't break rules 1 to 12 either.
 - **An admin** is a manager who also gives out roles.
 
 ## Other rules that a user would notice
@@ -38,7 +44,7 @@ Each has the answer that the app gives today.
 - Someone who is assigned a space is told so once, and is given dates only for the days when they can't park in it.
 - Someone whose space is taken away or closed keeps it for the rest of today, and keeps any day that they were promised before they held it. If they're still in a line that they joined as a borrower, they keep that turn. They lose the days that they got as its holder.
 - Assigning a space to someone who holds another makes the two spaces trade holders. Each keeps their days away.
-- Closing a space ends its assignment. Its borrowers move to a free space if there is one, and otherwise keep the closed one for that day. A space that comes free goes to the line first, except that one of them who has become a holder goes before waiting borrowers.
+- Closing a space ends its assignment. Its borrowers move to a free space if there is one, and otherwise keep the closed one for that day. One who has become a holder gets a free space after waiting holders, and before waiting borrowers.
 - Closing a holder's account, or withdrawing their invitation, leaves their space with no holder.
 - Each update comes with an email, unless you've turned that off. Updates are kept for 30 days. An email that the relay refuses is tried again for some days.
 - "Days borrowed" counts whoever the board showed as borrowing, which is anyone in a space that they didn't hold.
