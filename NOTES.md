@@ -3,14 +3,8 @@
 ## Open questions
 Each has the answer that the app gives today.
 
-- **Does a promise outlast the borrower's job?** No. Closing someone's account gives up their days from tomorrow on, since they can no longer do that themselves. It's the only way to lose a promised day without asking to, and the brief has no such exception. If the account is reopened, the days don't come back, and nothing tells its owner. The alternative is to keep them, which leaves a leaver's spaces empty for up to 90 days.
-- **Ann and then Bo are waiting to come back, and Bo's borrower cancels. Who is served?** Ann, because she asked first. Her borrower moves into Bo's space, and Bo goes on waiting.
-- **Xi joins the line as a borrower, Ann asks to come back, and then Xi is assigned a space. Who is served?** Xi, who asked first, though Ann was shown as next. The alternative is to count Xi's turn from the assignment.
 - **Can a manager undo taking a space from its holder?** Not always. If it's left open with no holder even for a moment, as it is when it's reopened, it's promised to whoever is in line, and the holder waits on those days. The alternative is a delay before it's handed out.
 - **Should a closed space be emptied before the line is served?** It isn't, unless its driver is a holder. So more people park, but a borrower may stay in the closed space while a later one gets an open one.
-- **Should a space's drivers be told when its label changes?** They aren't, since it's the same space. The screens show the new label, and earlier updates and emails have the old one.
-- **When does a day begin?** At midnight, in the time zone that the manager has chosen for the office. If they pick one by mistake where it's already tomorrow, today is over for good.
-- **What if the machine's clock is set back past midnight?** The board follows it, so rules 2 and 8 can be broken: a borrower can be moved on a day that had begun. The alternative is to remember the latest date, but then a clock that once ran fast would hold the board in the future.
 - **Should one person be able to book every day?** They can. It's first come, first served, with no quota.
 
 ## Rules that must always hold
@@ -34,9 +28,12 @@ Each has the answer that the app gives today.
 - **An admin** is a manager who also gives out roles.
 
 ## Other rules that a user would notice
+- A day begins at midnight in the office's time zone, by the machine's clock. Rules 2 and 8 rely on that clock not being set back past midnight.
 - Plans can be made for today and the next 90 days. A day is forgotten after 30 days.
 - A holder is expected in their space on every day that they haven't lent it, weekends too.
 - A holder can't borrow a second space. Someone who asks when nothing is free joins the line, and is given the next space without being asked again.
+- Waiting holders are served strictly in the order they asked, whichever space comes free. If it's a later holder's space, the first holder's borrower moves into it, and the later holder goes on waiting.
+- A waiting borrower who becomes a holder keeps their turn, so they go before any holder who asked after them.
 - If someone's turn comes just as they press "Leave the line", they keep the space and are told so. Giving up several days at once gives up spaces and turns alike.
 - A holder who comes back after the day has begun is sent to another free space, since their borrower can't be moved.
 - A space with no holder can be booked on any day. Those are handed out first, since nobody will want them back.
@@ -45,6 +42,8 @@ Each has the answer that the app gives today.
 - Someone whose space is taken away or closed keeps it for the rest of today, and keeps any day that they were promised before they held it. If they're still in a line that they joined as a borrower, they keep that turn. They lose the days that they got as its holder.
 - Assigning a space to someone who holds another makes the two spaces trade holders. Each keeps their days away.
 - Closing a space ends its assignment. Its borrowers move to a free space if there is one, and otherwise keep the closed one for that day. One who has become a holder gets a free space after waiting holders, and before waiting borrowers.
+- Relabeling a space sends no update. The screens show the new label, and earlier updates and emails have the old one.
+- Closing an account gives up its turns in line, and its days from tomorrow on. They don't come back if it's reopened.
 - Closing a holder's account, or withdrawing their invitation, leaves their space with no holder.
 - Each update comes with an email, unless you've turned that off. Updates are kept for 30 days. An email that the relay refuses is tried again for some days.
 - "Days borrowed" counts whoever the board showed as borrowing, which is anyone in a space that they didn't hold.
