@@ -7,6 +7,7 @@ import ./reset
 import ./roles { Role }
 import ./scenes { borrower, holder, parking, release, request }
 import ./spaces { Details }
+import ./updates
 
 // Returns someone whom the admin has invited, and their account's id.
 pub fn invited(name: Str, role: Role = :coworker) -> (TestClient, Text) {
@@ -80,6 +81,17 @@ test "closing an account frees its later bookings and its turns, but not today's
     }
 
     expect parking(zoe, 1) == "waiting 1" and parking(zoe, 2) == "A1"
+  })
+}
+
+test "closing a holder's account closes their space, and promises it to nobody" with scenarios {
+  play(() => {
+    (admin, _, xi) = (signed_in("admin"), holder("ann", "A1"), borrower("xi"))
+    request(xi, [2, 3, 4, 5])
+    admin.send(Server.people.set_disabled(id_of(admin, "ann"), true))
+    for day in 2..=5 { expect parking(xi, day) == "waiting 1" }
+    expect xi.send(Server.updates.list()).is_empty()
+    expect admin.send(Server.spaces.list())[0].space.is_closed
   })
 }
 
