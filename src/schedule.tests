@@ -87,6 +87,21 @@ test "no mix of lending, booking and managing breaks a rule of the store" (steps
   run_steps(steps, _ => {})
 }
 
+test "whatever came before, a leaver's space is closed and nobody is newly sent to it" (
+  steps: List<Step>,
+  last_leaver: Person,
+) {
+  run_steps(busy_start + steps + [:leave(last_leaver)], outcome => {
+    :leave(leaver) = outcome.step else return
+    space = outcome.before.usual_day.held.get(leaver.name) else return
+    for date in outcome.today.through(days_after(outcome.today, 3)) {
+      (was, now) = (outcome.before.day(date), outcome.after.day(date))
+      expect now.driver_of(space) is none or now.driver_of(space) == was.driver_of(space)
+      expect not now.open.has(space)
+    }
+  })
+}
+
 fn label_on(db: State, date: Date, person: Str) -> Text? {
   db.day(date).parked.get(person).map(id => id.upper_ascii())
 }

@@ -159,6 +159,15 @@ fn guard_days(before: State, after: State, edit tx: saved_state.Tx) {
     all_changed_days(before, after, day_rules.sends_to_open_spaces),
   )
 
+  // With the rule above, this keeps their space from being promised before it has a new holder.
+  leavers_spaces_closed = before.usual_day.held.all((holder, space) => {
+    after.usual_day.held.has(holder)
+      or not has_lost_account(before, after, tx, holder)
+      or not after.usual_day.open.has(space)
+  })
+
+  tx.guard_rule("a space is closed when its holder loses their account", leavers_spaces_closed)
+
   line_kept = all_changed_days(before, after, (was, now) => {
     day_rules.respects_line(was, now, person => may_leave(tx, person))
   })
@@ -221,6 +230,12 @@ fn all_changed_days(before: State, after: State, rule: fn(Day, Day) -> Bool) -> 
 
 fn may_leave(tx: saved_state.Tx, person: Str) -> Bool {
   person == tx.user_id or tx.members.get(person)?.disabled == true
+}
+
+// Withdrawing an invitation removes its profile.
+fn has_lost_account(before: State, after: State, tx: saved_state.Tx, person: Str) -> Bool {
+  tx.members.get(person)?.disabled == true
+    or (before.profiles.has(person) and not after.profiles.has(person))
 }
 
 pub fn State.day(self, date: Date) -> Day { @days.get(date) else @usual_day }

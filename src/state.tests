@@ -180,6 +180,31 @@ test "nobody is newly sent to a closed space" {
     .contains("closed space")
 }
 
+test "a space is closed when its holder loses their account, and isn't promised on the way" {
+  var tx = saved_state.fake_tx("manager", march(2).start_of_day(), Role.manager.rank())
+  id = copy members.add_account(edit tx, "di@example.com", members.no_password(), database).id
+  var before = sample_state()
+  before.profiles.put(id, Profile { name: "Di" })
+  change_every_day(edit before, :set_status("C", :held(id)))
+
+  var after = copy before
+  is_withdrawn = each(false, true)
+  if is_withdrawn {
+    after.profiles.remove(id)
+  } else {
+    members.disable(edit tx, id, members.allowed_by_app(), database)
+  }
+
+  (is_opened, is_closed, rule) = each(
+    (false, true, ""),
+    (true, false, "a space is closed when its holder loses their account"),
+    (true, true, "nobody is newly sent to a closed space"),
+  )
+  if is_opened { change_every_day(edit after, :set_status("C", :unassigned)) }
+  if is_closed { change_every_day(edit after, :set_status("C", :closed)) }
+  expect rule_broken_by(before, after, edit tx) == rule
+}
+
 test "every day from today on has the same spaces and holders" {
   closing = Change.set_status("C", :closed)
   expect broken_rule("manager", db => db.usual_day.apply(closing, false)).contains("same spaces")
