@@ -20,11 +20,12 @@ Each has the answer that the app gives today.
 10. Nobody else books a day for me or brings me back, except that a new holder is expected on every day.
 11. If someone else's action serves or moves me, I get an update that says where to park.
 12. Nobody is promised a day while a holder, or a borrower who asked earlier, is waiting for it. Until it begins, no borrower is served while a holder who is coming in is without their own space.
+13. Closing a holder's account, or withdrawing their invitation, never newly promises their space to anyone.
 
 ### Who may see and do what
 - **A visitor** sees only the sign-in form. Nobody joins without an invitation.
 - **A coworker** sees who parks where and who is waiting, by name. They lend, book and give up only their own days, and read only their own updates.
-- **A facilities manager** also adds, assigns and closes spaces, sets the time zone, sees how the spaces were used, invites coworkers, closes their accounts, and sees email addresses. They can't break rules 1 to 12 either.
+- **A facilities manager** also adds, assigns and closes spaces, sets the time zone, sees how the spaces were used, invites coworkers, closes their accounts, and sees email addresses. They can't break rules 1 to 13 either.
 - **An admin** is a manager who also gives out roles.
 
 ## Other rules that a user would notice
@@ -44,7 +45,7 @@ Each has the answer that the app gives today.
 - Closing a space ends its assignment. Its borrowers move to a free space if there is one, and otherwise keep the closed one for that day. One who has become a holder gets a free space after waiting holders, and before waiting borrowers.
 - Relabeling a space sends no update. The screens show the new label, and earlier updates and emails have the old one.
 - Closing an account gives up its turns in line, and its days from tomorrow on. They don't come back if it's reopened.
-- Closing a holder's account, or withdrawing their invitation, leaves their space with no holder.
+- Closing a holder's account, or withdrawing their invitation, closes their space. The manager is told so first.
 - Each update comes with an email, unless you've turned that off. Updates are kept for 30 days. An email that the relay refuses is tried again for some days.
 - "Days borrowed" counts whoever the board showed as borrowing, which is anyone in a space that they didn't hold.
 - If a new time zone would turn the date back while there are plans, the board stays on its date until the new zone catches up.

@@ -35,6 +35,7 @@ pub data Person {
   role: Role,
   is_invited: Bool,
   is_disabled: Bool,
+  space_label: Text?,  // of the one that they hold
   may_change: Bool,
 }
 
@@ -46,9 +47,14 @@ export query list(staff: Staff) -> List<Person> {
     role: roles.with_rank(member.role),
     is_invited: member.invited,
     is_disabled: member.disabled,
+    space_label: space_label(database.state(), member.id),
     may_change: member.role < staff.role
       or (member.role == staff.role and staff.role >= Role.admin.rank() and member.id != staff.id),
   })
+}
+
+fn space_label(db: State, holder: Str) -> Text? {
+  db.usual_day.held.get(holder).map(space => db.space(space).label)
 }
 
 // Adds a member, and mails them a link. Until they've used it, inviting them again sends a new one.
@@ -82,7 +88,8 @@ export mutation set_role(staff: Staff, edit _db: State, edit tx: Tx, id: Text, r
   members.set_role(edit tx, id, role.rank(), members.as_staff(staff), database)
 }
 
-// For someone who has left. They're signed out and can't sign in, and their parking is freed.
+// For someone who has left. They're signed out and can't sign in, their days are freed, and their
+// space is closed.
 export mutation set_disabled(
   staff: Staff,
   edit db: State,

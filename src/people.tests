@@ -95,7 +95,7 @@ test "closing a holder's account closes their space, and promises it to nobody" 
   })
 }
 
-test "when a holder leaves, their borrowers stay and their space opens to all" with scenarios {
+test "when a holder leaves, their borrowers stay and nobody else gets their space" with scenarios {
   play(() => {
     (admin, ann, xi) = (signed_in("admin"), holder("ann", "A1"), borrower("xi"))
     release(ann, [2])
@@ -103,17 +103,53 @@ test "when a holder leaves, their borrowers stay and their space opens to all" w
     request(ann, [2])
     admin.send(Server.people.set_disabled(id_of(admin, "ann"), true))
     request(xi, [4])
-    expect [2, 3, 4].map(day => parking(xi, day)) == ["A1", "A1", "A1"]
+    expect [2, 3, 4].map(day => parking(xi, day)) == ["A1", "waiting 1", "waiting 1"]
   })
 }
 
-test "withdrawing an invitation frees the space that was assigned to it" with scenarios {
+test "withdrawing an invitation closes the space that was assigned to it" with scenarios {
   play(() => {
     admin = signed_in("admin")
     admin.send(Server.people.invite("ann", "ann@example.com", :coworker))
     _ = admin.send(Server.spaces.add(Details { label: "A1", holder: id_of(admin, "ann") }))
     request(admin, [2])
     admin.send(Server.people.withdraw(id_of(admin, "ann")))
-    expect parking(admin, 2) == "A1"
+    expect parking(admin, 2) == "waiting 1" and admin.send(Server.spaces.list())[0].space.is_closed
+  })
+}
+
+test "the manager is told first that a holder's space will be closed" with scenarios, test_tabs {
+  play(() => {
+    admin = signed_in("admin")
+    (has_joined, choice, answer) = each(
+      (true, "Close account", "Close their account"),
+      (false, "Withdraw invitation", "Withdraw their invitation"),
+    )
+    if has_joined {
+      _ = invited("ann")
+    } else {
+      admin.send(Server.people.invite("ann", "ann@example.com", :coworker))
+    }
+
+    _ = admin.send(Server.spaces.add(Details { label: "A1", holder: id_of(admin, "ann") }))
+    tab = admin.open_tab("/people")
+    for button in ["Cancel", answer] {
+      tab.click("Change ann@example.com")
+      tab.click(choice)
+      expect tab.has_text(css("dialog"), "Their space, A1, will be closed")
+      tab.click(button)
+      expect admin.send(Server.spaces.list())[0].space.is_closed == (button == answer)
+    }
+  })
+}
+
+test "an invitation that has no space is withdrawn without a question" with scenarios, test_tabs {
+  play(() => {
+    admin = signed_in("admin")
+    admin.send(Server.people.invite("ann", "ann@example.com", :coworker))
+    tab = admin.open_tab("/people")
+    tab.click("Change ann@example.com")
+    tab.click("Withdraw invitation")
+    expect tab.texts(css("tbody .badge")) == ["Active"]
   })
 }

@@ -20,13 +20,15 @@ pub fn set_status(edit db: State, space: Str, status: Status, now: Moment) {
   db.usual_day.apply(change, has_begun: false)
 }
 
-// Frees the days and the space of someone who has left. Their car may be there today, so that
-// stays.
+// Closes the space of someone who has left, and frees their days. Their car may be there today, so
+// that stays.
 pub fn remove_person(edit db: State, person: Str, now: Moment) {
+  // This comes first, since giving up a holder's day would lend their space.
+  if db.usual_day.held.get(person) is some(space) { set_status(edit db, space, :closed, now) }
+
   today = db.calendar.today(now)
   if db.day(today).is_waiting(person) { change_day(edit db, today, :release(person), today) }
   change_later_days(edit db, :release(person), today)
-  if db.usual_day.held.get(person) is some(space) { set_status(edit db, space, :unassigned, now) }
 }
 
 fn change_later_days(edit db: State, change: Change, today: Date) {

@@ -86,10 +86,14 @@ view PeopleScreen() at "/people" in Shell {
 }
 
 view PersonMenu(person: Person, is_admin: Bool) {
+  live space_warning = person.space_label.map(label => {
+    Text("Their space, {label}, will be closed until you reopen it on the Spaces page.")
+  })
+
   action close_account() {
     skip if running
 
-    detail = "This is for someone who has left. Their space and their bookings go to others from tomorrow, and reopening the account won't bring those back."
+    detail = "This is for someone who has left. Their bookings go to others from tomorrow, and reopening the account won't bring those back. {@space_warning else ""}"
     if await dialog.confirm(
       "Close {person.name}'s account?",
       detail: detail,
@@ -98,6 +102,22 @@ view PersonMenu(person: Person, is_admin: Bool) {
     ) {
       await Server.people.set_disabled(person.id, true)
     }
+  }
+
+  action withdraw() {
+    skip if running
+
+    if @space_warning is some(detail) {
+      is_sure = await dialog.confirm(
+        "Withdraw {person.name}'s invitation?",
+        detail: detail,
+        accept: "Withdraw their invitation",
+        is_destructive: true,
+      )
+      if not is_sure { return }
+    }
+
+    await Server.people.withdraw(person.id)
   }
 
   <menus.Menu class="ghost icon small" aria-label="Change {person.email}">
@@ -112,9 +132,7 @@ view PersonMenu(person: Person, is_admin: Bool) {
         "Reopen account"
       </menus.MenuItem>
     } else if person.is_invited {
-      <menus.MenuItem on.click={Server.people.withdraw(person.id)}>
-        "Withdraw invitation"
-      </menus.MenuItem>
+      <menus.MenuItem on.click={withdraw()}>"Withdraw invitation"</menus.MenuItem>
     } else {
       <menus.MenuItem on.click={close_account()}>"Close account"</menus.MenuItem>
     }
