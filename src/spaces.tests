@@ -153,3 +153,49 @@ test "a closed space's borrower who is given a space gets it ahead of waiting bo
     expect [xi, yan].map(it => parking(it, 2)) == ["B1", "waiting 1"]
   })
 }
+
+// An empty name chooses nobody.
+fn choose_holder(tab: BrowserTab, name: Str) {
+  tab.type("Holder", name)
+  if name != "" { tab.click(css("[role=option]", text: name)) }
+}
+
+fn open_form(label: Str, menu_item: Str) -> BrowserTab {
+  tab = signed_in("admin").open_tab("/spaces")
+  tab.click("Change {label}")
+  tab.click(menu_item)
+  tab
+}
+
+fn warnings(tab: BrowserTab) -> List<Text> { tab.texts(css("dialog .warning")) }
+
+fn warning_about(label: Str) -> Text {
+  "{label} will have no holder, so it will be promised to whoever is in line. This can't be undone."
+}
+
+test "a space that's closed and reopened for its holder is theirs again" with test_tabs {
+  play(() => {
+    (ann, xi) = (holder("ann", "A1"), borrower("xi"))
+    request(xi, [2])
+    signed_in("admin").send(Server.spaces.close(Seen.of(first_space())))
+    tab = open_form("A1", "Reopen")
+    expect parking(xi, 2) == "waiting 1"
+    choose_holder(tab, "ann")
+    tab.click("Reopen the space")
+    expect [ann, xi].map(it => parking(it, 2)) == ["A1", "waiting 1"]
+  })
+}
+
+test "adding a space for a holder warns that their old one goes to the line" with test_tabs {
+  play(() => {
+    (ann, xi) = (holder("ann", "A1"), borrower("xi"))
+    request(xi, [2])
+    tab = signed_in("admin").open_tab("/spaces")
+    tab.click("Add spaces")
+    tab.type("Label", "B1")
+    choose_holder(tab, "ann")
+    expect warnings(tab) == [warning_about("A1")]
+    tab.click("Add this space")
+    expect [ann, xi].map(it => parking(it, 2)) == ["B1", "A1"]
+  })
+}
