@@ -199,3 +199,46 @@ test "adding a space for a holder warns that their old one goes to the line" wit
     expect [ann, xi].map(it => parking(it, 2)) == ["B1", "A1"]
   })
 }
+
+fn labels_open_to_all() -> List<Text> {
+  signed_in("admin")
+    .send(Server.spaces.list())
+    .filter(it => not it.space.is_closed and it.space.details.holder is none)
+    .map(it => Text(it.space.details.label))
+}
+
+// Ann and Bo hold A1 and B1, and Cy holds nothing. C1 is closed. Yan has booked U1, which has no
+// holder, and Xi is in line.
+test "each form warns just when it will give a space to the line, and names that space"
+    with test_tabs {
+  set_time_limit(120s)
+  play(() => {
+    (admin, _, _) = (signed_in("admin"), holder("ann", "A1"), holder("bo", "B1"))
+    (_, xi, yan) = (borrower("cy"), borrower("xi"), borrower("yan"))
+    for label in ["C1", "U1"] { _ = admin.send(Server.spaces.add(Details { label })) }
+    admin.send(Server.spaces.close(Seen.of(admin.send(Server.spaces.list())[2].space)))
+    request(yan, [2])
+    request(xi, [2])
+
+    (label, opener, save) = each(
+      ("N1", "Add spaces", "Add this space"),
+      ("A1", "Edit or assign", "Save"),
+      ("U1", "Edit or assign", "Save"),
+      ("C1", "Reopen", "Reopen the space"),
+    )
+    tab = admin.open_tab("/spaces")
+    if opener != "Add spaces" { tab.click("Change {label}") }
+    tab.click(opener)
+    expect parking(xi, 2) == "waiting 1"
+    if opener == "Add spaces" { tab.type("Label", label) }
+    choose_holder(tab, each("", "ann", "bo", "cy"))
+    shown = warnings(tab)
+    tab.click(save)
+
+    if parking(xi, 2) == "waiting 1" {
+      expect shown.is_empty() and labels_open_to_all().size == 1
+    } else {
+      expect shown == [warning_about(parking(xi, 2))] and labels_open_to_all().size == 2
+    }
+  })
+}
