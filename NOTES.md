@@ -3,8 +3,8 @@
 ## Open questions
 Each has the answer that the app gives today.
 
-- **Can a manager undo taking a space from its holder?** Not always. If it's left open with no holder even for a moment, as it is when it's reopened, it's promised to whoever is in line, and the holder waits on those days. The alternative is a delay before it's handed out.
 - **Should a closed space be emptied before the line is served?** It isn't, unless its driver is a holder. So more people park, but a borrower may stay in the closed space while a later one gets an open one.
+- **May a borrower be moved into a space that has just been reopened for someone else?** Yes. Say that Xi has Cy's space, Cy is waiting to come back, and A1 is reopened for Bo. Cy asked before Bo, so Cy is served, Xi moves to A1, and Bo waits that day. Xi had been promised the day already, so rule 14 doesn't count that as a new promise. Keeping A1 for Bo would break rule 3.
 - **Should one person be able to book every day?** They can. It's first come, first served, with no quota.
 
 ## Rules that must always hold
@@ -21,11 +21,12 @@ Each has the answer that the app gives today.
 11. If someone else's action serves or moves me, I get an update that says where to park.
 12. Nobody is promised a day while a holder, or a borrower who asked earlier, is waiting for it. Until it begins, no borrower is served while a holder who is coming in is without their own space.
 13. Closing a holder's account, or withdrawing their invitation, never newly promises their space to anyone.
+14. Reopening a space for someone who holds no other never gives it to a waiting borrower on a day that hasn't begun.
 
 ### Who may see and do what
 - **A visitor** sees only the sign-in form. Nobody joins without an invitation.
 - **A coworker** sees who parks where and who is waiting, by name. They lend, book and give up only their own days, and read only their own updates.
-- **A facilities manager** also adds, assigns and closes spaces, sets the time zone, sees how the spaces were used, invites coworkers, closes their accounts, and sees email addresses. They can't break rules 1 to 13 either.
+- **A facilities manager** also adds, assigns and closes spaces, sets the time zone, sees how the spaces were used, invites coworkers, closes their accounts, and sees email addresses. They can't break rules 1 to 14 either.
 - **An admin** is a manager who also gives out roles.
 
 ## Other rules that a user would notice
@@ -43,6 +44,7 @@ Each has the answer that the app gives today.
 - Someone whose space is taken away or closed keeps it for the rest of today, and keeps any day that they were promised before they held it. If they're still in a line that they joined as a borrower, they keep that turn. They lose the days that they got as its holder.
 - Assigning a space to someone who holds another makes the two spaces trade holders. Each keeps their days away.
 - Closing a space ends its assignment. Its borrowers move to a free space if there is one, and otherwise keep the closed one for that day. One who has become a holder gets a free space after waiting holders, and before waiting borrowers.
+- Reopening a space asks who will hold it, which may be nobody, and does both in one step. It's refused if that person has no open account or invitation, or if the space is open already.
 - Relabeling a space sends no update. The screens show the new label, and earlier updates and emails have the old one.
 - Closing an account gives up its turns in line, and its days from tomorrow on. They don't come back if it's reopened.
 - Closing a holder's account, or withdrawing their invitation, closes their space. The manager is told so first.

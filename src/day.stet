@@ -181,6 +181,13 @@ pub fn Day.apply(edit self, change: Change, has_begun: Bool) {
   // A new holder is expected, so their space isn't lent until they lend it.
   claim every holder, _ in @held { (old @held).has(holder) or @needs.has(holder) }
 
+  // So until the day begins, a space that goes to a new holder serves no waiting borrower.
+  claim if not has_begun and change is :set_status(space, :held(holder)) {
+    (old @held).has(holder) or every driver, theirs in @parked {
+      theirs != space or @held.has(driver) or (old @parked).has(driver)
+    }
+  }
+
   // Whoever asks without holding a space is a borrower, and so has the promise above.
   claim if change is :request(person) and not (old @needs).has(person) {
     @needs.get(person)?.is_borrower == some(not @held.has(person))

@@ -69,7 +69,7 @@ export mutation update(
   save_label(edit db, id, details)
   if details.holder != saved.details.holder {
     if saved.is_closed {
-      fail calls.invalid("That space is closed. Reopen it before you assign it.")
+      fail calls.invalid("That space is closed. You can assign it when you reopen it.")
     }
 
     schedule.set_status(edit db, id, status_for(tx, details.holder), tx.now)
@@ -83,8 +83,10 @@ export mutation close(_: Staff, edit db: State, now: Now, seen: Seen<Space>) {
   schedule.set_status(edit db, seen.value.id, :closed, now)
 }
 
-export mutation reopen(_: Staff, edit db: State, now: Now, id: Text) {
-  if shown(db, id).is_closed { schedule.set_status(edit db, id, :unassigned, now) }
+// This assigns it too, since a space with no holder is promised to the line at once.
+export mutation reopen(_: Staff, edit db: State, edit tx: Tx, id: Text, holder: Text?) {
+  if not shown(db, id).is_closed { fail calls.invalid("That space is already open.") }
+  schedule.set_status(edit db, id, status_for(tx, holder), tx.now)
 }
 
 fn save_label(edit db: State, id: Str, details: Details) {

@@ -4,6 +4,7 @@ import ./account { signed_in }
 import ./main { play }
 import ./people { invited }
 import ./scenes { borrower, card, holder, parking, release, request }
+import ./board
 
 with scenarios
 
@@ -72,6 +73,7 @@ test "closing a space strands nobody, and the manager sees how long it's needed"
 
     tab.click("Change A1")
     tab.click("Reopen")
+    tab.click("Reopen the space")
     expect parking(xi, 4) == "A1" and parking(ann, 5) == "none"
   })
 }
@@ -87,7 +89,8 @@ test "a manager whose screen is out of date can't undo another's assignment" {
     expect admin.send(Server.spaces.update(seen.id, renaming)) fails e
       and e.code == "changed_elsewhere"
     expect admin.send(Server.spaces.close(Seen.of(seen))) fails e and e.code == "changed_elsewhere"
-    admin.send(Server.spaces.reopen(seen.id))
+    expect admin.send(Server.spaces.reopen(seen.id, none)) fails e
+      and e.message == "That space is already open."
     expect parking(bo, 2) == "A1"
   })
 }
@@ -183,6 +186,92 @@ test "a space that's closed and reopened for its holder is theirs again" with te
     choose_holder(tab, "ann")
     tab.click("Reopen the space")
     expect [ann, xi].map(it => parking(it, 2)) == ["A1", "waiting 1"]
+  })
+}
+
+fn hand_over_to(holder_id: Str) {
+  (admin, space) = (signed_in("admin"), first_space())
+  admin.send(Server.people.set_disabled(space.details.holder else panic("it's held"), true))
+  admin.send(Server.spaces.reopen(space.id, Text(holder_id)))
+}
+
+test "a leaver's space is handed over, and the line goes on waiting" {
+  play(() => {
+    (_, (bo, bo_id), xi) = (holder("ann", "A1"), invited("bo"), borrower("xi"))
+    request(xi, [2, 3, 4, 5])
+    hand_over_to(bo_id)
+    for day in 2..=5 {
+      expect [bo, xi].map(it => parking(it, day)) == ["A1", "waiting 1"]
+    }
+
+    expect parking(bo, 1) == "waiting 1" and parking(bo, 8) == "A1"
+    expect bo.send(Server.board.on_day(none)).bays[0].driver == "ann"
+  })
+}
+
+test "a day that the leaver had lent stays with its borrower" {
+  play(() => {
+    (ann, (bo, bo_id), xi) = (holder("ann", "A1"), invited("bo"), borrower("xi"))
+    release(ann, [3])
+    request(xi, [2, 3])
+    hand_over_to(bo_id)
+    expect [2, 3].map(day => parking(bo, day)) == ["A1", "waiting 1"]
+    expect [2, 3].map(day => parking(xi, day)) == ["waiting 1", "A1"]
+  })
+}
+
+test "a holder who was already waiting goes before a reopened space's new holder" {
+  play(() => {
+    (_, cy, (bo, bo_id)) = (holder("ann", "A1"), holder("cy", "C1"), invited("bo"))
+    (xi, yan) = (borrower("xi"), borrower("yan"))
+    release(cy, [2])
+    for person in [xi, yan, cy] { request(person, [2]) }
+    hand_over_to(bo_id)
+    expect [cy, xi, bo, yan].map(it => parking(it, 2)) == ["C1", "A1", "waiting 1", "waiting 2"]
+  })
+}
+
+test "a space isn't reopened for someone who has no account, or if it's open" with test_tabs {
+  play(() => {
+    (admin, _, (_, cy_id)) = (signed_in("admin"), holder("ann", "A1"), invited("cy"))
+    xi = borrower("xi")
+    request(xi, [2])
+    admin.send(Server.spaces.close(Seen.of(first_space())))
+    admin.send(Server.people.set_disabled(cy_id, true))
+    for id in [cy_id, "nobody"] {
+      expect admin.send(Server.spaces.reopen(first_space().id, id)) fails e
+        and e.message.contains("no longer has an account")
+    }
+
+    expect first_space().is_closed and parking(xi, 2) == "waiting 1"
+    (tab, late_tab) = (open_form("A1", "Reopen"), open_form("A1", "Reopen"))
+    tab.click("Reopen the space")
+    expect parking(xi, 2) == "A1"
+
+    choose_holder(late_tab, "ann")
+    late_tab.click("Reopen the space")
+    expect late_tab.is_visible("That space is already open.")
+    expect labels_open_to_all() == ["A1"]
+  })
+}
+
+test "of two managers who reopen a space at once, one is refused" with test_tabs {
+  play(() => {
+    (ann, bo, xi) = (holder("ann", "A1"), borrower("bo"), borrower("xi"))
+    request(xi, [2])
+    signed_in("admin").send(Server.spaces.close(Seen.of(first_space())))
+    tabs = [open_form("A1", "Reopen"), open_form("A1", "Reopen")]
+    for i, name in ["ann", "bo"] { choose_holder(tabs[i], name) }
+    for tab in tabs {
+      tab.set_network(:late_request(each(2s, 3s)))
+      tab.click("Reopen the space")
+    }
+
+    wait(10s)
+    expect [ann, bo, xi].map(it => parking(it, 2)).sorted() == ["A1", "none", "waiting 1"]
+    for i, person in [ann, bo] {
+      expect tabs[i].is_visible("That space is already open.") == (parking(person, 2) == "none")
+    }
   })
 }
 

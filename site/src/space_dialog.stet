@@ -1,11 +1,11 @@
-// The form that adds a space or edits one.
+// The forms that add, edit and reopen a space.
 import editing { Draft }
 import text_search
 import widgets/combobox
 import widgets/dialog
 import widgets/toasts
 import ../../src/people { Person }
-import ../../src/spaces { Details, ListedSpace }
+import ../../src/spaces { Details, ListedSpace, Space }
 import ./layout { Field }
 
 // This stays open after a save, since spaces are mostly added in one sitting.
@@ -60,6 +60,28 @@ pub view EditSpaceDialog(listed: ListedSpace, on.close) {
       <footer>
         <button type="button" on.click={on.close()}>"Cancel"</button>
         <button class="primary">"Save"</button>
+      </footer>
+    </form>
+  </dialog.Dialog>
+}
+
+pub view ReopenSpaceDialog(space: Space, on.close) {
+  var holder = Draft<Text?>.blank()
+
+  <dialog.Dialog aria-label="Reopen {space.details.label}" on.close={on.close()}>
+    <form
+      edits={edit @holder}
+      key={space.id}
+      on.submit={
+        await Server.spaces.reopen(space.id, form)
+        await on.close()
+      }
+    >
+      <h2>"Who will hold {space.details.label}?"</h2>
+      <HolderField holder={edit @holder}/>
+      <footer>
+        <button type="button" on.click={on.close()}>"Cancel"</button>
+        <button class="primary">"Reopen the space"</button>
       </footer>
     </form>
   </dialog.Dialog>

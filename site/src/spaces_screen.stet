@@ -7,7 +7,7 @@ import widgets/dialog
 import widgets/menus
 import ../../src/spaces { ListedSpace, Space }
 import ./layout { Shell }
-import ./space_dialog { EditSpaceDialog, NewSpaceDialog }
+import ./space_dialog { EditSpaceDialog, NewSpaceDialog, ReopenSpaceDialog }
 import ./time_zone { TimeZoneNotice }
 import ./wording { short_date }
 import ../../src/office
@@ -41,6 +41,7 @@ view SpacesScreen() at "/spaces" in Shell {
   live usage = await Server.history.usage()
   var is_adding = false
   var edited_id: Text? = none
+  var reopened_id: Text? = none
 
   live columns = [
     data_table.column("label", "Space"),
@@ -73,6 +74,7 @@ view SpacesScreen() at "/spaces" in Shell {
         "actions" => <SpaceMenu
           space={row.listed.space}
           on.edit={@edited_id = row.listed.space.id}
+          on.reopen={@reopened_id = row.listed.space.id}
         />
         else => "{@table.cell_text(row, field)}"
       }
@@ -92,6 +94,9 @@ view SpacesScreen() at "/spaces" in Shell {
   if @listed.first_where(it => it.space.id == @edited_id) is some(edited) {
     <EditSpaceDialog listed={edited} on.close={@edited_id = none}/>
   }
+  if @listed.first_where(it => it.space.id == @reopened_id) is some(reopened) {
+    <ReopenSpaceDialog space={reopened.space} on.close={@reopened_id = none}/>
+  }
 }
 
 view Status(row: Row) {
@@ -109,7 +114,7 @@ view Status(row: Row) {
   }
 }
 
-view SpaceMenu(space: Space, on.edit) {
+view SpaceMenu(space: Space, on.edit, on.reopen) {
   live decision = calls.deciding_on(space)
 
   action close() {
@@ -130,7 +135,7 @@ view SpaceMenu(space: Space, on.edit) {
     view label() { <Icon name={icons.ellipsis}/> }
     <menus.MenuItem on.click={on.edit()}>"Edit or assign"</menus.MenuItem>
     if space.is_closed {
-      <menus.MenuItem on.click={Server.spaces.reopen(space.id)}>"Reopen"</menus.MenuItem>
+      <menus.MenuItem on.click={on.reopen()}>"Reopen"</menus.MenuItem>
     } else {
       <menus.MenuItem on.click={close()}>"Close"</menus.MenuItem>
     }
