@@ -45,6 +45,7 @@ Each has the answer that the app gives today.
 - Assigning a space to someone who holds another makes the two spaces trade holders. Each keeps their days away.
 - Closing a space ends its assignment. Its borrowers move to a free space if there is one, and otherwise keep the closed one for that day. One who has become a holder gets a free space after waiting holders, and before waiting borrowers.
 - Reopening a space asks who will hold it, which may be nobody, and does both in one step. It's refused if that person has no open account or invitation, or if the space is open already.
+- If adding, editing or reopening would make one more open space with no holder, the form names that space, and says that it will be promised to whoever is in line and that this can't be undone. It may be the old space of whoever is given an added or reopened one. Moving a holder to an open space that had none makes no more of them, so there's no warning.
 - Relabeling a space sends no update. The screens show the new label, and earlier updates and emails have the old one.
 - Closing an account gives up its turns in line, and its days from tomorrow on. They don't come back if it's reopened.
 - Closing a holder's account, or withdrawing their invitation, closes their space. The manager is told so first.

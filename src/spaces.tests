@@ -157,10 +157,10 @@ test "a closed space's borrower who is given a space gets it ahead of waiting bo
   })
 }
 
-// An empty name chooses nobody.
+// An empty name chooses nobody. Either way the list of people closes, which uncovers the buttons.
 fn choose_holder(tab: BrowserTab, name: Str) {
   tab.type("Holder", name)
-  if name != "" { tab.click(css("[role=option]", text: name)) }
+  if name == "" { tab.press("tab") } else { tab.click(css("[role=option]", text: name)) }
 }
 
 fn open_form(label: Str, menu_item: Str) -> BrowserTab {
@@ -245,6 +245,7 @@ test "a space isn't reopened for someone who has no account, or if it's open" wi
 
     expect first_space().is_closed and parking(xi, 2) == "waiting 1"
     (tab, late_tab) = (open_form("A1", "Reopen"), open_form("A1", "Reopen"))
+    expect warnings(tab) == [warning_about("A1")]
     tab.click("Reopen the space")
     expect parking(xi, 2) == "A1"
 
@@ -320,14 +321,29 @@ test "each form warns just when it will give a space to the line, and names that
     tab.click(opener)
     expect parking(xi, 2) == "waiting 1"
     if opener == "Add spaces" { tab.type("Label", label) }
-    choose_holder(tab, each("", "ann", "bo", "cy"))
+    name = each("", "ann", "bo", "cy")
+    choose_holder(tab, name)
     shown = warnings(tab)
     tab.click(save)
 
-    if parking(xi, 2) == "waiting 1" {
-      expect shown.is_empty() and labels_open_to_all().size == 1
+    if parking(xi, 2).starts_with("waiting") {
+      expect shown.is_empty()
+      expect labels_open_to_all().size == if label == "U1" and name == "cy" { 0 } else { 1 }
     } else {
       expect shown == [warning_about(parking(xi, 2))] and labels_open_to_all().size == 2
     }
+  })
+}
+
+test "the warning follows another manager's assignment while the form is open" with test_tabs {
+  play(() => {
+    (_, (_, bo_id)) = (holder("ann", "A1"), invited("bo"))
+    tab = signed_in("admin").open_tab("/spaces")
+    tab.click("Add spaces")
+    tab.type("Label", "B1")
+    choose_holder(tab, "bo")
+    assign_first_space(bo_id)
+    wait(5s)
+    expect warnings(tab) == [warning_about("A1")]
   })
 }

@@ -9,7 +9,7 @@ import ../../src/spaces { Details, ListedSpace, Space }
 import ./layout { Field }
 
 // This stays open after a save, since spaces are mostly added in one sitting.
-pub view NewSpaceDialog(on.close) {
+pub view NewSpaceDialog(spaces: [ListedSpace], on.close) {
   var draft = Draft<Details>.blank()
 
   <dialog.Dialog aria-label="Add spaces" on.close={on.close()}>
@@ -26,6 +26,7 @@ pub view NewSpaceDialog(on.close) {
     >
       <h2>"Add spaces"</h2>
       <LabelFields details={edit @draft}/>
+      <NoHolderWarning label={left_by_opening(@draft.label.text(), @draft.holder.value(), spaces)}/>
       <HolderField holder={edit @draft.holder}/>
       <footer>
         <button type="button" on.click={on.close()}>"Done"</button>
@@ -42,6 +43,9 @@ pub view EditSpaceDialog(listed: ListedSpace, on.close) {
     label: listed.holder_name else "",
   })
 
+  // A trade may leave another space with no holder, but only in place of this one.
+  live loses_holder = @saved_holder is not none and @draft.holder.value() is none
+
   <dialog.Dialog aria-label="Edit the space" on.close={on.close()}>
     <form
       edits={edit @draft}
@@ -54,6 +58,7 @@ pub view EditSpaceDialog(listed: ListedSpace, on.close) {
       <h2>"Edit {listed.space.details.label}"</h2>
       <LabelFields details={edit @draft}/>
       if not listed.space.is_closed {
+        <NoHolderWarning label={if @loses_holder { @draft.label.text() } else { none }}/>
         <HolderField holder={edit @draft.holder} saved={@saved_holder}/>
         <p class="muted">"Whoever holds it, borrowers keep the days that they've been promised."</p>
       }
@@ -65,7 +70,7 @@ pub view EditSpaceDialog(listed: ListedSpace, on.close) {
   </dialog.Dialog>
 }
 
-pub view ReopenSpaceDialog(space: Space, on.close) {
+pub view ReopenSpaceDialog(space: Space, spaces: [ListedSpace], on.close) {
   var holder = Draft<Text?>.blank()
 
   <dialog.Dialog aria-label="Reopen {space.details.label}" on.close={on.close()}>
@@ -78,6 +83,7 @@ pub view ReopenSpaceDialog(space: Space, on.close) {
       }
     >
       <h2>"Who will hold {space.details.label}?"</h2>
+      <NoHolderWarning label={left_by_opening(space.details.label, @holder.value(), spaces)}/>
       <HolderField holder={edit @holder}/>
       <footer>
         <button type="button" on.click={on.close()}>"Cancel"</button>
@@ -124,6 +130,21 @@ view HolderField(edit holder: Draft<Text?>, saved: combobox.Option? = none) {
       </small>
     </label>
   </div>
+}
+
+// The space that has no holder once this one is added or reopened for `holder`, if there's one.
+fn left_by_opening(label: Str, holder: Text?, spaces: [ListedSpace]) -> Text? {
+  if holder is none { return label }
+  spaces.first_where(it => it.space.details.holder == holder)?.space.details.label
+}
+
+// Draw this above the holder's field, whose list of people covers whatever is below it.
+view NoHolderWarning(label: Text?) {
+  if label is some(name) and not name.is_blank() {
+    <p class="alert warning" role="status">
+      "{name} will have no holder, so it will be promised to whoever is in line. This can't be undone."
+    </p>
+  }
 }
 
 // Two people who have the same name are told apart by their addresses.

@@ -90,12 +90,12 @@ view SpacesScreen() at "/spaces" in Shell {
       </dl>
     </section>
   }
-  if @is_adding { <NewSpaceDialog on.close={@is_adding = false}/> }
+  if @is_adding { <NewSpaceDialog spaces={@listed} on.close={@is_adding = false}/> }
   if @listed.first_where(it => it.space.id == @edited_id) is some(edited) {
     <EditSpaceDialog listed={edited} on.close={@edited_id = none}/>
   }
   if @listed.first_where(it => it.space.id == @reopened_id) is some(reopened) {
-    <ReopenSpaceDialog space={reopened.space} on.close={@reopened_id = none}/>
+    <ReopenSpaceDialog space={reopened.space} spaces={@listed} on.close={@reopened_id = none}/>
   }
 }
 
