@@ -3,8 +3,9 @@ import server/scenarios { wait }
 import ./account { signed_in }
 import ./main { play }
 import ./people { invited }
-import ./scenes { borrower, card, holder, parking, release, request }
+import ./scenes { borrower, card, holder, march, parking, release, request }
 import ./board
+import ./updates
 
 with scenarios
 
@@ -345,5 +346,39 @@ test "the warning follows another manager's assignment while the form is open" w
     assign_first_space(bo_id)
     wait(5s)
     expect warnings(tab) == [warning_about("A1")]
+  })
+}
+
+fn close_space(label: Str) {
+  admin = signed_in("admin")
+  listed = admin.send(Server.spaces.list())
+  found = listed.first_where(it => it.space.details.label == label) else panic("it isn't listed")
+  admin.send(Server.spaces.close(Seen.of(found.space)))
+}
+
+test "until the day begins, a closed space's borrower moves before the line is served" {
+  play(() => {
+    (ann, bo, xi, yan) = (holder("ann", "A1"), holder("bo", "A2"), borrower("xi"), borrower("yan"))
+    release(ann, [1, 2])
+    for person in [xi, yan] { request(person, [1, 2]) }
+    close_space("A1")
+    release(bo, [1, 2])
+    expect [xi, yan].map(it => parking(it, 2)) == ["A2", "waiting 1"]
+    expect [xi, yan].map(it => parking(it, 1)) == ["A1", "A2"]
+    expect xi.send(Server.updates.list())[0].events == [:moved(march(2), "A1", "A2")]
+  })
+}
+
+test "borrowers leave closed spaces in the order they asked" {
+  play(() => {
+    (ann, bo, cy) = (holder("ann", "A1"), holder("bo", "A2"), holder("cy", "A3"))
+    (xi, yan, zed) = (borrower("xi"), borrower("yan"), borrower("zed"))
+    release(bo, [2])
+    request(xi, [2])
+    release(ann, [2])
+    for person in [yan, zed] { request(person, [2]) }
+    for label in ["A1", "A2"] { close_space(label) }
+    release(cy, [2])
+    expect [xi, yan, zed].map(it => parking(it, 2)) == ["A3", "A1", "waiting 1"]
   })
 }
