@@ -159,6 +159,13 @@ pub fn Day.apply(edit self, change: Change, has_begun: Bool) {
   // Nobody is newly sent to a closed space.
   claim @sends_to_open_spaces(old @parked)
 
+  // Until the day begins, nobody is left in one while a space is free or a borrower is served.
+  claim has_begun or every person, _ in @parked { not @could_leave(person) }
+  claim has_begun or @serves_borrowers_last(old @parked)
+
+  // People leave closed spaces after waiting holders are served, and in the same order as the line.
+  claim @left_closed_spaces_in_order(old @parked)
+
   // A borrower or a holder keeps their turn until they give it up, and a newcomer's is after
   // theirs.
   claim every person, need in old @needs {

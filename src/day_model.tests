@@ -79,9 +79,8 @@ fn Model.return_space(edit self, person: Text) {
   @bays[own].driver = person
 }
 
-// The rules don't say which of two equally good spaces is used, or who leaves a closed space first.
-// `tried` and `drivers` give those orders.
-fn Model.apply(edit self, change: Change, has_begun: Bool, tried: [Int], drivers: [Text]) {
+// The rules don't say which of two equally good spaces is used, so `tried` gives their order.
+fn Model.apply(edit self, change: Change, has_begun: Bool, tried: [Int]) {
   match change {
     :request(person) => @request(person)
     :release(person) => @release(person)
@@ -89,11 +88,15 @@ fn Model.apply(edit self, change: Change, has_begun: Bool, tried: [Int], drivers
   }
 
   waiting = @line()
-  in_closed_bays = drivers.filter(person => {
+  in_closed_bays = @asked.filter(person => {
     not has_begun and @used_bay(person) is some(at) and not @bays[at].is_open
   })
 
-  for person in (waiting + in_closed_bays).sorted_by(it => @own_bay(it) is none) {
+  in_order = waiting.filter(person => @own_bay(person) is not none)
+    + in_closed_bays.filter(person => @own_bay(person) is not none)
+    + in_closed_bays.filter(person => @own_bay(person) is none)
+    + waiting.filter(person => @own_bay(person) is none)
+  for person in in_order {
     @find_space(person, tried)
     if waiting.has(person) and @own_bay(person) is not none and @used_bay(person) is not none {
       @borrowers.retain(other => other != person)
@@ -129,7 +132,7 @@ test "a day agrees with the model" (in_advance: List<Plan>, on_the_day: List<Pla
   for i, plan in in_advance + on_the_day {
     has_begun = i >= in_advance.size
     day.apply(plan.change(), has_begun)
-    model.apply(plan.change(), has_begun, tried: [0, 1, 2], drivers: [])
+    model.apply(plan.change(), has_begun, tried: [0, 1, 2])
     expect_agreement(day, model)
   }
 }
@@ -155,8 +158,7 @@ test "it still does while spaces are assigned, traded, closed and reopened" (
     has_begun = i >= in_advance.size
     for change in step.changes() {
       day.apply(change, has_begun)
-      drivers = day.held.keys() + day.parked.keys().filter(person => not day.held.has(person))
-      model.apply(change, has_begun, day.open.map(label => bay_number(label)), drivers)
+      model.apply(change, has_begun, day.open.map(label => bay_number(label)))
       expect_agreement(day, model)
     }
   }

@@ -50,6 +50,11 @@ pub fn sends_to_open_spaces(before: Day, after: Day) -> Bool {
   after.parked.all((person, space) => after.open.has(space) or before.parked.get(person) == space)
 }
 
+pub fn empties_closed_spaces_first(before: Day, after: Day) -> Bool {
+  after.parked.all((_, space) => after.open.has(space))
+    or after.parked.all((person, _) => before.parked.has(person) or after.held.has(person))
+}
+
 // Someone who has only just asked gets their answer on the screen.
 pub fn tells_whoever_moves(before: Day, after: Day, is_told: fn(Str) -> Bool) -> Bool {
   after.parked.all((person, space) => {

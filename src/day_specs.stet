@@ -73,6 +73,26 @@ spec fn Day.holders_are_in_open_spaces(self) -> Bool {
   every person, space in @parked { not @held.has(person) or @open.has(space) }
 }
 
+// No borrower has been served while anyone is in a closed space.
+spec fn Day.serves_borrowers_last(self, were_parked: Map<Text, Text>) -> Bool {
+  every served, _ in @parked {
+    were_parked.has(served) or @held.has(served) or every _, space in @parked { @open.has(space) }
+  }
+}
+
+spec fn Day.left_closed_spaces_in_order(self, were_parked: Map<Text, Text>) -> Bool {
+  every moved, was in were_parked {
+    if not @open.has(was) and @parked.get(moved) is some(space) and space != was {
+      every other, _ in @needs {
+        match @parked.get(other) {
+          some(theirs) => @open.has(theirs) or not @goes_before(other, moved)
+          none => not @held.has(other)
+        }
+      }
+    }
+  }
+}
+
 // The same people have spaces as before. None of them has been moved to a closed one, without
 // cause, or out of their own.
 spec fn Day.only_moved(self, before: Day) -> Bool {

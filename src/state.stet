@@ -174,6 +174,13 @@ fn guard_days(before: State, after: State, edit tx: saved_state.Tx) {
 
   tx.guard_rule("the line is served in order, with holders first", line_kept)
 
+  closed_spaces_first = after.days.all_changes(before.days, (date, saved, changed) => {
+    now = changed else return true
+    date <= today or day_rules.empties_closed_spaces_first(saved else before.usual_day, now)
+  })
+
+  tx.guard_rule("closed spaces are emptied before a borrower is served", closed_spaces_first)
+
   only_own_days =
     all_changed_days(before, after, (was, now) => { day_rules.asks_only_for(was, now, tx.user_id) })
 

@@ -180,6 +180,18 @@ test "nobody is newly sent to a closed space" {
     .contains("closed space")
 }
 
+test "until the day begins, closed spaces are emptied before a borrower is served" {
+  var before = sample_state()
+  change_every_day(edit before, :set_status("A", :closed))
+  (date, has_begun, rule) = each(
+    (2, true, ""),
+    (3, false, ""),
+    (3, true, "closed spaces are emptied before a borrower is served"),
+  )
+  lending = Change.release("bo")
+  expect broken_rule_from(before, "bo", db => change(edit db, date, lending, has_begun)) == rule
+}
+
 test "a space is closed when its holder loses their account, and isn't promised on the way" {
   var tx = saved_state.fake_tx("manager", march(2).start_of_day(), Role.manager.rank())
   id = copy members.add_account(edit tx, "di@example.com", members.no_password(), database).id
