@@ -3,7 +3,6 @@
 ## Open questions
 Each has the answer that the app gives today.
 
-- **Should a closed space be emptied before the line is served?** It isn't, unless its driver is a holder. So more people park, but a borrower may stay in the closed space while a later one gets an open one.
 - **May a borrower be moved into a space that has just been reopened for someone else?** Yes. Say that Xi has Cy's space, Cy is waiting to come back, and A1 is reopened for Bo. Cy asked before Bo, so Cy is served, Xi moves to A1, and Bo waits that day. Xi had been promised the day already, so rule 14 doesn't count that as a new promise. Keeping A1 for Bo would break rule 3.
 - **Should one person be able to book every day?** They can. It's first come, first served, with no quota.
 
@@ -22,11 +21,12 @@ Each has the answer that the app gives today.
 12. Nobody is promised a day while a holder, or a borrower who asked earlier, is waiting for it. Until it begins, no borrower is served while a holder who is coming in is without their own space.
 13. Closing a holder's account, or withdrawing their invitation, never newly promises their space to anyone.
 14. Reopening a space for someone who holds no other never gives it to a waiting borrower on a day that hasn't begun.
+15. Until a day begins, no borrower is newly served while anyone is left in a closed space.
 
 ### Who may see and do what
 - **A visitor** sees only the sign-in form. Nobody joins without an invitation.
 - **A coworker** sees who parks where and who is waiting, by name. They lend, book and give up only their own days, and read only their own updates.
-- **A facilities manager** also adds, assigns and closes spaces, sets the time zone, sees how the spaces were used, invites coworkers, closes their accounts, and sees email addresses. They can't break rules 1 to 14 either.
+- **A facilities manager** also adds, assigns and closes spaces, sets the time zone, sees how the spaces were used, invites coworkers, closes their accounts, and sees email addresses. They can't break rules 1 to 15 either.
 - **An admin** is a manager who also gives out roles.
 
 ## Other rules that a user would notice
@@ -43,7 +43,8 @@ Each has the answer that the app gives today.
 - Someone who is assigned a space is told so once, and is given dates only for the days when they can't park in it.
 - Someone whose space is taken away or closed keeps it for the rest of today, and keeps any day that they were promised before they held it. If they're still in a line that they joined as a borrower, they keep that turn. They lose the days that they got as its holder.
 - Assigning a space to someone who holds another makes the two spaces trade holders. Each keeps their days away.
-- Closing a space ends its assignment. Its borrowers move to a free space if there is one, and otherwise keep the closed one for that day. One who has become a holder gets a free space after waiting holders, and before waiting borrowers.
+- Closing a space ends its assignment. Its borrowers move to a free space if there is one, and otherwise keep the closed one for that day.
+- Until a day begins, a free space goes to waiting holders, then holders in closed spaces, then borrowers in closed spaces, and then waiting borrowers, each in the order they asked. Once it has begun, it goes only to those who are waiting. Positions in line count only those who are waiting.
 - Reopening a space asks who will hold it, which may be nobody, and does both in one step. It's refused if that person has no open account or invitation, or if the space is open already.
 - If adding, editing or reopening would make one more open space with no holder, the form names that space, and says that it will be promised to whoever is in line and that this can't be undone. It may be the old space of whoever is given an added or reopened one. Moving a holder to an open space that had none makes no more of them, so there's no warning.
 - Relabeling a space sends no update. The screens show the new label, and earlier updates and emails have the old one.

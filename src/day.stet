@@ -218,8 +218,14 @@ pub fn Day.apply(edit self, change: Change, has_begun: Bool) {
     :set_status(space, status) => @set_status(space, status, has_begun)
   }
 
+  prove every person, space in @parked { (old @parked).get(person) == space }
+  prove every person, was in old @parked {
+    @parked.has(person) or not @needs.has(person) or @open.has(was)
+  }
+
   @hand_out_spaces(has_begun)
-  if not has_begun { @move_drivers() }
+  prove @left_closed_spaces_in_order(old @parked)
+  if not has_begun { @return_spaces() }
 }
 
 fn Day.add_need(edit self, person: Str) {

@@ -99,3 +99,22 @@ test "a closed space's borrower keeps it until another is free, and nobody else 
   expect summary(day_after(closed + [:release("bo")])) == "B=xi C=cy |"
   expect summary(day_after(closed + [:request("yan"), :release("xi")])) == "B=bo C=cy | yan"
 }
+
+test "spaces go to waiting holders, then holders and borrowers in closed spaces, and then the line" {
+  var day = day_after([
+    :release("ann"), :request("xi"), :release("bo"), :request("yan"), :release("cy"),
+    :request("zoe"), :set_status("D", :unassigned), :request("vi"), :request("wu"),
+    :set_status("A", :closed), :set_status("B", :closed), :set_status("D", :held("yan")),
+    :request("cy"),
+  ])
+  expect summary(day) == "A=xi B=yan C=zoe D=vi | cy wu"
+  for (space, expected) in [
+    ("E", "A=xi B=yan C=cy D=vi E=zoe | wu"),
+    ("F", "A=xi C=cy D=yan E=zoe F=vi | wu"),
+    ("G", "C=cy D=yan E=zoe F=vi G=xi | wu"),
+    ("H", "C=cy D=yan E=zoe F=vi G=xi H=wu |"),
+  ] {
+    day.apply(:set_status(space, :unassigned), has_begun: false)
+    expect summary(day) == expected
+  }
+}

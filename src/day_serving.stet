@@ -14,8 +14,8 @@ fn Day.best_free_space(self, person: Str) -> Text? {
   free.min_by(space => (@held.get(person) != space, held_spaces.has(space)))
 }
 
-// A new holder who was borrowing a closed space is waiting to come back too. They go after the
-// holders who have no space at all, and before any borrower.
+// Until the day begins, those in closed spaces go after waiting holders, and before waiting
+// borrowers.
 fn Day.hand_out_spaces(edit self, has_begun: Bool) {
   claim @only_served(old self) and @served_in_order(old @parked)
   claim @is_settled()
@@ -23,12 +23,14 @@ fn Day.hand_out_spaces(edit self, has_begun: Bool) {
     if has_begun or @open.has(space) { @parked.get(person) == space } else { @parked.has(person) }
   }
 
-  claim has_begun or every served, _ in @parked {
-    (old @parked).has(served) or @held.has(served) or @holders_are_in_open_spaces()
-  }
+  claim has_begun or every person, _ in @parked { not @could_leave(person) }
+  claim has_begun or @serves_borrowers_last(old @parked)
+  claim @left_closed_spaces_in_order(old @parked)
 
   @serve_line(only_holders: true)
-  if not has_begun { @move_holders_to_open_spaces() }
+  if not has_begun { @empty_closed_spaces() }
+  prove @left_closed_spaces_in_order(old @parked)
+  prove has_begun or @is_full() or every _, space in @parked { @open.has(space) }
   @serve_line(only_holders: false)
 }
 
@@ -36,6 +38,8 @@ fn Day.serve_line(edit self, only_holders: Bool) {
   claim @only_served(old self) and @served_in_order(old @parked)
   claim every person, space in old @parked { @parked.get(person) == space }
   claim only_holders or @is_settled()
+  claim @is_full() or every person, _ in @needs { @parked.has(person) or not @held.has(person) }
+  claim if (old self).is_full() { identical(@parked, old @parked) }
   claim if only_holders {
     every person, _ in @parked { (old @parked).has(person) or @held.has(person) }
   }
@@ -51,41 +55,29 @@ fn Day.serve_line(edit self, only_holders: Bool) {
   }
 }
 
-fn Day.move_holders_to_open_spaces(edit self) {
-  claim @only_moved(old self)
-  claim every person, space in old @parked { not @open.has(space) or @parked.get(person) == space }
-  claim every holder, _ in @held { not @could_leave(holder) }
-
-  for holder in @held.keys() { @leave_closed_space(holder) }
-}
-
-fn Day.move_drivers(edit self) {
-  claim @only_moved(old self)
-  claim every holder, _ in @held { @has_space_back(holder) }
-
-  @empty_closed_spaces()
-  @return_spaces()
-}
-
 fn Day.empty_closed_spaces(edit self) {
   claim @only_moved(old self)
-
-  for driver in @parked.keys() { @leave_closed_space(driver) }
-}
-
-fn Day.leave_closed_space(edit self, driver: Str) {
-  claim @only_moved(old self)
   claim every person, space in old @parked { not @open.has(space) or @parked.get(person) == space }
-  claim every person: Text {
-    if person == driver or not (old self).could_leave(person) { not @could_leave(person) }
+  claim every person, _ in @parked { not @could_leave(person) }
+  claim if (old self).is_full() { identical(@parked, old @parked) }
+  claim every moved, was in old @parked {
+    @parked.get(moved) == was
+      or every other, theirs in @parked { @open.has(theirs) or not @goes_before(other, moved) }
   }
 
-  space = @parked.get(driver) else return
-  if not @open.has(space) and @best_free_space(driver) is some(free) { @parked[driver] = free }
+  loop {
+    drivers = @parked.keys().filter(driver => @is_in_closed_space(driver))
+    next = drivers.min_by(driver => @place(driver)) else return
+    @parked[next] = @best_free_space(next) else return
+  }
+}
+
+fn Day.is_in_closed_space(self, person: Str) -> Bool {
+  @parked.get(person) is some(space) and not @open.has(space)
 }
 
 fn Day.return_spaces(edit self) {
-  claim @only_moved(old self)
+  claim @only_moved(old self) and @leaves_closed_spaces_alone(old self)
   claim every holder, _ in @held { @has_space_back(holder) }
 
   for holder in @held.keys() { @return_space(holder) }
@@ -93,18 +85,14 @@ fn Day.return_spaces(edit self) {
 
 // Moves a holder who is parked elsewhere to their own space, and its borrower to where they were.
 fn Day.return_space(edit self, holder: Str) {
-  claim @only_moved(old self)
+  claim @only_moved(old self) and @leaves_closed_spaces_alone(old self)
   claim every person: Text {
     if person == holder or (old self).has_space_back(person) { @has_space_back(person) }
   }
 
   own = @held.get(holder) else return
   other = @parked.get(holder) else return
-  if other == own { return }
-  if @driver_of(own) is some(borrower) {
-    if not @open.has(other) { return }
-    @parked[borrower] = other
-  }
-
+  if other == own or not @open.has(other) { return }
+  if @driver_of(own) is some(borrower) { @parked[borrower] = other }
   @parked[holder] = own
 }

@@ -11,10 +11,13 @@ spec fn Day.is_free(self, space: Str) -> Bool {
   @open.has(space) and every _, taken in @parked { taken != space }
 }
 
+spec fn Day.is_full(self) -> Bool {
+  every space in @open { not @is_free(space) }
+}
+
 // Nobody waits while a space is free.
 spec fn Day.is_settled(self) -> Bool {
-  (every person, _ in @needs { @parked.has(person) })
-    or every space in @open { not @is_free(space) }
+  (every person, _ in @needs { @parked.has(person) }) or @is_full()
 }
 
 // Holders go before borrowers, and otherwise whoever asked first does.
@@ -69,8 +72,12 @@ spec fn Day.could_leave(self, person: Str) -> Bool {
     and any space in @open { @is_free(space) }
 }
 
-spec fn Day.holders_are_in_open_spaces(self) -> Bool {
-  every person, space in @parked { not @held.has(person) or @open.has(space) }
+// Whoever was in a closed space still is, and has no new way out of it.
+spec fn Day.leaves_closed_spaces_alone(self, before: Day) -> Bool {
+  every person, was in before.parked {
+    @open.has(was)
+      or (@parked.get(person) == was and (before.could_leave(person) or not @could_leave(person)))
+  }
 }
 
 // No borrower has been served while anyone is in a closed space.

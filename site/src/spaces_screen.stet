@@ -90,7 +90,9 @@ view SpacesScreen() at "/spaces" in Shell {
       </dl>
     </section>
   }
-  if @is_adding { <NewSpaceDialog spaces={@listed} on.close={@is_adding = false}/> }
+  if @is_adding {
+    <NewSpaceDialog spaces={@listed} on.close={@is_adding = false}/>
+  }
   if @listed.first_where(it => it.space.id == @edited_id) is some(edited) {
     <EditSpaceDialog listed={edited} on.close={@edited_id = none}/>
   }
