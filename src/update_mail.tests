@@ -40,7 +40,7 @@ test "someone who turns email off gets none" with test_tabs {
 }
 
 // Gives the lines of each mail that come before its link.
-fn mails_to(name: Str, since: Checkpoint) -> List<Text> {
+pub fn mails_to(name: Str, since: Checkpoint) -> List<Text> {
   since.outgoing_calls("MAIL {name}@example.com").map(sent => {
     sent.body.lines().filter(line => not line.is_blank() and not line.contains("https:")).join(" ")
   })

@@ -1,11 +1,12 @@
 import calls { Edit }
 import test_tabs { css }
-import server/scenarios { TestClient }
+import server/scenarios { TestClient, checkpoint, wait }
 import ./account { signed_in }
 import ./main { play }
 import ./people { invited }
-import ./scenes { borrower, holder, release, request }
+import ./scenes { borrower, holder, parking, release, request }
 import ./spaces { Details }
+import ./update_mail { mails_to }
 
 with scenarios
 
@@ -62,5 +63,25 @@ test "marking updates as read leaves one that came later" with test_tabs {
     expect tab.texts(css("nav .new-count")) == ["2"] and tab.count(css("main .badge")) == 2
     tab.click("Mark all as read")
     expect tab.count(css("nav .new-count")) == 0 and tab.count(css("main .badge")) == 0
+  })
+}
+
+const ask_again = "Your account was closed, and is open again. Your coming days, your turns in line and any space that you held were given up, so you need to ask again."
+
+test "someone whose account is reopened is told once that their days are gone" with test_tabs {
+  play(() => {
+    (admin, ann) = (signed_in("admin"), holder("ann", "A1"))
+    ((xi, xi_id), yan) = (invited("xi"), borrower("yan"))
+    release(ann, [2])
+    for person in [xi, yan] { request(person, [2]) }
+    since = checkpoint()
+    for is_closed in [true, false, false] {
+      admin.send(Server.people.set_disabled(xi_id, is_closed))
+    }
+
+    wait(1m)
+    expect parking(yan, 2) == "A1" and parking(signed_in("xi"), 2) == "none"
+    expect sentences(signed_in("xi")) == [ask_again]
+    expect mails_to("xi", since) == ["{ask_again} You don't hold a space of your own."]
   })
 }
