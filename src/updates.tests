@@ -85,3 +85,31 @@ test "someone whose account is reopened is told once that their days are gone" w
     expect mails_to("xi", since) == ["{ask_again} You don't hold a space of your own."]
   })
 }
+
+// Xi is a holder, a borrower who was told to park in A1, or someone who is still in line.
+test "however an account is closed and reopened, each return gives one update and one email"
+    with test_tabs {
+  play(() => {
+    (admin, ann, (xi, xi_id)) = (signed_in("admin"), holder("ann", "A1"), invited("xi"))
+    request(xi, [2])
+    standing = each("holder", "borrower", "waiting")
+    if standing == "borrower" { release(ann, [2]) }
+    if standing == "holder" {
+      _ = admin.send(Server.spaces.add(Details { label: "B1", holder: xi_id }))
+    }
+
+    since = checkpoint()
+    var was_closed = false, returns = 0
+    for is_closed in [each(false, true), each(false, true), each(false, true), false] {
+      admin.send(Server.people.set_disabled(xi_id, is_closed))
+      if was_closed and not is_closed { returns += 1 }
+      was_closed = is_closed
+      wait(1m)
+    }
+
+    told = sentences(signed_in("xi"))
+    expect (told.first() == ask_again) == (parking(signed_in("xi"), 2) == "none")
+    expect told.count(sentence => sentence == ask_again) == returns
+    expect mails_to("xi", since).count(mail => mail.contains(ask_again)) == returns
+  })
+}
