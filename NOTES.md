@@ -49,6 +49,7 @@ Each has the answer that the app gives today.
 - If adding, editing or reopening would make one more open space with no holder, the form names that space, and says that it will be promised to whoever is in line and that this can't be undone. It may be the old space of whoever is given an added or reopened one. Moving a holder to an open space that had none makes no more of them, so there's no warning.
 - Relabeling a space sends no update. The screens show the new label, and earlier updates and emails have the old one.
 - Closing an account gives up its turns in line, and its days from tomorrow on. They don't come back if it's reopened.
+- Reopening a closed account gives its owner one update. It and its email say that their coming days, their turns and any space they held were given up, and that they need to ask again. Reopening an open account gives none.
 - Closing a holder's account, or withdrawing their invitation, closes their space. The manager is told so first.
 - Each update comes with an email, unless you've turned that off. Updates are kept for 30 days. An email that the relay refuses is tried again for some days.
 - "Days borrowed" counts whoever the board showed as borrowing, which is anyone in a space that they didn't hold.

@@ -13,6 +13,7 @@ pub type Event =
   | unassigned(space: Text)
   | must_wait(date: Date)               // A new holder's space has been promised to someone.
   | must_stay(date: Date, space: Text)  // A new holder can't move to their space yet.
+  | account_reopened                    // Closing it gave up their days, turns and space.
 
 pub data News { person: Text, event: Event }
 
@@ -84,6 +85,6 @@ fn event_on(date: Date, before: Day, after: Day, person: Str, db: State) -> Even
 pub fn date_of(event: Event) -> Date? {
   match event {
     :served(date, _) | :moved(date, _, _) | :must_wait(date) | :must_stay(date, _) => date
-    :assigned(_) | :unassigned(_) => none
+    :assigned(_) | :unassigned(_) | :account_reopened => none
   }
 }

@@ -13,6 +13,7 @@ import ./roles
 import ./roles { Role }
 import ./schedule
 import ./state { database, Profile, State }
+import ./updates
 
 // If the role went to whoever joined first, a stranger could take over a new server. If no admin
 // can sign in, a new ADMIN_EMAIL adds another, who can then disable the old ones.
@@ -101,6 +102,8 @@ export mutation set_disabled(
     members.disable(edit tx, id, members.as_staff(staff), database)
     schedule.remove_person(edit db, id, tx.now)
   } else {
+    was_disabled = tx.members.get(id)?.disabled == true
     members.enable(edit tx, id, members.as_staff(staff), database)
+    if was_disabled { updates.tell(edit db, edit tx, id, [:account_reopened]) }
   }
 }

@@ -115,7 +115,7 @@ fn follow(events: [Event], date: Date, known: Text?) -> Text? {
       :served(on, space) | :must_stay(on, space) => if on == date { label = space }
       :moved(on, from, to) => if on == date and label == from { label = to }
       :must_wait(on) => if on == date { label = none }
-      :unassigned(_) => {}
+      :unassigned(_) | :account_reopened => {}
     }
   }
 

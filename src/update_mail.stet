@@ -8,11 +8,13 @@ import zone
 import server/backend { Tx }
 import server/jobs
 import server/mail
+import /share/reopening
+import ./events { Event }
 import ./mail_settings
 import ./plans { Standing }
 import ./state { database, State }
 
-data Notice { person: Text, dates: List<Date> }
+data Notice { person: Text, dates: List<Date>, was_reopened: Bool = false }
 
 Notice is Json { is_saved = true }
 
@@ -23,8 +25,12 @@ Notices is jobs.Queue {
   Value = Notice
 }
 
-pub fn queue(edit tx: Tx, person: Str, take dates: List<Date>) {
-  Notices {}.add(edit tx, person, Notice { person, dates })
+pub fn queue(edit tx: Tx, person: Str, theirs: [Event]) {
+  Notices {}.add(edit tx, person, Notice {
+    person,
+    dates: theirs.filter_map(events.date_of),
+    was_reopened: theirs.has(:account_reopened),
+  })
 }
 
 // By default a mail is dropped as soon as the relay refuses it, though the cause may be a sending
@@ -62,6 +68,7 @@ fn summary(db: State, notice: Notice) -> Text {
     Text("{zone.format("%a, %b %-d", day.date.start_of_day())}: {instruction(day.standing)}")
   })
 
+  if notice.was_reopened { lines.push(reopening.message) }
   lines.push(match db.usual_day.held.get(notice.person) {
     some(space) => "You hold {db.space(space).label}."
     none => "You don't hold a space of your own."

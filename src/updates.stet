@@ -13,15 +13,14 @@ pub fn record(before: State, edit after: State, edit tx: Tx) {
     by_person.get_or_insert(news.person, []).push(news.event)
   }
 
-  for person, theirs in by_person {
-    in_order = theirs.sorted_by(event => events.date_of(event)?.day_number() else 0)
-    after.updates.insert((person, tx.new_id()), Private(person, Update {
-      at: tx.now,
-      events: in_order,
-    }))
+  for person, theirs in by_person { tell(edit after, edit tx, person, theirs) }
+}
 
-    update_mail.queue(edit tx, person, in_order.filter_map(events.date_of))
-  }
+// Gives someone one update, and its email.
+pub fn tell(edit db: State, edit tx: Tx, person: Str, theirs: [Event]) {
+  in_order = theirs.sorted_by(event => events.date_of(event)?.day_number() else 0)
+  db.updates.insert((person, tx.new_id()), Private(person, Update { at: tx.now, events: in_order }))
+  update_mail.queue(edit tx, person, in_order)
 }
 
 pub data ShownUpdate { key id: Text, at: Moment, events: List<Event>, is_new: Bool }

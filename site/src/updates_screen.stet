@@ -1,6 +1,7 @@
 // What other people's changes have meant for this person's parking.
 import icons { Icon }
 import widgets/relative_time { RelativeTime }
+import /share/reopening
 import ../../src/events { Event }
 import ../../src/updates { ShownUpdate }
 import ./layout { Shell }
@@ -42,7 +43,7 @@ view EventIcon(event: Event) {
   match event {
     :served(_, _) | :assigned(_) | :must_stay(_, _) => <Icon name={icons.circle_parking}/>
     :moved(_, _, _) => <Icon name={icons.arrow_left_right}/>
-    :unassigned(_) => <Icon name={icons.circle_parking_off}/>
+    :unassigned(_) | :account_reopened => <Icon name={icons.circle_parking_off}/>
     :must_wait(_) => <Icon name={icons.hourglass}/>
   }
 }
@@ -56,5 +57,6 @@ fn sentence(event: Event) -> Text {
     :unassigned(space) => "You no longer hold {space}. Book the days that you drive."
     :must_wait(date) => "Someone else has it on {short_date(date)}, so you're in line that day."
     :must_stay(date, space) => "On {short_date(date)}, you still park in {space}."
+    :account_reopened => reopening.message
   }
 }
