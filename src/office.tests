@@ -1,4 +1,4 @@
-import test_tabs { css }
+import test_tabs { BrowserTab, css }
 import time
 import server/scenarios { TestClient, wait }
 import ./account { signed_in }
@@ -74,5 +74,34 @@ test "a new office's date follows its time zone at once" {
   play(() => {
     choose_zone("Pacific/Honolulu")
     expect today_for(signed_in("admin")) == 28
+  })
+}
+
+fn save_zone(tab: BrowserTab, name: Str) {
+  tab.type("Time zone", name)
+  tab.click(css("[role=option]", text: name))
+  tab.click("Save")
+}
+
+fn is_asked_about(tab: BrowserTab, date: Str) -> Bool {
+  tab.screen().contains("It's already {date} in")
+    and tab.screen().contains("today will be over for everyone")
+}
+
+test "a manager is asked before a time zone ends today, and can choose another" with test_tabs {
+  play(() => {
+    wait(6h)
+    admin = signed_in("admin")
+    choose_zone("UTC")
+    tab = admin.open_tab("/spaces")
+    tab.click("Change the time zone")
+    save_zone(tab, "Pacific/Auckland")
+    expect today_for(admin) == 1 and is_asked_about(tab, "Tue, Mar 2")
+    tab.click("Cancel")
+    expect today_for(admin) == 1 and admin.send(Server.office.time_zone()) == "UTC"
+
+    save_zone(tab, "Europe/Paris")
+    expect tab.count(css("dialog")) == 0
+    expect today_for(admin) == 1 and admin.send(Server.office.time_zone()) == "Europe/Paris"
   })
 }
