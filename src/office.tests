@@ -105,3 +105,49 @@ test "a manager is asked before a time zone ends today, and can choose another" 
     expect today_for(admin) == 1 and admin.send(Server.office.time_zone()) == "Europe/Paris"
   })
 }
+
+// The zones' hours are ahead of UTC. Choosing Honolulu at 09:00 UTC leaves the board on Monday,
+// though it's still Sunday there.
+test "between any two zones, the screen asks just when the date would move on" with test_tabs {
+  set_time_limit(120s)
+  play(() => {
+    zones: List<(Text, Int)> = [
+      ("Pacific/Honolulu", -10), ("Europe/Paris", 1), ("Pacific/Auckland", 13),
+    ]
+    ((from, from_hours), (to, to_hours)) = (zones[each(0..3)], zones[each(0..3)])
+    hour = each(9, 11, 23)
+    _ = holder("ann", "A1")
+    wait(1h * (hour - 9))
+    choose_zone(from)
+
+    admin = signed_in("admin")
+    tab = admin.open_tab("/spaces")
+    tab.click("Change the time zone")
+    save_zone(tab, to)
+    expect today_for(admin) == if hour + from_hours >= 24 { 2 } else { 1 }
+    ends_today = hour + from_hours < 24 <= hour + to_hours
+    expect is_asked_about(tab, "Tue, Mar 2") == ends_today
+    if ends_today {
+      tab.click("Save and end today")
+      expect today_for(admin) == 2
+    }
+
+    expect admin.send(Server.office.time_zone()) == to
+  })
+}
+
+test "a save that arrives after midnight in the chosen zone doesn't end today unasked"
+    with test_tabs {
+  play(() => {
+    admin = signed_in("admin")
+    wait(march(1).start_of_day() + 11h - 3s - Clock.now())
+    tab = admin.open_tab("/spaces")
+    tab.click("Choose the time zone")
+    tab.type("Time zone", "Pacific/Auckland")
+    tab.click(css("[role=option]", text: "Pacific/Auckland"))
+    tab.set_network(:late_request(each(2s, 4s)))
+    tab.click("Save")
+    wait(1m)
+    expect today_for(admin) == 1
+  })
+}
