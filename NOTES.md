@@ -53,4 +53,5 @@ Each has the answer that the app gives today.
 - Closing a holder's account, or withdrawing their invitation, closes their space. The manager is told so first.
 - Each update comes with an email, unless you've turned that off. Updates are kept for 30 days. An email that the relay refuses is tried again for some days.
 - "Days borrowed" counts whoever the board showed as borrowing, which is anyone in a space that they didn't hold.
+- If it's already a later date in a newly chosen time zone, the screen names that date, says that today will be over for everyone, and asks before saving. Other zones are saved without a question. If midnight passes there just as it's saved, it's refused, and the next try asks.
 - If a new time zone would turn the date back while there are plans, the board stays on its date until the new zone catches up.

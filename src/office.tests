@@ -11,7 +11,8 @@ with scenarios
 fn choose_zone(name: Str) {
   admin = signed_in("admin")
   change = Edit.of(admin.send(Server.office.time_zone()), some(Text(name)))
-  _ = admin.send(Server.office.set_time_zone(change))
+  agreed_date = admin.send(Server.office.later_date(Text(name)))
+  _ = admin.send(Server.office.set_time_zone(change, agreed_date: agreed_date))
 }
 
 fn today_for(person: TestClient) -> Int { person.send(Server.plans.mine(0)).today.date.day }
@@ -140,14 +141,28 @@ test "a save that arrives after midnight in the chosen zone doesn't end today un
     with test_tabs {
   play(() => {
     admin = signed_in("admin")
-    wait(march(1).start_of_day() + 11h - 3s - Clock.now())
+    wait(1h + 59m)
     tab = admin.open_tab("/spaces")
     tab.click("Choose the time zone")
     tab.type("Time zone", "Pacific/Auckland")
     tab.click(css("[role=option]", text: "Pacific/Auckland"))
-    tab.set_network(:late_request(each(2s, 4s)))
+    wait(march(1).start_of_day() + 11h - 1s - Clock.now())
+    tab.set_network(:late_request(2s))
     tab.click("Save")
     wait(1m)
-    expect today_for(admin) == 1
+    expect today_for(admin) == 1 and tab.has_text(css("dialog"), "it wasn't saved")
+    tab.click("Save")
+    expect is_asked_about(tab, "Tue, Mar 2")
+  })
+}
+
+test "the server refuses an unknown zone, or a later date that the manager wasn't asked about" {
+  play(() => {
+    wait(6h)
+    (name, message) = each(("Mars/Olympus", "from the list"), ("Pacific/Auckland", "wasn't saved"))
+    change = Edit<Text?>.of(none, Text(name))
+    saving =
+      Server.office.set_time_zone(change, agreed_date: each(none, some(march(1)), some(march(3))))
+    expect signed_in("admin").send(saving) fails e and e.message.contains(message)
   })
 }

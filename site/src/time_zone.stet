@@ -2,9 +2,11 @@
 import editing { Draft }
 import locale
 import text_search
+import time { Date }
 import widgets/combobox
 import widgets/dialog
 import ../../src/office
+import ./wording { short_date }
 
 pub view TimeZoneNotice(zone: Text?) {
   var is_editing = false
@@ -36,7 +38,11 @@ view TimeZoneDialog(zone: Text?, on.close) {
       edits={edit @draft}
       key={1}
       on.submit={
-        await Server.office.set_time_zone(form)
+        later_date = await Server.office.later_date(form)
+        if later_date is some(date) and not await confirm_end_of_today(date, @draft.text()) {
+          return
+        }
+        await Server.office.set_time_zone(form, agreed_date: later_date)
         await on.close()
       }
     >
@@ -62,6 +68,15 @@ view TimeZoneDialog(zone: Text?, on.close) {
       </footer>
     </form>
   </dialog.Dialog>
+}
+
+fn confirm_end_of_today(date: Date, zone: Str) -> Bool {
+  await dialog.confirm(
+    "It's already {short_date(date)} in {spaced(zone)}",
+    detail: "If you save this time zone, today will be over for everyone. This can't be undone.",
+    accept: "Save and end today",
+    is_destructive: true,
+  )
 }
 
 fn matching_zones(names: [Text], search: Str) -> List<combobox.Option> {
