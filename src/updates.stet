@@ -13,7 +13,14 @@ pub fn record(before: State, edit after: State, edit tx: Tx) {
     by_person.get_or_insert(news.person, []).push(news.event)
   }
 
-  for person, theirs in by_person { tell(edit after, edit tx, person, theirs) }
+  for person, theirs in by_person {
+    invariant every key: (Text, Text) {
+      identical(after.updates.row(key), (old after).updates.row(key))
+        or after.updates.row(key)?.owner == key.0
+    }
+
+    tell(edit after, edit tx, person, theirs)
+  }
 }
 
 // Gives someone one update, and its email.
