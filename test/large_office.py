@@ -92,6 +92,17 @@ def add_spaces(admin):
         admin.call("spaces/add", details={"label": f"A{number}", "holder": ids[f"holder{number}"]})
 
 
+def hand_over(admin, space):
+    """Takes a space from its holder and gives it back, which has to leave the line as it was."""
+    holder = space["details"]["holder"]
+    with timed("closing a holder's account"):
+        admin.call("people/set_disabled", id=holder, is_disabled=True)
+    with timed("reopening the account"):
+        admin.call("people/set_disabled", id=holder, is_disabled=False)
+    with timed("reopening their space"):
+        admin.call("spaces/reopen", id=space["id"], holder=holder)
+
+
 with tempfile.TemporaryDirectory() as folder:
     with server(folder) as admin:
         lenders = [joined(admin, folder, f"holder{n}") for n in range(LENDERS)]
@@ -107,6 +118,7 @@ with tempfile.TemporaryDirectory() as folder:
             list(pool.map(lambda move: move[0].call(move[1], dates=dates), moves))
         with timed("adding one more space to every day"):
             admin.call("spaces/add", details={"label": "Visitors"})
+        hand_over(admin, admin.call("spaces/list")[LENDERS]["space"])
         with timed("reading a calendar"):
             borrowers[0].call("plans/mine", page=1)
         with timed("reading the board"):
