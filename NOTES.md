@@ -34,7 +34,7 @@ Each has the answer that the app gives today.
 - Plans can be made for today and the next 90 days. A day is forgotten after 30 days.
 - A holder is expected in their space on every day that they haven't lent it, weekends too.
 - A holder can't borrow a second space. Someone who asks when nothing is free joins the line, and is given the next space without being asked again.
-- Waiting holders are served strictly in the order they asked, whichever space comes free. If it's a later holder's space, the first holder's borrower moves into it, and the later holder goes on waiting.
+- Waiting holders are served strictly in the order they asked, whichever space comes free. So a later holder goes on waiting even if it's their own.
 - A waiting borrower who becomes a holder keeps their turn, so they go before any holder who asked after them.
 - If someone's turn comes just as they press "Leave the line", they keep the space and are told so. Giving up several days at once gives up spaces and turns alike.
 - A holder who comes back after the day has begun is sent to another free space, since their borrower can't be moved.
