@@ -34,6 +34,7 @@ test "only managers can tell what a member's email address is" with scenarios {
       () => admin.post_call(Server.people.invite("Ann", "amy@example.com", :coworker)),
     )
     for outsider in [bo, anonymous()] {
+      _ = outsider.post_call(Server.office.later_date("UTC"))
       _ = outsider.post_call(Server.office.set_time_zone(Edit<Text?>.of(none, "UTC")))
     }
   })
@@ -62,6 +63,7 @@ test "nobody can tell that someone has an update, has read it or has turned emai
       },
     )
     for outsider in [ann, admin, anonymous()] {
+      _ = outsider.post_call(Server.office.later_date("UTC"))
       _ = outsider.post_call(Server.office.set_time_zone(Edit<Text?>.of(none, "UTC")))
     }
   })
