@@ -4,7 +4,7 @@ import time { Date }
 import tzdata
 import server/backend { Now, Staff }
 import ./calendar { Calendar }
-import ./state { State }
+import ./state { Share, State }
 
 export query time_zone(_: Staff, db: State) -> Text? { db.calendar.time_zone }
 
@@ -42,4 +42,14 @@ export mutation set_time_zone(
   earliest = if db.days.size() > 0 { some(db.calendar.today(now)) } else { none }
   db.calendar = Calendar { time_zone: chosen, earliest }
   chosen
+}
+
+export query share(_: Staff, db: State) -> Share? { db.share }
+
+export mutation set_share(_: Staff, edit db: State, change: Edit<Share?>) -> Share? {
+  // No booking, turn or standby changes with it.
+  claim identical(db, State { ..old db, share: db.share })
+
+  db.share = change.over(db.share)
+  db.share
 }

@@ -166,3 +166,46 @@ test "the server refuses an unknown zone, or a later date that the manager wasn'
     expect signed_in("admin").send(saving) fails e and e.message.contains(message)
   })
 }
+
+// ## The weekly share
+
+test "the share starts as none, and a manager sets it and takes it away" with test_tabs {
+  play(() => {
+    admin = signed_in("admin")
+    tab = admin.open_tab("/spaces")
+    expect tab.has_text(css("main"), "There's no weekly share")
+    tab.click("Change the share")
+    expect tab.texts(css("dialog option"))
+      == ["None", "1 day", "2 days", "3 days", "4 days", "5 days", "6 days"]
+    tab.type("Weekly share", "2")
+    tab.click("Save")
+    expect tab.has_text(css("main"), "Each borrower's share is 2 days a week.")
+    expect admin.send(Server.office.share()) == 2
+
+    tab.click("Change the share")
+    expect tab.value("Weekly share") == "2"
+    tab.type("Weekly share", "None")
+    tab.click("Save")
+    expect admin.send(Server.office.share()) is none
+  })
+}
+
+test "a coworker can't set a share" {
+  play(() => {
+    setting = Server.office.set_share(Edit<Share?>.of(none, 2))
+    expect borrower("xi").send(setting) fails e and e.kind is :forbidden
+    expect signed_in("admin").send(Server.office.share()) is none
+  })
+}
+
+// The page's types can't hold these, so the test edits the request.
+test "a manager can't set a share of 0 or 7" {
+  play(() => {
+    admin = signed_in("admin")
+    (days, status, saved) = each((0, 400, none), (7, 400, none), (6, 200, some(Share(6))))
+    var call = admin.new_call(Server.office.set_share(Edit<Share?>.of(none, 2)))
+    call.body = call.body.replace("2", "{days}")
+    reply = call.send()
+    expect reply.status() == status and admin.send(Server.office.share()) == saved
+  })
+}

@@ -1,11 +1,14 @@
 // What the scenes share. Each starts on Monday, March 1, 2027, just after 09:00 UTC.
+import calls { Edit }
 import test_tabs { BrowserTab, css }
 import time { Date }
 import server/scenarios { TestClient }
 import ./account { signed_in }
+import ./office
 import ./people { invited }
 import ./plans
 import ./spaces { Details }
+import ./state { Share }
 
 pub fn march(day: Int) -> Date { Date.of(2027, 3, day) else panic("March has no such day") }
 
@@ -16,6 +19,11 @@ pub fn holder(name: Str, label: Str) -> TestClient {
 }
 
 pub fn borrower(name: Str) -> TestClient { invited(name).0 }
+
+pub fn set_share(share: Share?) {
+  admin = signed_in("admin")
+  _ = admin.send(Server.office.set_share(Edit.of(admin.send(Server.office.share()), share)))
+}
 
 pub fn request(person: TestClient, days: [Int]) {
   _ = person.send(Server.plans.request(days.map(march)))

@@ -23,6 +23,9 @@ pub type Label = Text
 
 pub type Directions = Text where it.char_count() <= 100, "Keep the directions to 100 characters."
 
+// How many days of a week a borrower may ask for in advance.
+pub type Share = Int where 1 <= it <= 6, "Choose from 1 to 6 days."
+
 pub data Profile { name: UserName, wants_mail: Bool = true, last_read_update: Text = "" }
 
 pub data Space { label: Label, directions: Directions = "" }
@@ -51,6 +54,7 @@ pub type State {
   pub profiles: store.Table<Text, Profile> = store.Table(),  // by account id
   pub spaces: store.Table<Text, Space, store.InMemory, SpaceIndexes> = store.Table(),
   pub calendar: Calendar = Calendar {},
+  pub share: Share? = none,  // None limits nobody.
 
   // The plan for any day that nobody has changed, which is also the record of who holds what.
   pub usual_day: Day = Day(),
@@ -87,7 +91,7 @@ pub State is saved_state.Stored {
   // This runs after every change, whichever mutation or job made it. If a rule is broken, nothing
   // is saved.
   fn rules(before: State, after: State, edit tx: saved_state.Tx) {
-    State { profiles, spaces, calendar, usual_day, days: _, updates: _ } = after
+    State { profiles, spaces, calendar, share, usual_day, days: _, updates: _ } = after
     is_manager = tx.role >= Role.manager.rank()
 
     only_own_profile = profiles.all_changes(before.profiles, (id, _, _) => id == tx.user_id)
@@ -105,6 +109,10 @@ pub State is saved_state.Stored {
       same_office or is_manager,
     )
     proved require kept_office
+
+    kept_share =
+      tx.keeps_rule("only a manager can change the share", share == before.share or is_manager)
+    proved require kept_share
 
     spaces_stay = spaces.all_changes(before.spaces, (_, _, space) => space is not none)
     kept_spaces = tx.keeps_rule("a space is never removed", spaces_stay)

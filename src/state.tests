@@ -53,6 +53,11 @@ test "only a manager can change the spaces or the time zone" {
   expect broken_rule("ann", db => relabel(edit db)).contains("change the spaces")
 }
 
+test "only a manager can change the share" {
+  expect broken_rule("manager", db => { db.share = 2 }) == ""
+  expect broken_rule(each("ann", ""), db => { db.share = 2 }).contains("the share")
+}
+
 test "a space is never removed" {
   expect broken_rule("manager", db => db.spaces.remove("A")).contains("never removed")
 }

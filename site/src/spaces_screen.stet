@@ -9,6 +9,7 @@ import ../../src/spaces { ListedSpace, Space }
 import ./layout { Shell }
 import ./space_dialog { EditSpaceDialog, NewSpaceDialog, ReopenSpaceDialog }
 import ./time_zone { TimeZoneNotice }
+import ./weekly_share { ShareNotice }
 import ./wording { short_date }
 import ../../src/office
 import ../../src/history
@@ -38,6 +39,7 @@ table status(is_closed: Bool, is_held: Bool) -> Str {
 view SpacesScreen() at "/spaces" in Shell {
   live listed = await Server.spaces.list()
   live zone = await Server.office.time_zone()
+  live share = await Server.office.share()
   live usage = await Server.history.usage()
   var is_adding = false
   var edited_id: Text? = none
@@ -62,6 +64,7 @@ view SpacesScreen() at "/spaces" in Shell {
     </button>
   </header>
   <TimeZoneNotice zone={@zone}/>
+  <ShareNotice share={@share}/>
   <DataTable
     table={@table}
     label="Spaces"
