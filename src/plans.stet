@@ -6,6 +6,7 @@ import ./calendar { days_after, days_ahead }
 import ./day { Change, Day }
 import ./schedule
 import ./state { State }
+import ./weekly_share
 
 pub type Dates = List<Date> where 1 <= it.size <= 100, "Choose from 1 to 100 days."
 
@@ -115,13 +116,17 @@ pub type PageNumber = Int where 0 <= it <= 3
 
 const days_per_page = 28
 
-// `days` leaves out those of the page that are over, or too far ahead.
+pub data Week { monday: Date, used: Int, share: Int }
+
+// `days` leaves out those of the page that are over, or too far ahead. `weeks` is empty for a
+// holder, or if there's no share.
 pub data Plans {
   has_spaces: Bool,
   own_space: Place?,
   today: MyDay,
   tomorrow: MyDay,
   days: List<MyDay>,
+  weeks: List<Week>,
   last_day: Date,
 }
 
@@ -141,6 +146,13 @@ export query mine(user: User, db: State, now: Now, page: PageNumber) -> Plans {
     today: my_day(db, user.id, today),
     tomorrow: my_day(db, user.id, days_after(today, 1)),
     days: my_days(db, user.id, dates.filter(date => today <= date <= last_day)),
+    weeks: my_weeks(db, user.id, dates.filter(date => date.weekday() == 1 and date <= last_day), today),
     last_day,
   }
+}
+
+fn my_weeks(db: State, person: Str, mondays: [Date], today: Date) -> List<Week> {
+  share = db.share else return []
+  if db.usual_day.held.has(person) { return [] }
+  mondays.map(monday => Week { monday, used: weekly_share.used_days(db, person, monday, today), share })
 }

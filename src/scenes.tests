@@ -44,6 +44,13 @@ pub fn parking(person: TestClient, day: Int) -> Text {
   }
 }
 
+// Says how much of their share someone has used in the week of a day in March, as in "1 of 2".
+pub fn used(person: TestClient, day: Int) -> Text {
+  weeks = person.send(Server.plans.mine(0)).weeks
+  week = weeks.first_where(it => it.monday == march(day).monday()) else panic("it isn't shown")
+  "{week.used} of {week.share}"
+}
+
 // Reads the calendar's card for a day in March.
 pub fn card(tab: BrowserTab, day: Int) -> Text {
   tab.texts(css(".day:has(time[datetime='{march(day)}']) :is(strong, small)")).join(": ")

@@ -47,6 +47,10 @@
 .calendar { display: grid; grid-template-columns: repeat(5, minmax(0, 1fr)); gap: 0.6rem; padding: 0 }
 .calendar.with-weekends { grid-template-columns: repeat(7, minmax(0, 1fr)) }
 
+.week { display: flex; grid-column: 1 / -1; align-items: center; gap: 0.6rem }
+.week:not(:first-child) { margin-top: 0.6rem }
+.week h3 { margin: 0; font-size: 0.9rem }
+
 .day {
   display: grid;
   grid-column: var(--weekday);

@@ -3,7 +3,7 @@ import icons { Icon }
 import locale
 import router
 import time { Date }
-import ../../src/plans { MyDay, PageNumber }
+import ../../src/plans { MyDay, PageNumber, Week }
 import ./day_button { DayButton }
 import ./layout { Shell }
 import ./range_dialog { RangeDialog }
@@ -66,8 +66,13 @@ view ParkingScreen(page: PageNumber = 0, edit weekends: Bool = false) at "/" in 
     <Pager page={page} weekends={@weekends}/>
   </div>
   <ol class="calendar" class.with-weekends={@shows_weekends}>
-    for day in @mine.days if @shows_weekends or not is_weekend(day.date) {
-      <DayCard day={day} is_today={day.date == @mine.today.date}/>
+    for day in @mine.days {
+      is_today = day.date == @mine.today.date
+      // This week's Monday may be over, and then its heading goes before today.
+      if @mine.weeks.first_where(it => max(it.monday, @mine.today.date) == day.date) is some(week) {
+        <WeekHeading week={week}/>
+      }
+      if @shows_weekends or not is_weekend(day.date) { <DayCard day={day} is_today={is_today}/> }
     }
   </ol>
 }
@@ -135,6 +140,13 @@ view Pager(page: PageNumber, weekends: Bool) {
       <Icon name={icons.chevron_right}/>
     </button>
   </div>
+}
+
+view WeekHeading(week: Week) {
+  <li class="week">
+    <h3>"Week of {locale.date(week.monday, :month_and_day)}"</h3>
+    <span class="badge">"{week.used} of {week.share} days used"</span>
+  </li>
 }
 
 view DayCard(day: MyDay, is_today: Bool) {

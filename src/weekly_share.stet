@@ -1,0 +1,18 @@
+// How much of their weekly share a borrower has used. A week runs from Monday to Sunday.
+import time { Date }
+import ./calendar { days_after }
+import ./day { Day }
+import ./state { State }
+
+// Counts the days that are used in the week of `date`.
+pub fn used_days(db: State, person: Str, date: Date, today: Date) -> Int {
+  week_of(date).count(other => {
+    db.days.read(other, day => is_used(day, person, is_over: other < today)) == true
+  })
+}
+
+fn is_used(day: Day, person: Str, is_over: Bool) -> Bool {
+  not day.held.has(person) and if is_over { day.parked.has(person) } else { day.needs.has(person) }
+}
+
+fn week_of(date: Date) -> List<Date> { date.monday().through(days_after(date.monday(), 6)) }

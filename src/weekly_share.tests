@@ -1,0 +1,58 @@
+import calls { Seen }
+import test_tabs { css }
+import server/scenarios { wait }
+import ./account { signed_in }
+import ./main { play }
+import ./people { invited }
+import ./scenes { borrower, holder, release, request, set_share, used }
+import ./spaces { Details }
+
+with scenarios
+
+test "a borrower sees each week's use, from Monday to Sunday, if there's a share" with test_tabs {
+  play(() => {
+    (ann, xi) = (holder("ann", "A1"), borrower("xi"))
+    release(ann, [7, 8])
+    request(xi, [7, 8, 9, 14, 22])
+    tab = xi.open_tab("/")
+    expect tab.count(css(".week")) == 0
+
+    set_share(2)
+    wait(5s)
+    expect tab.texts(css(".week h3"))
+      == ["Week of Mar 1", "Week of Mar 8", "Week of Mar 15", "Week of Mar 22"]
+    expect tab.texts(css(".week .badge"))
+      == ["1 of 2 days used", "3 of 2 days used", "0 of 2 days used", "1 of 2 days used"]
+    expect ann.open_tab("/").count(css(".week")) == 0
+
+    tab.visit("/?page=3")
+    expect tab.texts(css(".week h3")) == ["Week of May 24"]
+  })
+}
+
+test "a past day is used only if they had a space, and its week is shown to the end"
+    with test_tabs {
+  play(() => {
+    (ann, xi) = (holder("ann", "A1"), borrower("xi"))
+    release(ann, [1])
+    request(xi, [1, 2])
+    set_share(2)
+    (days_later, text) =
+      each((1, "2 of 2 days used"), (2, "1 of 2 days used"), (5, "1 of 2 days used"))
+    wait(24h * days_later)
+    expect xi.open_tab("/").texts(css(".calendar > :first-child > *")) == ["Week of Mar 1", text]
+  })
+}
+
+test "the days on which someone held a space aren't used" {
+  play(() => {
+    (admin, (xi, xi_id)) = (signed_in("admin"), invited("xi"))
+    set_share(2)
+    _ = admin.send(Server.spaces.add(Details { label: "A1", holder: xi_id }))
+    wait(48h)
+    admin.send(Server.spaces.close(Seen.of(admin.send(Server.spaces.list())[0].space)))
+
+    // Xi keeps the space for the rest of today, but no longer holds it.
+    expect used(xi, 3) == "1 of 2"
+  })
+}
