@@ -75,6 +75,12 @@ fieldset[name=code] { display: contents }
   --tone-ink: light-dark(#835400, #ffd277);
 }
 
+.is-standby {
+  --tone-fill: light-dark(#f6f0ff, #251a3d);
+  --tone-edge: light-dark(#b79ae8, #6a4bab);
+  --tone-ink: light-dark(#6330b8, #cdb4ff);
+}
+
 .is-away {
   --tone-fill: repeating-linear-gradient(135deg, var(--muted) 0 8px, var(--card) 8px 16px);
   --tone-edge: var(--border);

@@ -5,7 +5,7 @@ import server/two_worlds
 import ./account { signed_in }
 import ./main { play }
 import ./people { invited }
-import ./scenes { borrower, holder, march, release, request }
+import ./scenes { borrower, holder, march, release, request, set_share }
 import ./spaces { Details }
 import ./office
 import ./updates
@@ -86,6 +86,7 @@ fn set_up_users(name: Str) -> Customer {
   expect signed_out.post("/_calls/sign_out", "").status() == 204
   ((clerk, _), (leaver, leaver_id)) =
     (invited("clerk-{name}", :manager), invited("left-{name}", :manager))
+  set_share(1)
   Customer {
     people: [user],
     staff: [copy admin, copy clerk],  // They may see every user's data.

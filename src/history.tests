@@ -47,7 +47,7 @@ test "the figures add up what each person's calendar said" (
   for label in ["A", "B", "C", "D"] { db.spaces.insert(label, Space { label }) }
   db.days.insert(march(1), day)
 
-  shown = Person.all.flat_map(person => plans.my_days(db, person.name, [march(1)]))
+  shown = Person.all.flat_map(person => plans.my_days(db, person.name, [march(1)], march(1)))
   expect usage_before(db, march(2)) == Usage {
     borrowed: shown.count(it => it.standing is :borrowed(_, _)),
     turned_away: shown.count(it => it.standing is :waiting(_)),

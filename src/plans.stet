@@ -3,7 +3,7 @@ import calls
 import time { Date }
 import server/backend { Now, Tx, User }
 import ./calendar { days_after, days_ahead }
-import ./day { Change, Day }
+import ./day { Day }
 import ./schedule
 import ./state { State }
 import ./weekly_share
@@ -16,37 +16,49 @@ pub type Standing =
   | own(Place)
   | borrowed(place: Place, lender: Text?)
   | waiting(position: Int)
+  | standby(joins_line_on: Date)
   | away(borrower: Text?)
   | unbooked
 
-pub data MyDay { key date: Date, standing: Standing, free_count: Int, waiting_count: Int }
+pub data MyDay {
+  key date: Date,
+  standing: Standing,
+  free_count: Int,
+  waiting_count: Int,
+  is_beyond_share: Bool,  // Asking for it would put them on standby, or leave them there.
+}
 
 // Books these days, or takes them back if the user holds a space. On a day when nothing is free,
-// they join the line.
+// they join the line, and on one beyond their share they go on standby.
 export mutation request(edit db: State, edit tx: Tx, dates: Dates) -> List<MyDay> {
-  change_days(edit db, dates, :request(tx.user_id), tx.now)
-  my_days(db, tx.user_id, dates)
+  today = db.calendar.today(tx.now)
+  check_dates(dates, today)
+  schedule.request(edit db, tx.user_id, dates, today)
+  my_days(db, tx.user_id, dates, today)
 }
 
-// Lends the user's space on these days, or gives up their bookings and their turns in line.
+// Lends the user's space on these days, or gives up their bookings, turns and standbys.
 export mutation release(edit db: State, edit tx: Tx, dates: Dates) -> List<MyDay> {
-  change_days(edit db, dates, :release(tx.user_id), tx.now)
-  my_days(db, tx.user_id, dates)
+  today = db.calendar.today(tx.now)
+  check_dates(dates, today)
+  schedule.release(edit db, tx.user_id, dates, today)
+  my_days(db, tx.user_id, dates, today)
 }
 
-// The user's turn may have come since they decided to stop waiting. They haven't agreed to give up
-// a space, so then this is refused.
+// Leaves the line or standby. The user's turn may have come since they decided to. They haven't
+// agreed to give up a space, so then this is refused.
 export mutation leave_line(edit db: State, edit tx: Tx, date: Date) -> MyDay {
+  today = db.calendar.today(tx.now)
   if db.day(date).parked.has(tx.user_id) {
     fail calls.invalid("Your turn has just come, so you now have a space that day.")
   }
 
-  change_days(edit db, [date], :release(tx.user_id), tx.now)
-  my_day(db, tx.user_id, date)
+  check_dates([date], today)
+  schedule.release(edit db, tx.user_id, [date], today)
+  my_day(db, tx.user_id, date, today)
 }
 
-fn change_days(edit db: State, dates: [Date], change: Change, now: Moment) {
-  today = db.calendar.today(now)
+fn check_dates(dates: [Date], today: Date) {
   for date in dates {
     if date < today {
       fail calls.invalid("That day is over, so it can't be changed.")
@@ -55,37 +67,37 @@ fn change_days(edit db: State, dates: [Date], change: Change, now: Moment) {
     if date > calendar.last_day(today) {
       fail calls.invalid("You can only plan {days_ahead} days ahead.")
     }
-
-    schedule.change_day(edit db, date, change, today)
   }
 }
 
-pub fn my_days(db: State, person: Str, dates: [Date]) -> List<MyDay> {
+pub fn my_days(db: State, person: Str, dates: [Date], today: Date) -> List<MyDay> {
   claim result.size == dates.size
   claim every i, shown in result { shown.date == dates[i] and is_accurate(shown, db, person) }
 
-  dates.map(date => my_day(db, person, date))
+  dates.map(date => my_day(db, person, date, today))
 }
 
-fn my_day(db: State, person: Str, date: Date) -> MyDay {
+fn my_day(db: State, person: Str, date: Date, today: Date) -> MyDay {
   claim result.date == date and is_accurate(result, db, person)
 
   day = db.day(date)
   MyDay {
     date,
-    standing: standing(db, day, person),
+    standing: standing(db, date, day, person),
     free_count: day.free_spaces().size,
     waiting_count: day.line().size,
+    is_beyond_share: weekly_share.is_beyond(db, person, date, today),
   }
 }
 
-fn standing(db: State, day: Day, person: Str) -> Standing {
+fn standing(db: State, date: Date, day: Day, person: Str) -> Standing {
   if day.parked.get(person) is some(space) {
     if day.held.get(person) == space { return :own(place(db, space)) }
     return :borrowed(place(db, space), day.holder_of(space).map(id => db.name_of(id)))
   }
 
   if day.position(person) is some(position) { return :waiting(position) }
+  if db.is_on_standby(person, date) { return :standby(days_after(date, -1)) }
   own = day.held.get(person) else return :unbooked
   :away(day.driver_of(own).map(id => db.name_of(id)))
 }
@@ -93,14 +105,16 @@ fn standing(db: State, day: Day, person: Str) -> Standing {
 // The space or the position that's shown is the one in that day's plan.
 spec fn is_accurate(shown: MyDay, db: State, person: Str) -> Bool {
   day = db.days.row(shown.date) else db.usual_day
+  is_on_standby = db.standbys.row(shown.date) is some(people) and people.has(person)
   match shown.standing {
     :own(at) | :borrowed(at, _) =>
       day.parked.get(person) is some(space) and db.spaces.row(space)?.label == at.label
     :waiting(position) => day.needs.has(person)
       and not day.parked.has(person)
       and position == day.count_ahead_of(person) + 1
+    :standby(_) => is_on_standby and not day.needs.has(person)
     :away(_) => day.held.has(person) and not day.needs.has(person)
-    :unbooked => not day.held.has(person) and not day.needs.has(person)
+    :unbooked => not day.held.has(person) and not day.needs.has(person) and not is_on_standby
   }
 }
 
@@ -143,10 +157,15 @@ export query mine(user: User, db: State, now: Now, page: PageNumber) -> Plans {
   Plans {
     has_spaces: db.spaces.size() > 0,
     own_space: db.usual_day.held.get(user.id).map(id => place(db, id)),
-    today: my_day(db, user.id, today),
-    tomorrow: my_day(db, user.id, days_after(today, 1)),
-    days: my_days(db, user.id, dates.filter(date => today <= date <= last_day)),
-    weeks: my_weeks(db, user.id, dates.filter(date => date.weekday() == 1 and date <= last_day), today),
+    today: my_day(db, user.id, today, today),
+    tomorrow: my_day(db, user.id, days_after(today, 1), today),
+    days: my_days(db, user.id, dates.filter(date => today <= date <= last_day), today),
+    weeks: my_weeks(
+      db,
+      user.id,
+      dates.filter(date => date.weekday() == 1 and date <= last_day),
+      today,
+    ),
     last_day,
   }
 }
@@ -154,5 +173,9 @@ export query mine(user: User, db: State, now: Now, page: PageNumber) -> Plans {
 fn my_weeks(db: State, person: Str, mondays: [Date], today: Date) -> List<Week> {
   share = db.share else return []
   if db.usual_day.held.has(person) { return [] }
-  mondays.map(monday => Week { monday, used: weekly_share.used_days(db, person, monday, today), share })
+  mondays.map(monday => Week {
+    monday,
+    used: weekly_share.used_days(db, person, monday, today),
+    share,
+  })
 }

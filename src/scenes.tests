@@ -39,6 +39,7 @@ pub fn parking(person: TestClient, day: Int) -> Text {
   match (days.first_where(it => it.date == march(day)) else panic("it isn't shown")).standing {
     :own(place) | :borrowed(place, _) => place.label
     :waiting(position) => "waiting {position}"
+    :standby(_) => "standby"
     :away(_) => "away"
     :unbooked => "none"
   }

@@ -1,9 +1,32 @@
 // Makes changes to the saved days. Every mutation that affects parking goes through here.
 import time { Date }
 import ./day { Change, Status }
+import ./standby
 import ./state { State }
+import ./weekly_share
 
-pub fn change_day(edit db: State, date: Date, change: Change, today: Date) {
+// The earlier days use the share first.
+pub fn request(edit db: State, person: Str, dates: [Date], today: Date) {
+  for date in dates.sorted() { request_day(edit db, person, date, today) }
+}
+
+fn request_day(edit db: State, person: Str, date: Date, today: Date) {
+  if weekly_share.is_beyond(db, person, date, today) {
+    standby.begin(edit db, person, date)
+  } else {
+    standby.end(edit db, person, date)
+    change_day(edit db, date, :request(person), today)
+  }
+}
+
+pub fn release(edit db: State, person: Str, dates: [Date], today: Date) {
+  for date in dates {
+    standby.end(edit db, person, date)
+    change_day(edit db, date, :release(person), today)
+  }
+}
+
+fn change_day(edit db: State, date: Date, change: Change, today: Date) {
   var day = db.day(date)
   day.apply(change, has_begun: date <= today)
   db.days.put(date, day)

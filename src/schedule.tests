@@ -32,10 +32,8 @@ fn taker_of(step: Step) -> (Text, Role) {
 fn take_step(edit db: State, edit today: Date, step: Step) {
   now = today.start_of_day()
   match step {
-    :request(person, ahead) =>
-      change_day(edit db, days_after(today, ahead), :request(person.name), today)
-    :release(person, ahead) =>
-      change_day(edit db, days_after(today, ahead), :release(person.name), today)
+    :request(person, ahead) => request(edit db, person.name, [days_after(today, ahead)], today)
+    :release(person, ahead) => release(edit db, person.name, [days_after(today, ahead)], today)
     :assign(space, person) => set_status(edit db, space.name, :held(person.name), now)
     :unassign(space) => set_status(edit db, space.name, :unassigned, now)
     :close(space) => set_status(edit db, space.name, :closed, now)

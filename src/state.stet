@@ -60,6 +60,9 @@ pub type State {
   pub usual_day: Day = Day(),
   pub days: store.Table<Date, Day> = store.Table(),
 
+  // Who is on standby for each day, in the order that they went on it.
+  pub standbys: store.Table<Date, List<Text>> = store.Table(),
+
   // By account id, and then by an id that grows with time.
   pub updates: store.Table<(Text, Text), Private<Update>, store.InMemory, UpdateIndexes> =
     store.Table(),
@@ -91,7 +94,7 @@ pub State is saved_state.Stored {
   // This runs after every change, whichever mutation or job made it. If a rule is broken, nothing
   // is saved.
   fn rules(before: State, after: State, edit tx: saved_state.Tx) {
-    State { profiles, spaces, calendar, share, usual_day, days: _, updates: _ } = after
+    State { profiles, spaces, calendar, share, usual_day, days: _, standbys: _, updates: _ } = after
     is_manager = tx.role >= Role.manager.rank()
 
     only_own_profile = profiles.all_changes(before.profiles, (id, _, _) => id == tx.user_id)
@@ -254,6 +257,12 @@ fn has_lost_account(before: State, after: State, tx: saved_state.Tx, person: Str
 }
 
 pub fn State.day(self, date: Date) -> Day { @days.get(date) else @usual_day }
+
+pub fn State.on_standby(self, date: Date) -> List<Text> { @standbys.get(date) else [] }
+
+pub fn State.is_on_standby(self, person: Str, date: Date) -> Bool {
+  @standbys.read(date, people => people.has(person)) == true
+}
 
 // Spaces are closed and never removed, so every id in a day is that of a space.
 pub fn State.space(self, id: Str) -> Space {

@@ -57,14 +57,15 @@ fn send(notice: Notice) {
     sender: smtp.Mailbox { name: "Borrow My Parking Space", address: mailer.sender },
     to: [smtp.Mailbox { name: "", address }],
     subject: "Your parking has changed",
-    text: "{summary(database.state(), notice)}\n\nThe latest is always at {link}\n",
+    text: "{summary(database.state(), notice, Clock.now())}\n\nThe latest is always at {link}\n",
   }
 
   jobs.require_sent(mail.try_send_smtp(mailer.relay, "", message))
 }
 
-fn summary(db: State, notice: Notice) -> Text {
-  var lines = plans.my_days(db, notice.person, notice.dates).map(day => {
+fn summary(db: State, notice: Notice, now: Moment) -> Text {
+  today = db.calendar.today(now)
+  var lines = plans.my_days(db, notice.person, notice.dates, today).map(day => {
     Text("{zone.format("%a, %b %-d", day.date.start_of_day())}: {instruction(day.standing)}")
   })
 
@@ -81,6 +82,7 @@ fn instruction(standing: Standing) -> Text {
   match standing {
     :own(place) | :borrowed(place, _) => "park in {place.label}."
     :waiting(position) => "you're number {position} in line."
+    :standby(_) => "you're on standby."
     :away(_) => "you're away."
     :unbooked => "you have no space."
   }

@@ -4,6 +4,15 @@ import ./calendar { days_after }
 import ./day { Day }
 import ./state { State }
 
+// Whether asking for this day would put them on standby, or leave them there.
+pub fn is_beyond(db: State, person: Str, date: Date, today: Date) -> Bool {
+  share = db.share else return false
+  date > days_after(today, 1)
+    and not db.usual_day.held.has(person)
+    and db.days.read(date, day => day.needs.has(person)) != true
+    and used_days(db, person, date, today) >= share
+}
+
 // Counts the days that are used in the week of `date`.
 pub fn used_days(db: State, person: Str, date: Date, today: Date) -> Int {
   week_of(date).count(other => {

@@ -5,13 +5,15 @@ import widgets/toasts
 import ../../src/plans { MyDay }
 import ./wording { short_date }
 
-table Move   | label: Str {
-  lend       | "Lend it"
-  take_back  | "Come back"
-  book       | "Book"
-  cancel     | "Give it up"
-  join_line  | "Join the line"
-  leave_line | "Leave the line"
+table Move      | label: Str {
+  lend          | "Lend it"
+  take_back     | "Come back"
+  book          | "Book"
+  cancel        | "Give it up"
+  join_line     | "Join the line"
+  leave_line    | "Leave the line"
+  stand_by      | "Go on standby"
+  leave_standby | "Leave standby"
 }
 
 fn move_for(day: MyDay) -> Move {
@@ -20,8 +22,13 @@ fn move_for(day: MyDay) -> Move {
     :away(_) => :take_back
     :borrowed(_, _) => :cancel
     :waiting(_) => :leave_line
-    :unbooked => if day.free_count > 0 { :book } else { :join_line }
+    :standby(_) => :leave_standby
+    :unbooked => way_to_ask(day)
   }
+}
+
+fn way_to_ask(day: MyDay) -> Move {
+  if day.is_beyond_share { :stand_by } else if day.free_count > 0 { :book } else { :join_line }
 }
 
 // Returns a warning if someone else is waiting, so that the move couldn't simply be undone.
@@ -53,9 +60,9 @@ fn make_move(take day: MyDay) {
   }
 
   match move {
-    :take_back | :book | :join_line => await save_days([day.date], needs_space: true)
+    :take_back | :book | :join_line | :stand_by => await save_days([day.date], needs_space: true)
     :lend | :cancel => await save_days([day.date], needs_space: false)
-    :leave_line => show_outcome([await Server.plans.leave_line(day.date)])
+    :leave_line | :leave_standby => show_outcome([await Server.plans.leave_line(day.date)])
   }
 }
 
@@ -70,6 +77,6 @@ pub fn save_days(take dates: List<Date>, needs_space: Bool) {
 }
 
 fn show_outcome(days: [MyDay]) {
-  is_waiting = days.any(day => day.standing is :waiting(_))
+  is_waiting = days.any(day => day.standing is :waiting(_) | :standby(_))
   toasts.show(wording.outcome(days), kind: if is_waiting { :info } else { :success })
 }

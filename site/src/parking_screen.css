@@ -67,6 +67,7 @@
 .day strong { color: var(--tone-ink); font-size: 1.05rem }
 .day small { color: var(--muted-foreground) }
 .day:is(.is-free, .is-full) strong { color: var(--muted-foreground); font-weight: 500 }
+.day.is-standby, .sign.is-standby { border-style: dashed }
 .day.is-free small { color: var(--tone-ink); font-weight: 600 }
 .day.is-free, .sign.is-free { border-color: var(--border); background: var(--card) }
 .sign.is-free { --tone-ink: var(--foreground) }

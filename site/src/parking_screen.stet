@@ -99,6 +99,7 @@ view Sign(title: Str, day: MyDay, may_move: Bool = false) {
       match day.standing {
         :own(_) | :borrowed(_, _) => "P"
         :waiting(_) => <Icon name={icons.hourglass}/>
+        :standby(_) => <Icon name={icons.calendar_clock}/>
         :away(_) => <Icon name={icons.house}/>
         :unbooked => <Icon name={icons.circle_parking_off}/>
       }

@@ -27,6 +27,7 @@ pub fn headline(day: MyDay) -> Text {
   match day.standing {
     :own(place) | :borrowed(place, _) => "Park in {place.label}"
     :waiting(position) => "{ordinal(position)} in line"
+    :standby(_) => "On standby"
     :away(_) => "You're away"
     :unbooked => "Not booked"
   }
@@ -39,6 +40,7 @@ pub fn detail(day: MyDay) -> Text {
     :borrowed(_, none) => "Yours for the day"
     :waiting(1) => "You're next for a space"
     :waiting(_) => "No space for you yet"
+    :standby(date) => "Joins the line on {short_date(date)}"
     :away(some(borrower)) => "Lent to {borrower}"
     :away(none) => "Nobody has booked it"
     :unbooked => availability(day.free_count, day.waiting_count)
@@ -56,6 +58,7 @@ pub fn tone(day: MyDay) -> Literal {
     :own(_) => "is-own"
     :borrowed(_, _) => "is-borrowed"
     :waiting(_) => "is-waiting"
+    :standby(_) => "is-standby"
     :away(_) => "is-away"
     :unbooked => if day.free_count > 0 { "is-free" } else { "is-full" }
   }

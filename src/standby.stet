@@ -1,0 +1,22 @@
+// Who is on standby for the days beyond their weekly share. Standby is kept apart from a day's
+// plan, so it holds nobody up.
+import time { Date }
+import ./state { State }
+
+// Someone who is already on standby keeps their place.
+pub fn begin(edit db: State, person: Str, date: Date) {
+  if db.is_on_standby(person, date) { return }
+  var people = db.on_standby(date)
+  people.push(person)
+  db.standbys.put(date, people)
+}
+
+pub fn end(edit db: State, person: Str, date: Date) {
+  if not db.is_on_standby(person, date) { return }
+  others = db.on_standby(date).filter(other => other != person)
+  if others.is_empty() { db.standbys.remove(date) } else { db.standbys.put(date, others) }
+}
+
+pub fn end_all(edit db: State, person: Str) {
+  for date in db.standbys.all().keys() { end(edit db, person, date) }
+}

@@ -1,0 +1,101 @@
+import calls { Seen }
+import test_tabs { css }
+import server/scenarios { wait }
+import ./main { play }
+import ./scenes { borrower, card, holder, march, parking, release, request, set_share, used }
+import ./updates
+import ./plans
+
+with scenarios
+
+test "days beyond the share go on standby, even if a space is free, and hold nobody up" {
+  play(() => {
+    (ann, xi, yan) = (holder("ann", "A1"), borrower("xi"), borrower("yan"))
+    set_share(2)
+    week = [8, 9, 10, 11, 12]
+    release(ann, week)
+    request(xi, week)
+    expect week.map(day => parking(xi, day)) == ["A1", "A1", "standby", "standby", "standby"]
+    expect used(xi, 8) == "2 of 2"
+
+    request(yan, [10])
+    request(ann, [11])
+    expect parking(yan, 10) == "A1" and parking(ann, 11) == "A1"
+    wait(1m)
+    expect xi.send(Server.updates.list()).is_empty()
+  })
+}
+
+test "days are taken in date order, room alone books nothing, and today and tomorrow are free of it" {
+  play(() => {
+    (_, xi) = (holder("ann", "A1"), borrower("xi"))
+    set_share(2)
+    request(xi, [8, 5, 4, 3])
+    expect [3, 4, 5, 8].map(day => parking(xi, day))
+      == ["waiting 1", "waiting 1", "standby", "waiting 1"]
+
+    _ = xi.send(Server.plans.leave_line(march(3)))
+    wait(1m)
+    expect parking(xi, 5) == "standby"
+    request(xi, [5])
+    expect parking(xi, 5) == "waiting 1"
+
+    request(xi, [1, 2])
+    expect parking(xi, 1) == "waiting 1" and parking(xi, 2) == "waiting 1"
+    expect used(xi, 1) == "4 of 2"
+  })
+}
+
+test "changing the share alters no booking or standby" {
+  play(() => {
+    (ann, xi) = (holder("ann", "A1"), borrower("xi"))
+    week = [8, 9, 10, 11, 12]
+    release(ann, week)
+    request(xi, week)
+    set_share(1)
+    request(xi, [9])
+    expect week.all(day => parking(xi, day) == "A1")
+
+    request(xi, [13])
+    expect parking(xi, 13) == "standby"
+    set_share(none)
+    wait(1m)
+    expect parking(xi, 13) == "standby"
+    request(xi, [13])
+    expect parking(xi, 13) == "waiting 1"
+  })
+}
+
+test "giving up a day ends its standby, and nobody else's" {
+  play(() => {
+    (xi, yan) = (borrower("xi"), borrower("yan"))
+    set_share(1)
+    for person in [xi, yan] { request(person, [3, 4, 5, 5]) }
+    release(xi, [5])
+    expect [parking(xi, 4), parking(xi, 5), parking(yan, 5)] == ["standby", "none", "standby"]
+  })
+}
+
+// ## Through the page
+
+test "a button says if it means standby, and the day then says when it joins the line"
+    with test_tabs {
+  play(() => {
+    release(holder("ann", "A1"), [3, 4])
+    set_share(1)
+    tab = borrower("xi").open_tab("/")
+    tab.click("Book on Wed, Mar 3")
+    expect tab.texts(css(".day button"))[..6] == [
+      "Join the line", "Join the line", "Give it up", "Go on standby", "Go on standby",
+      "Join the line",
+    ]
+
+    tab.click("Go on standby on Thu, Mar 4")
+    expect tab.is_visible("Thu, Mar 4: On standby.")
+    expect card(tab, 4) == "On standby: Joins the line on Wed, Mar 3"
+    expect tab.texts(css(".day.is-standby button")) == ["Leave standby"]
+    wait(1s)
+    tab.click("Leave standby on Thu, Mar 4")
+    expect card(tab, 4) == "Not booked: 1 space free"
+  })
+}
