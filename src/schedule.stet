@@ -36,6 +36,7 @@ fn change_day(edit db: State, date: Date, change: Change, today: Date) {
 pub fn set_status(edit db: State, space: Str, status: Status, now: Moment) {
   today = db.calendar.today(now)
   change = Change.set_status(space, status)
+  if status is :held(holder) { standby.end_all(edit db, holder) }
 
   // Today gets a plan of its own first, or it would follow the usual day and move people.
   change_day(edit db, today, change, today)
@@ -43,13 +44,14 @@ pub fn set_status(edit db: State, space: Str, status: Status, now: Moment) {
   db.usual_day.apply(change, has_begun: false)
 }
 
-// Closes the space of someone who has left, and frees their days. Their car may be there today, so
-// that stays.
+// Closes the space of someone who has left, and gives up their days and standbys. Their car may be
+// there today, so that stays.
 pub fn remove_person(edit db: State, person: Str, now: Moment) {
   // This comes first, since giving up a holder's day would lend their space.
   if db.usual_day.held.get(person) is some(space) { set_status(edit db, space, :closed, now) }
 
   today = db.calendar.today(now)
+  standby.end_all(edit db, person)
   if db.day(today).is_waiting(person) { change_day(edit db, today, :release(person), today) }
   change_later_days(edit db, :release(person), today)
 }

@@ -1,6 +1,9 @@
 import calls { Seen }
 import test_tabs { css }
 import server/scenarios { wait }
+import ./account { signed_in }
+import ./people { invited }
+import ./spaces { Details }
 import ./main { play }
 import ./scenes { borrower, card, holder, march, parking, release, request, set_share, used }
 import ./updates
@@ -73,6 +76,33 @@ test "giving up a day ends its standby, and nobody else's" {
     for person in [xi, yan] { request(person, [3, 4, 5, 5]) }
     release(xi, [5])
     expect [parking(xi, 4), parking(xi, 5), parking(yan, 5)] == ["standby", "none", "standby"]
+  })
+}
+
+test "closing an account or becoming a holder ends every standby, and a holder isn't limited" {
+  play(() => {
+    (admin, ann) = (signed_in("admin"), holder("ann", "A1"))
+    ((xi, xi_id), (yan, yan_id)) = (invited("xi"), invited("yan"))
+    set_share(1)
+    release(ann, [3, 5])
+    request(xi, [3, 5, 6])
+    request(yan, [3, 5, 6])
+    for is_closed in [true, false] { admin.send(Server.people.set_disabled(xi_id, is_closed)) }
+    expect [5, 6].map(day => parking(signed_in("xi"), day)) == ["none", "none"]
+
+    _ = admin.send(Server.spaces.add(Details { label: "B1", holder: yan_id }))
+    expect parking(yan, 5) == "B1"
+    week = [8, 9, 10, 11, 12]
+    release(yan, week)
+    request(yan, week)
+    expect week.all(day => parking(yan, day) == "B1")
+
+    wait(march(4).start_of_day() + 1m - Clock.now())
+    expect ann.send(Server.plans.mine(0)).tomorrow.free_count == 1
+
+    // The 6th had no plan of its own, and its standby doesn't come back either.
+    admin.send(Server.spaces.close(Seen.of(admin.send(Server.spaces.list())[1].space)))
+    expect parking(yan, 6) == "none"
   })
 }
 
