@@ -129,3 +129,41 @@ test "a button says if it means standby, and the day then says when it joins the
     expect card(tab, 4) == "Not booked: 1 space free"
   })
 }
+
+test "a standby day offers to book once there's room in the share" with test_tabs {
+  play(() => {
+    (ann, xi) = (holder("ann", "A1"), borrower("xi"))
+    (is_lent, offer, outcome) = each((true, "Book", "A1"), (false, "Join the line", "waiting 1"))
+    if is_lent { release(ann, [4]) }
+    set_share(1)
+    request(xi, [3, 4, 5])
+    tab = xi.open_tab("/")
+    tab.click("Leave the line on Wed, Mar 3")
+    expect tab.texts(css(".day.is-standby button"))
+      == [offer, "Leave standby", "Join the line", "Leave standby"]
+
+    tab.click("{offer} on Thu, Mar 4")
+    expect parking(xi, 4) == outcome
+    expect tab.texts(css(".day.is-standby button")) == ["Leave standby"]
+  })
+}
+
+test "planning several days says how many were booked, put in line and put on standby"
+    with test_tabs {
+  play(() => {
+    (first_lent, counts) = each(
+      (8, "2 days, are in line on 0, and are on standby for 3."),
+      (9, "1 day, are in line on 1, and are on standby for 3."),
+    )
+    release(holder("ann", "A1"), [8, 9, 10, 11, 12].filter(day => day >= first_lent))
+    set_share(2)
+    tab = borrower("xi").open_tab("/")
+    tab.click("Plan several days")
+    expect tab.has_text(css("dialog"), "days beyond your weekly share go on standby")
+    tab.type("Last day", "2027-03-12")
+    tab.type("First day", "2027-03-08")
+    tab.click("Book 5 days")
+    expect tab.is_visible("You have a space on {counts}")
+    expect tab.texts(css(".week .badge"))[1] == "2 of 2 days used"
+  })
+}

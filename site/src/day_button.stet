@@ -1,4 +1,4 @@
-// The one thing that a person can do with a day, given where they stand on it.
+// What a person can do with a day, given where they stand on it.
 import time { Date }
 import widgets/dialog
 import widgets/toasts
@@ -40,20 +40,26 @@ fn warning_for(day: MyDay) -> Str? {
   }
 }
 
-pub view DayButton(day: MyDay) {
-  live move = move_for(day)
+pub view DayButtons(day: MyDay) {
+  <div class="moves">
+    if day.standing is :standby(_) and not day.is_beyond_share {
+      <MoveButton day={day} move={way_to_ask(day)}/>
+    }
+    <MoveButton day={day} move={move_for(day)}/>
+  </div>
+}
 
+view MoveButton(day: MyDay, move: Move) {
   <button
     class="small"
-    aria-label="{@move.label} on {short_date(day.date)}"
-    on.click={await make_move(day)}
+    aria-label="{move.label} on {short_date(day.date)}"
+    on.click={await make_move(day, move)}
   >
-    {@move.label}
+    {move.label}
   </button>
 }
 
-fn make_move(take day: MyDay) {
-  move = move_for(day)
+fn make_move(take day: MyDay, move: Move) {
   if warning_for(day) is some(warning) {
     question = "{move.label} on {short_date(day.date)}?"
     if not await dialog.confirm(question, detail: warning, accept: move.label) { return }

@@ -4,7 +4,7 @@ import locale
 import router
 import time { Date }
 import ../../src/plans { MyDay, PageNumber, Week }
-import ./day_button { DayButton }
+import ./day_button { DayButtons }
 import ./layout { Shell }
 import ./range_dialog { RangeDialog }
 import ./wording { short_date }
@@ -41,6 +41,7 @@ view ParkingScreen(page: PageNumber = 0, edit weekends: Bool = false) at "/" in 
   if @is_planning {
     <RangeDialog
       is_holder={@mine.own_space is not none}
+      has_share={not @mine.weeks.is_empty()}
       today={@mine.today.date}
       last_day={@mine.last_day}
       on.close={@is_planning = false}
@@ -159,6 +160,6 @@ view DayCard(day: MyDay, is_today: Bool) {
     <time datetime="{day.date}">{short_date(day.date)}</time>
     <strong>{wording.headline(day)}</strong>
     <small>{wording.detail(day)}</small>
-    <DayButton day={day}/>
+    <DayButtons day={day}/>
   </li>
 }

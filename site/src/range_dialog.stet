@@ -5,7 +5,7 @@ import widgets/dialog
 import ./day_button { save_days }
 import ./wording { day_count }
 
-pub view RangeDialog(is_holder: Bool, today: Date, last_day: Date, on.close) {
+pub view RangeDialog(is_holder: Bool, has_share: Bool, today: Date, last_day: Date, on.close) {
   var needs_space = not is_holder
   var first: Date? = today.plus_days(1)
   var last: Date? = today.plus_days(7)
@@ -49,7 +49,7 @@ pub view RangeDialog(is_holder: Bool, today: Date, last_day: Date, on.close) {
         }
       </fieldset>
       <p role="status" class={if @problem is none { "muted" } else { "danger" }}>
-        {@problem else consequence(@needs_space)}
+        {@problem else consequence(@needs_space, has_share)}
       </p>
       <footer>
         <button type="button" on.click={on.close()}>"Cancel"</button>
@@ -68,9 +68,10 @@ table verb(is_holder: Bool, needs_space: Bool) -> Str {
   false | false => "Give up"
 }
 
-table consequence(needs_space: Bool) -> Str {
-  true  => "On a day when no space is free, you'll join the line."
-  false => "Anyone who is waiting gets your place at once. If you change your mind, you may have to wait."
+table consequence(needs_space: Bool, has_share: Bool) -> Str {
+  true | false  => "On a day when no space is free, you'll join the line."
+  true | true => "On a day when no space is free, you'll join the line. After tomorrow, days beyond your weekly share go on standby."
+  false | _ => "Anyone who is waiting gets your place at once. If you change your mind, you may have to wait."
 }
 
 // A year that's half typed can be thousands away, so this keeps to the days that can be planned.

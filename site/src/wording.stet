@@ -77,6 +77,12 @@ pub fn outcome(days: [MyDay]) -> Text {
   }
 
   waiting = days.count(day => day.standing is :waiting(_))
+  on_standby = days.count(day => day.standing is :standby(_))
+  if on_standby > 0 {
+    booked = days.size - waiting - on_standby
+    return "You have a space on {day_count(booked)}, are in line on {waiting}, and are on standby for {on_standby}."
+  }
+
   if waiting == 0 { return "You have a space on all {day_count(days.size)}." }
   if waiting == days.size { return "You're in line on all {day_count(days.size)}." }
   "You have a space on {day_count(days.size - waiting)}, and are in line on {waiting}."
