@@ -20,7 +20,14 @@ pub data Bay {
 
 pub data Waiter { name: Text, is_holder: Bool, is_me: Bool }
 
-pub data Board { date: Date, today: Date, last_day: Date, bays: List<Bay>, line: List<Waiter> }
+pub data Board {
+  date: Date,
+  today: Date,
+  last_day: Date,
+  bays: List<Bay>,
+  line: List<Waiter>,
+  on_standby: List<Waiter>,
+}
 
 // A date that can't be planned, as in an old link, gives the nearest one that can.
 export query on_day(user: User, db: State, now: Now, wanted: Date?) -> Board {
@@ -31,13 +38,16 @@ export query on_day(user: User, db: State, now: Now, wanted: Date?) -> Board {
   last_day = calendar.last_day(today)
   date = min(max(wanted else today, today), last_day)
   day = db.day(date)
-  line = day.line().map(person => Waiter {
-    name: db.name_of(person),
-    is_holder: day.held.has(person),
-    is_me: person == user.id,
-  })
+  line = day.line().map(person => waiter(db, day, person, user.id))
 
-  Board { date, today, last_day, bays: bays(db, day, user.id), line }
+  // Standby has no positions, so it goes by name.
+  var on_standby = db.on_standby(date).map(person => waiter(db, day, person, user.id))
+  text_order.sort_by(edit on_standby, it => it.name)
+  Board { date, today, last_day, bays: bays(db, day, user.id), line, on_standby }
+}
+
+fn waiter(db: State, day: Day, person: Str, viewer: Str) -> Waiter {
+  Waiter { name: db.name_of(person), is_holder: day.held.has(person), is_me: person == viewer }
 }
 
 spec fn is_shown_in_order(shown: [Waiter], line: [Text], db: State, viewer: Str) -> Bool {

@@ -1,9 +1,9 @@
-import calls { Seen }
+import calls { Edit, Seen }
 import test_tabs { css }
 import server/scenarios { anonymous, wait }
-import ./account { signed_in }
+import ./account { UserName, signed_in }
 import ./main { play }
-import ./scenes { borrower, holder, march, release, request }
+import ./scenes { borrower, holder, march, release, request, set_share }
 import ./spaces { Details }
 
 with scenarios
@@ -32,6 +32,23 @@ test "the board shows who is in each space, and the line in its order" with test
     expect tab.texts(css(".bay strong")) == ["Free", "You", "cy"]
     tab.type("Find a person or a space", "ann")
     expect tab.texts(css(".bay b")) == ["A10"]
+  })
+}
+
+test "the board names those on standby under the line, alphabetically" with test_tabs {
+  play(() => {
+    set_share(1)
+    (zoe, ed, al) = (borrower("zoe"), borrower("ed"), borrower("al"))
+    _ = zoe.send(Server.account.rename(Edit<UserName>.of("zoe", "Zoe")))
+    for person in [zoe, copy ed, al] { request(person, [3, 4]) }
+    request(borrower("xi"), [4])
+
+    tab = ed.open_tab("/board?date=2027-03-04")
+    expect tab.texts(css("aside h2")) == ["The line", "On standby"]
+    expect tab.texts(css("aside ol li div")) == ["xi"] and tab.texts(css(".stats dd"))[3] == "1"
+    expect tab.texts(css("aside ul li")) == ["al", "ed (you)", "Zoe"]
+    tab.click("Previous day")
+    expect tab.texts(css("aside h2")) == ["The line"]
   })
 }
 

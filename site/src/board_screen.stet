@@ -51,7 +51,10 @@ view BoardScreen(edit date: Date? = none) at "/board" in Shell {
         </ul>
       }
     </div>
-    <Line waiters={@shown.line}/>
+    <div class="stack">
+      <Line waiters={@shown.line}/>
+      if not @shown.on_standby.is_empty() { <OnStandby people={@shown.on_standby}/> }
+    </div>
   </div>
 }
 
@@ -109,7 +112,7 @@ view BayTile(bay: Bay) {
 }
 
 view Line(waiters: [Waiter]) {
-  <aside class="card stack">
+  <aside class="card stack" aria-label="The line">
     <h2>"The line"</h2>
     if waiters.is_empty() {
       <p>"Nobody is waiting."</p>
@@ -128,6 +131,22 @@ view Line(waiters: [Waiter]) {
     }
     <small class="muted">
       "Holders coming back go first, and then borrowers, each in the order they asked."
+    </small>
+  </aside>
+}
+
+view OnStandby(people: [Waiter]) {
+  <aside class="card stack" aria-label="On standby">
+    <h2>"On standby"</h2>
+    <ul class="list">
+      for i, person in people key i {
+        <li>
+          if person.is_me { <strong>"{person.name} (you)"</strong> } else { <span>{person.name}</span> }
+        </li>
+      }
+    </ul>
+    <small class="muted">
+      "They join the back of the line the day before, starting with whoever has had the fewest days that week."
     </small>
   </aside>
 }
