@@ -21,11 +21,11 @@ fn has_left(after: Day, person: Str, may_leave: fn(Str) -> Bool) -> Bool {
 }
 
 // A new holder is expected on every day, without asking.
-pub fn asks_only_for(before: Day, after: Day, user: Str) -> Bool {
+pub fn asks_only_for(before: Day, after: Day, may_ask: fn(Str) -> Bool) -> Bool {
   after.needs.all((person, _) => {
     if has_same_turn(before, after, person) { return true }
     is_new_holder = after.held.has(person) and not before.held.has(person)
-    person == user or is_new_holder
+    may_ask(person) or is_new_holder
   }) and after.held.all((holder, _) => before.held.has(holder) or after.needs.has(holder))
 }
 

@@ -2,6 +2,7 @@
 part event_specs
 
 import time { Date }
+import ./calendar { days_after }
 import ./day { Day }
 import ./state { State }
 
@@ -14,21 +15,28 @@ pub type Event =
   | must_wait(date: Date)               // A new holder's space has been promised to someone.
   | must_stay(date: Date, space: Text)  // A new holder can't move to their space yet.
   | account_reopened                    // Closing it gave up their days, turns and space.
+  | joined_line(date: Date)             // They were on standby, and no space is free.
 
 pub data News { person: Text, event: Event }
 
-pub fn between(before: State, after: State) -> List<News> {
+pub fn between(before: State, after: State, now: Moment) -> List<News> {
+  tomorrow = days_after(before.calendar.today(now), 1)
   var news = of_holders(before.usual_day, after)
   _ = after.days.all_changes(before.days, (date, _, changed) => {
-    if changed is some(day) { news.append(of_day(date, before.day(date), day, after)) }
+    day = changed else return true
+
+    // Before a day is tomorrow, someone only gets from standby into its line by asking again.
+    joining = if date <= tomorrow { before.on_standby(date) } else { [] }
+    news.append(of_day(date, before.day(date), day, joining, after))
     true
   })
 
   news
 }
 
-fn of_day(date: Date, before: Day, after: Day, db: State) -> List<News> {
+fn of_day(date: Date, before: Day, after: Day, joining: [Text], db: State) -> List<News> {
   claim every person: Text { tells(result, person, date, before, after, db) }
+  claim every person in joining { tells_newcomer(result, person, date, before, after, db) }
   claim every item in result { is_true(item, date, after, db) }
 
   var news = List<News>()
@@ -37,7 +45,11 @@ fn of_day(date: Date, before: Day, after: Day, db: State) -> List<News> {
       _rest.has(other) or tells(news, other, date, before, after, db)
     }
 
-    if event_on(date, before, after, person, db) is some(event) {
+    invariant every other in joining {
+      _rest.has(other) or tells_newcomer(news, other, date, before, after, db)
+    }
+
+    if event_on(date, before, after, person, joining, db) is some(event) {
       news.push(News { person, event })
     }
   }
@@ -64,15 +76,26 @@ fn of_holders(earlier: Day, db: State) -> List<News> {
   news
 }
 
-fn event_on(date: Date, before: Day, after: Day, person: Str, db: State) -> Event? {
+fn event_on(
+  date: Date,
+  before: Day,
+  after: Day,
+  person: Str,
+  joining: [Text],
+  db: State,
+) -> Event? {
   own = after.held.get(person)
   if own is not none and own != before.held.get(person) {
     space = after.parked.get(person) else return :must_wait(date)
     return if own == space { none } else { :must_stay(date, db.space(space).label) }
   }
 
-  // Someone who has only just asked gets their answer on the screen.
-  if not before.needs.has(person) { return none }
+  if not before.needs.has(person) {
+    // Someone who has only just asked gets their answer on the screen.
+    if not joining.has(person) { return none }
+    if not after.parked.has(person) { return :joined_line(date) }
+  }
+
   space = try after.parked.get(person)
   old_space = before.parked.get(person) else return :served(date, db.space(space).label)
   if old_space == space {
@@ -84,7 +107,11 @@ fn event_on(date: Date, before: Day, after: Day, person: Str, db: State) -> Even
 
 pub fn date_of(event: Event) -> Date? {
   match event {
-    :served(date, _) | :moved(date, _, _) | :must_wait(date) | :must_stay(date, _) => date
+    :served(date, _)
+      | :moved(date, _, _)
+      | :must_wait(date)
+      | :must_stay(date, _)
+      | :joined_line(date) => date
     :assigned(_) | :unassigned(_) | :account_reopened => none
   }
 }

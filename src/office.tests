@@ -8,7 +8,7 @@ import ./plans
 
 with scenarios
 
-fn choose_zone(name: Str) {
+pub fn choose_zone(name: Str) {
   admin = signed_in("admin")
   change = Edit.of(admin.send(Server.office.time_zone()), some(Text(name)))
   agreed_date = admin.send(Server.office.later_date(Text(name)))

@@ -49,6 +49,7 @@ export mutation release(edit db: State, edit tx: Tx, dates: Dates) -> List<MyDay
 // agreed to give up a space, so then this is refused.
 export mutation leave_line(edit db: State, edit tx: Tx, date: Date) -> MyDay {
   today = db.calendar.today(tx.now)
+  schedule.catch_up(edit db, today)
   if db.day(date).parked.has(tx.user_id) {
     fail calls.invalid("Your turn has just come, so you now have a space that day.")
   }

@@ -10,6 +10,7 @@ import ./office
 import ./people
 import ./plans
 import ./reset
+import ./schedule
 import ./spaces
 import ./state { database }
 import ./update_mail
@@ -36,6 +37,7 @@ pub fn add(edit router: backend.Router) {
   backend.add_sign_out(edit router, database)
   router.background(() => account_mail.send_links(database))
   router.background(() => update_mail.send_queued())
+  router.background(() => schedule.keep_catching_up())
   router.background(() => jobs.every(database, "forget old days", 24h, history.forget_old_days))
 }
 

@@ -1,12 +1,15 @@
 // Makes changes to the saved days. Every mutation that affects parking goes through here.
+import tasks
 import time { Date }
-import ./day { Change, Status }
+import server/rules
+import ./day { Change, Day, Status }
 import ./standby
-import ./state { State }
+import ./state { database, State }
 import ./weekly_share
 
 // The earlier days use the share first.
 pub fn request(edit db: State, person: Str, dates: [Date], today: Date) {
+  catch_up(edit db, today)
   for date in dates.sorted() { request_day(edit db, person, date, today) }
 }
 
@@ -20,6 +23,7 @@ fn request_day(edit db: State, person: Str, date: Date, today: Date) {
 }
 
 pub fn release(edit db: State, person: Str, dates: [Date], today: Date) {
+  catch_up(edit db, today)
   for date in dates {
     standby.end(edit db, person, date)
     change_day(edit db, date, :release(person), today)
@@ -36,6 +40,7 @@ fn change_day(edit db: State, date: Date, change: Change, today: Date) {
 pub fn set_status(edit db: State, space: Str, status: Status, now: Moment) {
   today = db.calendar.today(now)
   change = Change.set_status(space, status)
+  catch_up(edit db, today)
   if status is :held(holder) { standby.end_all(edit db, holder) }
 
   // Today gets a plan of its own first, or it would follow the usual day and move people.
@@ -51,6 +56,7 @@ pub fn remove_person(edit db: State, person: Str, now: Moment) {
   if db.usual_day.held.get(person) is some(space) { set_status(edit db, space, :closed, now) }
 
   today = db.calendar.today(now)
+  catch_up(edit db, today)
   standby.end_all(edit db, person)
   if db.day(today).is_waiting(person) { change_day(edit db, today, :release(person), today) }
   change_later_days(edit db, :release(person), today)
@@ -58,4 +64,38 @@ pub fn remove_person(edit db: State, person: Str, now: Moment) {
 
 fn change_later_days(edit db: State, change: Change, today: Date) {
   for date in db.days.all().after(today).keys() { change_day(edit db, date, change, today) }
+}
+
+// ## Joining the line from standby
+
+// Puts everyone who is on standby for today or tomorrow in line, and ends standby for days that are
+// over. Every change above begins with this, so none can get in before the job below has run.
+pub fn catch_up(edit db: State, today: Date) {
+  for date in standby.due_dates(db, today) {
+    if date >= today {
+      var day = db.day(date)
+      join_line(edit day, standby.joining_order(db, date), has_begun: date == today)
+      db.days.put(date, day)
+    }
+
+    db.standbys.remove(date)
+  }
+}
+
+fn join_line(edit day: Day, people: [Text], has_begun: Bool) {
+  for person in people { day.apply(:request(person), has_begun) }
+}
+
+// Runs until the server stops. It watches the date instead of sleeping until midnight, since a new
+// time zone can move that.
+pub fn keep_catching_up() {
+  while tasks.sleep(5s) is :woke {
+    if is_behind(database.state(), Clock.now()) {
+      database.change(rules.no_caller(), (db, tx) => catch_up(edit db, db.calendar.today(tx.now)))
+    }
+  }
+}
+
+fn is_behind(db: State, now: Moment) -> Bool {
+  db.standbys.size() > 0 and not standby.due_dates(db, db.calendar.today(now)).is_empty()
 }

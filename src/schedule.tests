@@ -112,7 +112,7 @@ fn follow(events: [Event], date: Date, known: Text?) -> Text? {
       :assigned(space) => label = space
       :served(on, space) | :must_stay(on, space) => if on == date { label = space }
       :moved(on, from, to) => if on == date and label == from { label = to }
-      :must_wait(on) => if on == date { label = none }
+      :must_wait(on) | :joined_line(on) => if on == date { label = none }
       :unassigned(_) | :account_reopened => {}
     }
   }

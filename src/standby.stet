@@ -1,7 +1,9 @@
 // Who is on standby for the days beyond their weekly share. Standby is kept apart from a day's
 // plan, so it holds nobody up.
 import time { Date }
+import ./calendar { days_after }
 import ./state { State }
+import ./weekly_share
 
 // Someone who is already on standby keeps their place.
 pub fn begin(edit db: State, person: Str, date: Date) {
@@ -19,4 +21,14 @@ pub fn end(edit db: State, person: Str, date: Date) {
 
 pub fn end_all(edit db: State, person: Str) {
   for date in db.standbys.all().keys() { end(edit db, person, date) }
+}
+
+// The days up to tomorrow that still have someone on standby, earliest first.
+pub fn due_dates(db: State, today: Date) -> List<Date> {
+  db.standbys.all().through(days_after(today, 1)).keys()
+}
+
+// The sort is stable, so a tie goes to whoever went on standby first.
+pub fn joining_order(db: State, date: Date) -> List<Text> {
+  db.on_standby(date).sorted_by(person => weekly_share.borrowed_days(db, person, date))
 }

@@ -11,6 +11,8 @@ import ./day { Day }
 import ./day_rules
 import ./events { Event }
 import ./roles { Role }
+import ./schedule
+import ./standby
 import ./updates
 
 // A form shows the message that follows each `where`.
@@ -143,14 +145,15 @@ fn guard_dates(before: State, after: State, edit tx: saved_state.Tx) {
 // wrong person or the wrong time, or that replaces a whole day.
 fn guard_days(before: State, after: State, edit tx: saved_state.Tx) {
   today = before.calendar.today(tx.now)
+  joined = joined_days(before, after, today)
 
-  promises_kept = all_changed_days(before, after, (was, now) => {
+  promises_kept = all_steps(before, after, joined, (_, was, now) => {
     day_rules.keeps_promises(was, now, person => may_leave(tx, person))
   })
 
   tx.guard_rule("a borrower keeps a promised day unless they give it up", promises_kept)
 
-  holders_kept = all_changed_days(before, after, (was, now) => {
+  holders_kept = all_steps(before, after, joined, (_, was, now) => {
     day_rules.keeps_holders_parked(was, now, person => may_leave(tx, person))
   })
 
@@ -162,12 +165,12 @@ fn guard_days(before: State, after: State, edit tx: saved_state.Tx) {
 
   tx.guard_rule(
     "a borrower's space changes only if it's wanted back or closed",
-    all_changed_days(before, after, day_rules.moves_only_for_cause),
+    all_steps(before, after, joined, (_, was, now) => day_rules.moves_only_for_cause(was, now)),
   )
 
   tx.guard_rule(
     "nobody is newly sent to a closed space",
-    all_changed_days(before, after, day_rules.sends_to_open_spaces),
+    all_steps(before, after, joined, (_, was, now) => day_rules.sends_to_open_spaces(was, now)),
   )
 
   // With the rule above, this keeps their space from being promised before it has a new holder.
@@ -179,21 +182,23 @@ fn guard_days(before: State, after: State, edit tx: saved_state.Tx) {
 
   tx.guard_rule("a space is closed when its holder loses their account", leavers_spaces_closed)
 
-  line_kept = all_changed_days(before, after, (was, now) => {
+  line_kept = all_steps(before, after, joined, (_, was, now) => {
     day_rules.respects_line(was, now, person => may_leave(tx, person))
   })
 
   tx.guard_rule("the line is served in order, with holders first", line_kept)
 
-  closed_spaces_first = after.days.all_changes(before.days, (date, saved, changed) => {
-    now = changed else return true
-    date <= today or day_rules.empties_closed_spaces_first(saved else before.usual_day, now)
+  closed_spaces_first = all_steps(before, after, joined, (date, was, now) => {
+    date <= today or day_rules.empties_closed_spaces_first(was, now)
   })
 
   tx.guard_rule("closed spaces are emptied before a borrower is served", closed_spaces_first)
 
-  only_own_days =
-    all_changed_days(before, after, (was, now) => { day_rules.asks_only_for(was, now, tx.user_id) })
+  only_own_days = all_steps(before, after, joined, (date, was, now) => {
+    day_rules.asks_only_for(was, now, person => {
+      person == tx.user_id or (joined.has(date) and before.is_on_standby(person, date))
+    })
+  })
 
   tx.guard_rule("people plan only their own days", only_own_days)
 
@@ -243,6 +248,39 @@ fn all_changed_days(before: State, after: State, rule: fn(Day, Day) -> Bool) -> 
   after.days.all_changes(before.days, (_, saved, changed) => {
     now = changed else return true
     if saved is some(was) { rule(was, now) } else { rule(before.usual_day, now) }
+  })
+}
+
+// A change that finds standbys due puts them in line first. These are their days' plans in between.
+fn joined_days(before: State, after: State, today: Date) -> Map<Date, Day> {
+  dates =
+    standby.due_dates(before, today).filter(date => date >= today and not after.standbys.has(date))
+  if dates.is_empty() { return Map() }
+  var caught_up = copy before
+
+  // allow(lost-edit): the change has done the same, and this is only to see how that left things.
+  schedule.catch_up(edit caught_up, today)
+  Map.of(dates, date => (date, caught_up.day(date)))
+}
+
+// Like `all_changed_days`, but joining from standby and the rest of the change are tested as two
+// steps. Taken as one, a borrower who was served in the first could seem to have passed a holder
+// who came back in the second.
+fn all_steps(
+  before: State,
+  after: State,
+  joined: Map<Date, Day>,
+  rule: fn(Date, Day, Day) -> Bool,
+) -> Bool {
+  for date, between in joined {
+    if not rule(date, before.day(date), between) or not rule(date, between, after.day(date)) {
+      return false
+    }
+  }
+
+  after.days.all_changes(before.days, (date, saved, changed) => {
+    now = changed else return true
+    joined.has(date) or rule(date, saved else before.usual_day, now)
   })
 }
 

@@ -9,7 +9,7 @@ import ./update_mail
 // This runs as part of every change, so no mutation can move someone without telling them.
 pub fn record(before: State, edit after: State, edit tx: Tx) {
   var by_person = Map<Text, List<Event>>()
-  for news in events.between(before, after) {
+  for news in events.between(before, after, tx.now) {
     by_person.get_or_insert(news.person, []).push(news.event)
   }
 

@@ -24,4 +24,11 @@ fn is_used(day: Day, person: Str, is_over: Bool) -> Bool {
   not day.held.has(person) and if is_over { day.parked.has(person) } else { day.needs.has(person) }
 }
 
+// Counts the days that they've borrowed or been promised in the week of `date`.
+pub fn borrowed_days(db: State, person: Str, date: Date) -> Int {
+  week_of(date).count(other => {
+    db.days.read(other, day => day.parked.has(person) and not day.held.has(person)) == true
+  })
+}
+
 fn week_of(date: Date) -> List<Date> { date.monday().through(days_after(date.monday(), 6)) }

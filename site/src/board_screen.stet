@@ -141,7 +141,11 @@ view OnStandby(people: [Waiter]) {
     <ul class="list">
       for i, person in people key i {
         <li>
-          if person.is_me { <strong>"{person.name} (you)"</strong> } else { <span>{person.name}</span> }
+          if person.is_me {
+            <strong>"{person.name} (you)"</strong>
+          } else {
+            <span>{person.name}</span>
+          }
         </li>
       }
     </ul>

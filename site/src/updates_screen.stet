@@ -44,7 +44,7 @@ view EventIcon(event: Event) {
     :served(_, _) | :assigned(_) | :must_stay(_, _) => <Icon name={icons.circle_parking}/>
     :moved(_, _, _) => <Icon name={icons.arrow_left_right}/>
     :unassigned(_) | :account_reopened => <Icon name={icons.circle_parking_off}/>
-    :must_wait(_) => <Icon name={icons.hourglass}/>
+    :must_wait(_) | :joined_line(_) => <Icon name={icons.hourglass}/>
   }
 }
 
@@ -57,6 +57,7 @@ fn sentence(event: Event) -> Text {
     :unassigned(space) => "You no longer hold {space}. Book the days that you drive."
     :must_wait(date) => "Someone else has it on {short_date(date)}, so you're in line that day."
     :must_stay(date, space) => "On {short_date(date)}, you still park in {space}."
+    :joined_line(date) => "Your standby for {short_date(date)} has ended, and you're now in line."
     :account_reopened => reopening.message
   }
 }

@@ -1,0 +1,118 @@
+// How those on standby join the line.
+import test_tabs { css }
+import server/scenarios { TestClient, checkpoint, kill, start, wait }
+import ./events { Event }
+import ./main { play }
+import ./office { choose_zone }
+import ./scenes { borrower, holder, march, parking, release, request, set_share, used }
+import ./update_mail { mails_to }
+import ./board
+import ./plans
+import ./updates
+
+with scenarios
+
+fn wait_until(day: Int, time: Duration) { wait(march(day).start_of_day() + time - Clock.now()) }
+
+// The events of each update, newest first.
+fn updates_of(person: TestClient) -> List<List<Event>> {
+  person.send(Server.updates.list()).map(update => update.events)
+}
+
+// Gives a text such as "ann zed | xi", in which those on standby follow the bar.
+fn line_on(viewer: TestClient, day: Int) -> Text {
+  shown = viewer.send(Server.board.on_day(march(day)))
+  (line, on_standby) = (shown.line.map(it => it.name), shown.on_standby.map(it => it.name))
+  "{line.join(" ")} | {on_standby.join(" ")}".trim()
+}
+
+test "whoever has had the fewest days joins first, ahead of someone who asks a second later" {
+  play(() => {
+    (ann, xi, yan) = (holder("ann", "A1"), borrower("xi"), borrower("yan"))
+    (zed, wu) = (borrower("zed"), borrower("wu"))
+    set_share(1)
+    release(ann, [3, 5])
+    for person in [xi, yan, zed] { request(person, [3, 5]) }
+    expect parking(xi, 3) == "A1" and line_on(ann, 3) == "yan zed |"
+    expect line_on(ann, 5) == "| xi yan zed"
+
+    since = checkpoint()
+    wait_until(4, 1s)
+    request(wu, [5])
+    expect parking(yan, 5) == "A1" and line_on(ann, 5) == "zed xi wu |"
+
+    wait(1m)
+    expect updates_of(yan) == [[:served(march(5), "A1")]] and updates_of(wu).is_empty()
+    expect [zed, xi].all(person => updates_of(person) == [[:joined_line(march(5))]])
+    for (name, answer) in [
+      ("yan", "park in A1"),
+      ("zed", "you're number 1 in line"),
+      ("xi", "you're number 2 in line"),
+    ] {
+      expect mails_to(name, since) == ["Fri, Mar 5: {answer}. You don't hold a space of your own."]
+    }
+
+    expect used(yan, 5) == "1 of 1"
+  })
+}
+
+test "they join at the back, within a minute and with nobody signed in" with test_tabs {
+  play(() => {
+    (ann, xi, yan, zed) = (holder("ann", "A1"), borrower("xi"), borrower("yan"), borrower("zed"))
+    set_share(1)
+    release(ann, [3, 5])
+    request(xi, [3, 5])
+    for person in [yan, zed, ann] { request(person, [5]) }
+    wait_until(3, 23h + 59m)
+    expect line_on(ann, 5) == "ann zed | xi"
+
+    since = checkpoint()
+    wait_until(4, 1m)
+    expect mails_to("xi", since).size == 1
+    expect parking(yan, 5) == "A1" and line_on(ann, 5) == "ann zed xi |"
+    expect xi.open_tab("/updates").texts(css(".update p"))
+      == ["Your standby for Fri, Mar 5 has ended, and you're now in line."]
+  })
+}
+
+test "a server that was off catches up, today included, and only once" {
+  play(() => {
+    (ann, xi) = (holder("ann", "A1"), borrower("xi"))
+    set_share(1)
+    release(ann, [3, 4, 5, 6, 7])
+    request(xi, [3, 4, 5, 6, 7])
+    wait_until(1, 12h)
+    kill()
+    wait_until(5, 8h)
+    since = checkpoint()
+    start([])
+    wait(1m)
+    expect [5, 6, 7].map(day => parking(xi, day)) == ["A1", "A1", "standby"]
+    expect used(xi, 5) == "3 of 1"
+
+    kill()
+    start([])
+    wait(1m)
+    expect updates_of(xi) == [[:served(march(5), "A1"), :served(march(6), "A1")]]
+    expect mails_to("xi", since)
+      == ["Fri, Mar 5: park in A1. Sat, Mar 6: park in A1. You don't hold a space of your own."]
+  })
+}
+
+test "a new time zone makes a day tomorrow, and leaving standby just after is refused" {
+  play(() => {
+    (ann, xi) = (holder("ann", "A1"), borrower("xi"))
+    set_share(1)
+    release(ann, [2, 3])
+    request(xi, [2, 3])
+    expect parking(xi, 2) == "A1" and parking(xi, 3) == "standby"
+
+    wait_until(1, 15h)
+    choose_zone("Pacific/Auckland")
+    delay = each(0s, 1m)
+    wait(delay)
+    expect xi.send(Server.plans.leave_line(march(3))) fails e and e.message.contains("have a space")
+    wait(1m - delay)
+    expect parking(xi, 3) == "A1" and updates_of(xi) == [[:served(march(3), "A1")]]
+  })
+}
