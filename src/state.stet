@@ -13,6 +13,7 @@ import ./events { Event }
 import ./roles { Role }
 import ./schedule
 import ./standby
+import ./standby_rules
 import ./updates
 
 // A form shows the message that follows each `where`.
@@ -125,6 +126,7 @@ pub State is saved_state.Stored {
 
     guard_dates(before, after, edit tx)
     guard_days(before, after, edit tx)
+    guard_standbys(before, after, edit tx)
     guard_updates(before, after, edit tx)
   }
 }
@@ -214,14 +216,42 @@ fn guard_days(before: State, after: State, edit tx: saved_state.Tx) {
   )
 }
 
+// `guard_days` sees to it that a standby that's due has its turn, ahead of whoever asks next.
+fn guard_standbys(before: State, after: State, edit tx: saved_state.Tx) {
+  today = before.calendar.today(tx.now)
+
+  tx.guard_rule(
+    "nobody gets a day after tomorrow beyond their share",
+    standby_rules.keeps_to_share(before, after, today),
+  )
+
+  tx.guard_rule(
+    "standbys that are due join the line before any plan changes",
+    standby_rules.joins_first(before, after, today),
+  )
+
+  order_kept =
+    standby_rules.keeps_order(before, after, today, tx.user_id, person => may_leave(tx, person))
+  tx.guard_rule("people begin and end only their own standbys", order_kept)
+}
+
 fn guard_updates(before: State, after: State, edit tx: saved_state.Tx) {
   all_told = all_changed_days(before, after, (was, now) => {
-    day_rules.tells_whoever_moves(was, now, person => {
-      after.updates.count_under(person) > before.updates.count_under(person)
-    })
+    day_rules.tells_whoever_moves(was, now, person => is_told(before, after, person))
   })
 
   tx.guard_rule("whoever is served or moved is told", all_told)
+
+  today = before.calendar.today(tx.now)
+  tx.guard_rule(
+    "whoever joins the line from standby is told",
+    standby_rules.tells_whoever_joins(
+      before,
+      after,
+      today,
+      person => is_told(before, after, person),
+    ),
+  )
 
   // A list of updates is found by its key, and opened by its owner.
   is_theirs = after.updates.all_changes(before.updates, ((person, _), _, update) => {
@@ -230,6 +260,10 @@ fn guard_updates(before: State, after: State, edit tx: saved_state.Tx) {
 
   kept_owners = tx.keeps_rule("an update is filed under its owner", is_theirs)
   proved require kept_owners
+}
+
+fn is_told(before: State, after: State, person: Str) -> Bool {
+  after.updates.count_under(person) > before.updates.count_under(person)
 }
 
 fn days_match_spaces(before: State, after: State, today: Date) -> Bool {

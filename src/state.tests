@@ -310,3 +310,85 @@ test "an update is filed under its owner" {
   expect broken_rule("ann", db => db.updates.insert(("ann", "1"), update_for("xi")))
     .contains("its owner")
 }
+
+// ## The share and standby
+
+// Xi has used March 1 to 3. Yan only waited on the first of those, and so has used two days.
+test "nobody gets a day after tomorrow beyond their share" {
+  var before = sample_state()
+  before.share = 3
+  expect broken_rule_from(before, "xi", db => change(edit db, 4, :request("xi"))).contains("share")
+  expect broken_rule_from(before, "xi", db => change(edit db, 8, :request("xi"))) == ""
+  expect broken_rule_from(before, "yan", db => change(edit db, 4, :request("yan"))) == ""
+  expect broken_rule_from(before, "yan", db => {
+    for date in [4, 5] { change(edit db, date, :request("yan")) }
+  }).contains("share")
+}
+
+// Wu and then Vi are on standby for this day.
+fn with_standbys(take state: State, date: Int) -> State {
+  state.standbys.put(march(date), ["wu", "vi"])
+  state
+}
+
+test "standbys that are due join the line before any plan changes" {
+  before = with_standbys(sample_state(), 3)
+  date = each(3, 4)
+  expect broken_rule_from(
+    before,
+    "al",
+    db => schedule.request(edit db, "al", [march(date)], march(2)),
+  ) == ""
+  expect broken_rule_from(before, "al", db => change(edit db, date, :request("al"))).contains("due")
+  expect broken_rule_from(before, "", db => db.days.remove(march(1))) == ""
+  expect broken_rule("al", db => standby.begin(edit db, "al", march(3))).contains("due")
+}
+
+test "a standby that's due can't be dropped, passed or put in another order" {
+  before = with_standbys(sample_state(), 3)
+  (order, rule) = each(
+    ("wu vi al", ""),
+    ("wu al", "the line is served in order, with holders first"),
+    ("al wu vi", "the line is served in order, with holders first"),
+    ("vi wu al", "the line is served in order, with holders first"),
+  )
+  expect broken_rule_from(before, "al", db => {
+    for person in order.split(' ') { change(edit db, 3, :request(person)) }
+    db.standbys.remove(march(3))
+  }) == rule
+}
+
+test "a standby that isn't due yet can't be put in line by someone else" {
+  expect broken_rule_from(with_standbys(sample_state(), 4), each("", "manager"), db => {
+    for person in ["wu", "vi"] { change(edit db, 4, :request(person)) }
+    db.standbys.remove(march(4))
+  }).contains("own days")
+}
+
+test "people begin and end only their own standbys" {
+  before = with_standbys(sample_state(), 4)
+  (user, people, is_allowed) = each(
+    ("wu", "vi", true),
+    ("al", "wu vi al", true),
+    ("manager", "vi", false),
+    ("manager", "wu vi al", false),
+    ("al", "wu al vi", false),
+    ("vi", "vi wu", false),
+  )
+  rule = broken_rule_from(before, user, db => {
+    db.standbys.put(march(4), people.split(' ').list().map(person => Text(person)))
+  })
+
+  expect rule == if is_allowed { "" } else { "people begin and end only their own standbys" }
+}
+
+test "whoever joins the line from standby is told" {
+  before = with_standbys(sample_state(), 3)
+  var after = copy before, tx = saved_state.fake_tx("", march(2).start_of_day())
+  schedule.catch_up(edit after, march(2))
+  after.updates.insert(("wu", "1"), update_for("wu"))
+  tells_both = each(false, true)
+  if tells_both { after.updates.insert(("vi", "1"), update_for("vi")) }
+  guard_updates(before, after, edit tx)
+  expect (tx.broken_rule is none) == tells_both
+}
