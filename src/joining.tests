@@ -1,4 +1,5 @@
 // How those on standby join the line.
+import tasks
 import test_tabs { css }
 import server/scenarios { TestClient, checkpoint, kill, start, wait }
 import ./events { Event }
@@ -114,5 +115,51 @@ test "a new time zone makes a day tomorrow, and leaving standby just after is re
     expect xi.send(Server.plans.leave_line(march(3))) fails e and e.message.contains("have a space")
     wait(1m - delay)
     expect parking(xi, 3) == "A1" and updates_of(xi) == [[:served(march(3), "A1")]]
+  })
+}
+
+// Ann lends the 5th, and Xi and then Yan are on standby for it. It's just before the 4th.
+fn eve_of_joining() -> (TestClient, TestClient, TestClient) {
+  (ann, xi, yan) = (holder("ann", "A1"), borrower("xi"), borrower("yan"))
+  set_share(1)
+  release(ann, [5])
+  for person in [xi, yan] { request(person, [3, 5]) }
+  wait_until(3, 24h - 1s)
+  (ann, xi, yan)
+}
+
+test "at midnight, nobody who races the background task gets ahead of a standby" {
+  play(() => {
+    simulate(only: [], () => {
+      wu = borrower("wu")
+      (ann, xi, yan) = eve_of_joining()
+      wait(1s)
+      racers = [wu, copy yan, copy ann]
+      replies = tasks.map(racers, it => it.post_call(Server.plans.request([march(5)])))
+      expect replies.all(reply => reply.status() == 200)
+      wait(1m)
+      expect parking(xi, 5) == "A1" and line_on(ann, 5) == "ann yan wu |"
+      expect updates_of(xi).size == 1 and updates_of(yan).size == 1
+    })
+  })
+}
+
+test "each joins once and is told once, even if the server crashes or its disk fails" {
+  play(() => {
+    (ann, xi, yan) = eve_of_joining()
+    simulate(() => wait(10s))
+    wait(1m)
+    expect parking(xi, 5) == "A1" and line_on(ann, 5) == "yan |"
+    expect updates_of(xi).size == 1 and updates_of(yan).size == 1
+  })
+}
+
+test "leaving standby just after joining the line leaves the line" {
+  play(() => {
+    (ann, _, yan) = eve_of_joining()
+    wait(each(1s, 1m))
+    _ = yan.send(Server.plans.leave_line(march(5)))
+    wait(1m)
+    expect line_on(ann, 5) == "|"
   })
 }

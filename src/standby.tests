@@ -1,4 +1,5 @@
 import calls { Seen }
+import tasks
 import test_tabs { css }
 import server/scenarios { wait }
 import ./account { signed_in }
@@ -103,6 +104,17 @@ test "closing an account or becoming a holder ends every standby, and a holder i
     // The 6th had no plan of its own, and its standby doesn't come back either.
     admin.send(Server.spaces.close(Seen.of(admin.send(Server.spaces.list())[1].space)))
     expect parking(yan, 6) == "none"
+  })
+}
+
+test "requests from one person at the same time can't pass the share together" {
+  play(() => {
+    simulate(only: [], () => {
+      xi = borrower("xi")
+      set_share(1)
+      _ = tasks.map([3, 4, 5], day => xi.post_call(Server.plans.request([march(day)])))
+      expect [3, 4, 5].map(day => parking(xi, day)).sorted() == ["standby", "standby", "waiting 1"]
+    })
   })
 }
 
