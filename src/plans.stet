@@ -80,6 +80,7 @@ pub fn my_days(db: State, person: Str, dates: [Date], today: Date) -> List<MyDay
 
 fn my_day(db: State, person: Str, date: Date, today: Date) -> MyDay {
   claim result.date == date and is_accurate(result, db, person)
+  claim result.is_beyond_share == weekly_share.must_stand_by(db, person, date, today)
 
   day = db.day(date)
   MyDay {

@@ -14,6 +14,16 @@ pub fn request(edit db: State, person: Str, dates: [Date], today: Date) {
 }
 
 fn request_day(edit db: State, person: Str, date: Date, today: Date) {
+  spec is_beyond = weekly_share.must_stand_by(old db, person, date, today)
+
+  // Beyond the share they go on standby, and no day's plan changes. Any other request is granted.
+  claim (db.standbys.row(date) is some(people) and people.has(person)) == is_beyond
+  claim if is_beyond {
+    identical(db.days, old db.days)
+  } else {
+    db.days.row(date) is some(day) and day.needs.has(person)
+  }
+
   if weekly_share.is_beyond(db, person, date, today) {
     standby.begin(edit db, person, date)
   } else {
@@ -71,7 +81,31 @@ fn change_later_days(edit db: State, change: Change, today: Date) {
 // Puts everyone who is on standby for today or tomorrow in line, and ends standby for days that are
 // over. Every change above begins with this, so none can get in before the job below has run.
 pub fn catch_up(edit db: State, today: Date) {
-  for date in standby.due_dates(db, today) {
+  // Those standbys end, and no others do.
+  claim every date: Date {
+    identical(
+      db.standbys.row(date),
+      if date.day_number() <= today.day_number() + 1 { none } else { (old db.standbys).row(date) },
+    )
+  }
+
+  // Each of them has a space or is in line, unless the day is over.
+  claim every date: Date {
+    if 0 <= date.day_number() - today.day_number() <= 1 { has_joined(db, old db, date) }
+  }
+
+  dates = standby.due_dates(db, today)
+  for done, date in dates {
+    invariant every other: Date {
+      if dates[..done].has(other) {
+        db.standbys.row(other) is none
+      } else {
+        identical(db.standbys.row(other), (old db.standbys).row(other))
+      }
+    }
+
+    invariant every other in dates[..done] { other < today or has_joined(db, old db, other) }
+
     if date >= today {
       var day = db.day(date)
       join_line(edit day, standby.joining_order(db, date), has_begun: date == today)
@@ -82,7 +116,26 @@ pub fn catch_up(edit db: State, today: Date) {
   }
 }
 
+spec fn has_joined(db: State, before: State, date: Date) -> Bool {
+  people = before.standbys.row(date) else return true
+  every person in people { db.days.row(date) is some(day) and day.needs.has(person) }
+}
+
 fn join_line(edit day: Day, people: [Text], has_begun: Bool) {
+  claim every person in people { day.needs.has(person) }
+
+  // It costs nobody a promise or their turn.
+  claim every person, _ in old day.parked {
+    if (old day).is_promised(person) { day.is_promised(person) }
+  }
+
+  claim every person, need in old day.needs { day.needs.get(person)?.turn == need.turn }
+
+  // They go behind everyone who has already asked.
+  claim every person, need in day.needs {
+    (old day.needs).has(person) or every _, earlier in old day.needs { earlier.turn < need.turn }
+  }
+
   for person in people { day.apply(:request(person), has_begun) }
 }
 

@@ -25,10 +25,26 @@ pub fn end_all(edit db: State, person: Str) {
 
 // The days up to tomorrow that still have someone on standby, earliest first.
 pub fn due_dates(db: State, today: Date) -> List<Date> {
-  db.standbys.all().through(days_after(today, 1)).keys()
+  claim every date: Date {
+    result.has(date)
+      == (db.standbys.row(date) is not none and date.day_number() <= today.day_number() + 1)
+  }
+
+  claim every i in 1..result.size { result[i - 1] < result[i] }
+
+  tomorrow = days_after(today, 1)
+  db.standbys.all().keys().filter(date => date <= tomorrow)
 }
 
 // The sort is stable, so a tie goes to whoever went on standby first.
 pub fn joining_order(db: State, date: Date) -> List<Text> {
+  claim is_permutation(result, db.standbys.row(date) else [])
+  claim every later in 0..result.size {
+    every earlier in 0..later {
+      weekly_share.count_borrowed(db, result[earlier], date)
+        <= weekly_share.count_borrowed(db, result[later], date)
+    }
+  }
+
   db.on_standby(date).sorted_by(person => weekly_share.borrowed_days(db, person, date))
 }

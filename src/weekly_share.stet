@@ -6,6 +6,8 @@ import ./state { State }
 
 // Whether asking for this day would put them on standby, or leave them there.
 pub fn is_beyond(db: State, person: Str, date: Date, today: Date) -> Bool {
+  claim result == must_stand_by(db, person, date, today)
+
   share = db.share else return false
   date > days_after(today, 1)
     and not db.usual_day.held.has(person)
@@ -15,6 +17,8 @@ pub fn is_beyond(db: State, person: Str, date: Date, today: Date) -> Bool {
 
 // Counts the days that are used in the week of `date`.
 pub fn used_days(db: State, person: Str, date: Date, today: Date) -> Int {
+  claim result == count_used(db, person, date, today)
+
   week_of(date).count(other => {
     db.days.read(other, day => is_used(day, person, is_over: other < today)) == true
   })
@@ -26,9 +30,42 @@ fn is_used(day: Day, person: Str, is_over: Bool) -> Bool {
 
 // Counts the days that they've borrowed or been promised in the week of `date`.
 pub fn borrowed_days(db: State, person: Str, date: Date) -> Int {
+  claim result == count_borrowed(db, person, date)
+
   week_of(date).count(other => {
     db.days.read(other, day => day.parked.has(person) and not day.held.has(person)) == true
   })
 }
 
 fn week_of(date: Date) -> List<Date> { date.monday().through(days_after(date.monday(), 6)) }
+
+// ## The terms that the claims are stated in
+// None of this runs. A day with no plan of its own has no borrowers.
+
+pub spec fn must_stand_by(db: State, person: Str, date: Date, today: Date) -> Bool {
+  is_borrower = not db.usual_day.held.has(person)
+  has_asked = db.days.row(date) is some(day) and day.needs.has(person)
+  is_after_tomorrow = date.day_number() >= today.day_number() + 2
+  has_used_share = db.share is some(share) and count_used(db, person, date, today) >= share
+  is_borrower and not has_asked and is_after_tomorrow and has_used_share
+}
+
+pub spec fn count_used(db: State, person: Str, date: Date, today: Date) -> Int {
+  monday_to_sunday(date).count(other => {
+    db.days.row(other) is some(day)
+      and not day.held.has(person)
+      and (day.parked.has(person) or (other >= today and day.is_waiting(person)))
+  })
+}
+
+pub spec fn count_borrowed(db: State, person: Str, date: Date) -> Int {
+  monday_to_sunday(date).count(other => {
+    db.days.row(other) is some(day) and not day.held.has(person) and day.parked.has(person)
+  })
+}
+
+spec fn monday_to_sunday(date: Date) -> [Date] {
+  monday = date.monday()
+  sunday = monday.plus_days(6) else return []
+  monday.through(sunday)
+}
