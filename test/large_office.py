@@ -2,7 +2,8 @@
 """Runs a large office through the built server: 300 spaces, with plans on all 91 days.
 
 Coworkers lend and book at the same time. The server is then killed and started again, and has to
-show the same board.
+show the same board. Then more coworkers ask for every day under a weekly share, and join a line
+from standby.
 """
 import contextlib
 import datetime
@@ -17,7 +18,7 @@ import time
 import urllib.request
 from concurrent.futures import ThreadPoolExecutor
 
-SPACES, LENDERS, BORROWERS = 300, 3, 5
+SPACES, LENDERS, BORROWERS, ON_STANDBY = 300, 3, 5, 10
 PASSWORD = "a-long-password"
 
 with socket.socket() as probe:
@@ -103,8 +104,34 @@ def hand_over(admin, space):
         admin.call("spaces/reopen", id=space["id"], holder=holder)
 
 
+def choose_zone(admin, zone):
+    change = {"was": admin.call("office/time_zone"), "now": zone}
+    admin.call("office/set_time_zone", change=change, agreed_date=admin.call("office/later_date", zone=zone))
+
+
+def join_from_standby(admin, people, dates):
+    """Puts people on standby for the day after tomorrow, and moves the office 24 hours east."""
+    admin.call("office/set_share", change={"now": 1})
+    waiting = len(admin.call("board/on_day", wanted=dates[1])["line"])
+    for person in people:
+        # One of these is in the same week as the day between them, and uses its share.
+        person.call("plans/request", dates=[dates[0], dates[2]])
+    with timed("everyone asking for 90 days beyond their share"), ThreadPoolExecutor(10) as pool:
+        list(pool.map(lambda person: person.call("plans/request", dates=dates), people))
+    with timed("reading a calendar with a share"):
+        people[0].call("plans/mine", page=1)
+    assert max(len(admin.call("board/on_day", wanted=it)["on_standby"]) for it in dates[-2:]) == len(people)
+
+    choose_zone(admin, "Pacific/Kiritimati")
+    with timed("joining the line, with the wait for the background task"):
+        wait_for(lambda: not admin.call("board/on_day", wanted=dates[1])["on_standby"])
+    assert len(admin.call("board/on_day", wanted=dates[1])["line"]) == waiting + len(people)
+    assert all(len(person.call("updates/list")) == 1 for person in people)
+
+
 with tempfile.TemporaryDirectory() as folder:
     with server(folder) as admin:
+        choose_zone(admin, "Pacific/Honolulu")
         lenders = [joined(admin, folder, f"holder{n}") for n in range(LENDERS)]
         borrowers = [joined(admin, folder, f"borrower{n}") for n in range(BORROWERS)]
         with timed("adding the spaces"):
@@ -130,3 +157,4 @@ with tempfile.TemporaryDirectory() as folder:
     with server(folder) as admin:
         restarted = admin.call("board/on_day", wanted=dates[-1])
         assert (restarted["bays"], restarted["line"]) == (board["bays"], board["line"])
+        join_from_standby(admin, [joined(admin, folder, f"late{n}") for n in range(ON_STANDBY)], dates)
