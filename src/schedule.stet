@@ -79,7 +79,7 @@ fn change_later_days(edit db: State, change: Change, today: Date) {
 // ## Joining the line from standby
 
 // Puts everyone who is on standby for today or tomorrow in line, and ends standby for days that are
-// over. Every change above begins with this, so none can get in before the job below has run.
+// over. Every change above begins with this, so none can get in before the task below has run.
 pub fn catch_up(edit db: State, today: Date) {
   // Those standbys end, and no others do.
   claim every date: Date {
