@@ -1,7 +1,7 @@
 # Notes
 
 ## Open questions
-There are none.
+- Should a move be let past the weekly share? The ticket for moving a day offers every day with a free space, and doesn't mention the share. Rule 16 outranks it, so a day beyond the share is listed but can't be chosen, and a move to it is refused.
 
 ## Rules that must always hold
 1. Once I've been promised a day, I have some space that day unless I give it up or my account is closed.
@@ -22,13 +22,15 @@ There are none.
 16. No request for a day after tomorrow books me or puts me in line once I've used my share of that week. Holders are never limited.
 17. Unless I end my standby, become a holder or lose my account, I join that day's line ahead of every borrower who asks once it's tomorrow.
 18. Standby never costs anyone a promised day, or their place in line.
+19. After I move a day, I have a space on the new day and none on the old one. My other days are as they were.
+20. If my move is refused, I keep the space that I had, and nobody else's plans change because of it.
 
-Standby isn't the line. In these rules, someone on standby isn't waiting, and counts as having asked when they join the line.
+Standby isn't the line. In these rules, someone on standby isn't waiting, and counts as having asked when they join the line. Moving a day counts as giving up the old one and then requesting the new one.
 
 ### Who may see and do what
 - **A visitor** sees only the sign-in form. Nobody joins without an invitation.
-- **A coworker** sees who parks where, who is waiting and who is on standby, by name. They lend, book and give up only their own days, and read only their own updates.
-- **A facilities manager** also adds, assigns and closes spaces, sets the time zone and the weekly share, sees how the spaces were used, invites coworkers, closes their accounts, and sees email addresses. They can't break rules 1 to 18 either.
+- **A coworker** sees who parks where, who is waiting and who is on standby, by name. They lend, book, move and give up only their own days, and read only their own updates.
+- **A facilities manager** also adds, assigns and closes spaces, sets the time zone and the weekly share, sees how the spaces were used, invites coworkers, closes their accounts, and sees email addresses. They can't break rules 1 to 20 either.
 - **An admin** is a manager who also gives out roles.
 
 ## Other rules that a user would notice
@@ -73,3 +75,12 @@ Standby isn't the line. In these rules, someone on standby isn't waiting, and co
 - A standby day says when it will join the line. If there's room in the share, it also offers "Book", or "Join the line" when no space is free.
 - Planning several days says on how many of them they now have a space, are in line and are on standby.
 - The board names those on standby under the line, alphabetically.
+
+### Moving a day
+- A borrower's day with a space has "Move" beside "Give it up". A place in line or a standby can't be moved. Nor can a holder's day, even one in someone else's space or one that they booked before they were a holder.
+- "Move" lists the other days that can be planned on which a space is free and they have none, in date order and with weekends, or says that there are none. If someone is waiting for the old day, the warning from "Give it up" is above the list.
+- Choosing a day makes the move in one step. The old space goes to whoever is next, the new one is chosen as for any booking, and the mover's standby for the new day ends.
+- The screen names both days and the new space. The mover gets no update or email for the move.
+- A move is refused, with the reason, if either day can't be planned, they have no space on the old day, they have one on the new day, none is free, or the new day is beyond their share. It never leaves them in line or on standby.
+- The share is counted without the old day. So someone who has used exactly their share can move within that week, and someone who is over it can move there only to today or tomorrow.
+- Standbys that are due join the line before a move, the mover's own included, and may take the space that was offered.
