@@ -1,6 +1,6 @@
 import calls { Edit }
 import server/access_test { Customer }
-import server/scenarios { anonymous }
+import server/scenarios { TestClient, anonymous }
 import server/two_worlds
 import ./account { signed_in }
 import ./main { play }
@@ -8,6 +8,7 @@ import ./people { invited }
 import ./scenes { borrower, holder, march, release, request, set_share }
 import ./spaces { Details }
 import ./office
+import ./plans
 import ./updates
 
 // This fails if a user can see or change what's another's, or use what's only for managers. It
@@ -18,10 +19,21 @@ test "each route keeps users apart" with scenarios {
     :shared("/_calls/reset/*"),
     :shared_reply("/_calls/board/on_day"),
     :shared_table("days"),  // A day has everyone's plans. `State.rules` says who may change what.
+    :untested("/_calls/plans/move"),  // These users hold spaces, so the next test tries it.
   ])
 }
 
-// The test above lets a `:shared` route send anything. This one plays a scene twice, changing only
+// Borrowers draw on the same free spaces, so what they're told of their days depends on each other.
+test "each route keeps borrowers apart" with scenarios {
+  set_time_limit(5m)
+  access_test.run(play, set_up_borrowers, [
+    :shared("/_calls/reset/*"),
+    :shared_reply("/_calls/board/on_day /_calls/plans/*"),
+    :shared_table("days"),
+  ])
+}
+
+// The tests above let a `:shared` route send anything. This one plays a scene twice, changing only
 // a secret, and fails if any route then sends an outsider something different.
 test "only managers can tell what a member's email address is" with scenarios {
   set_time_limit(5m)
@@ -33,6 +45,7 @@ test "only managers can tell what a member's email address is" with scenarios {
       () => admin.post_call(Server.people.invite("Ann", "ann@example.com", :coworker)),
       () => admin.post_call(Server.people.invite("Ann", "amy@example.com", :coworker)),
     )
+    book_and_move(bo, "V1")
     for outsider in [bo, anonymous()] {
       _ = outsider.post_call(Server.office.later_date("UTC"))
       _ = outsider.post_call(Server.office.set_time_zone(Edit<Text?>.of(none, "UTC")))
@@ -46,9 +59,10 @@ test "nobody can tell that someone has an update, has read it or has turned emai
   set_time_limit(5m)
   two_worlds.run(play, worlds => {
     (admin, ann, xi) = (signed_in("admin"), holder("ann", "A1"), borrower("xi"))
+    yan = borrower("yan")
     _ = worlds.secretly_either(
       owner: xi,
-      outsiders: [ann, admin, anonymous()],
+      outsiders: [ann, yan, admin, anonymous()],
       () => {
         request(xi, [2])
         release(ann, [2])
@@ -62,11 +76,19 @@ test "nobody can tell that someone has an update, has read it or has turned emai
         xi.post_call(Server.updates.list())
       },
     )
-    for outsider in [ann, admin, anonymous()] {
+    book_and_move(yan, "V1")
+    for outsider in [ann, yan, admin, anonymous()] {
       _ = outsider.post_call(Server.office.later_date("UTC"))
       _ = outsider.post_call(Server.office.set_time_zone(Edit<Text?>.of(none, "UTC")))
     }
   })
+}
+
+// A move only works for a borrower with a booking, which these tests can't arrange by themselves.
+fn book_and_move(mover: TestClient, label: Str) {
+  _ = signed_in("admin").send(Server.spaces.add(Details { label, holder: none }))
+  request(mover, [8])
+  _ = mover.send(Server.plans.move(march(8), march(9)))
 }
 
 // List what a lower role may use after `except`, so that a route that's added later is refused too.
@@ -94,4 +116,12 @@ fn set_up_users(name: Str) -> Customer {
     refused: [(signed_out, "/_calls/account/me"), (clerk, only_for_admins)],
     leavers: [(leaver, admin.new_call(Server.people.set_disabled(leaver_id, true)))],
   }
+}
+
+fn set_up_borrowers(name: Str) -> Customer {
+  mover = borrower("mover-{name}")
+  book_and_move(mover, "V-{name}")
+  var customer = set_up_users(name)
+  customer.people.push(mover)
+  customer
 }

@@ -2,23 +2,16 @@
 import tasks
 import test_tabs { css }
 import server/scenarios { TestClient, checkpoint, kill, start, wait }
-import ./events { Event }
 import ./main { play }
 import ./office { choose_zone }
-import ./scenes { borrower, holder, march, parking, release, request, set_share, used }
+import ./scenes {
+  borrower, holder, march, parking, release, request, set_share, updates_of, used, wait_until,
+}
 import ./update_mail { mails_to }
 import ./board
 import ./plans
-import ./updates
 
 with scenarios
-
-fn wait_until(day: Int, time: Duration) { wait(march(day).start_of_day() + time - Clock.now()) }
-
-// The events of each update, newest first.
-fn updates_of(person: TestClient) -> List<List<Event>> {
-  person.send(Server.updates.list()).map(update => update.events)
-}
 
 // Gives a text such as "ann zed | xi", in which those on standby follow the bar.
 fn line_on(viewer: TestClient, day: Int) -> Text {

@@ -4,7 +4,7 @@ import time { Date }
 import server/backend { Now, Tx, User }
 import ./calendar { days_after, days_ahead }
 import ./day { Day }
-import ./schedule
+import ./schedule { MoveRefusal }
 import ./state { State }
 import ./weekly_share
 
@@ -57,6 +57,25 @@ export mutation leave_line(edit db: State, edit tx: Tx, date: Date) -> MyDay {
   check_dates([date], today)
   schedule.release(edit db, tx.user_id, [date], today)
   my_day(db, tx.user_id, date, today)
+}
+
+// Gives up one day and books another in a single step, and returns the new one.
+export mutation move(edit db: State, edit tx: Tx, from: Date, to: Date) -> MyDay {
+  today = db.calendar.today(tx.now)
+  check_dates([from, to], today)
+  schedule.move(edit db, tx.user_id, from, to, today) catch refusal {
+    fail calls.invalid(reason_for(refusal))
+  }
+
+  my_day(db, tx.user_id, to, today)
+}
+
+table reason_for(refusal: MoveRefusal) -> Str {
+  :holder         => "You hold a space, so you can't move a day."
+  :not_booked     => "You don't have a space on the day that you're moving."
+  :already_booked => "You already have a space on the new day."
+  :full           => "No space is free on the new day, so nothing has changed."
+  :beyond_share   => "The new day is beyond your weekly share, so nothing has changed."
 }
 
 fn check_dates(dates: [Date], today: Date) {

@@ -2,13 +2,15 @@
 import calls { Edit }
 import test_tabs { BrowserTab, css }
 import time { Date }
-import server/scenarios { TestClient }
+import server/scenarios { TestClient, wait }
 import ./account { signed_in }
+import ./events { Event }
 import ./office
 import ./people { invited }
 import ./plans
 import ./spaces { Details }
 import ./state { Share }
+import ./updates
 
 pub fn march(day: Int) -> Date { Date.of(2027, 3, day) else panic("March has no such day") }
 
@@ -50,6 +52,13 @@ pub fn used(person: TestClient, day: Int) -> Text {
   weeks = person.send(Server.plans.mine(0)).weeks
   week = weeks.first_where(it => it.monday == march(day).monday()) else panic("it isn't shown")
   "{week.used} of {week.share}"
+}
+
+pub fn wait_until(day: Int, time: Duration) { wait(march(day).start_of_day() + time - Clock.now()) }
+
+// The events of each update, newest first.
+pub fn updates_of(person: TestClient) -> List<List<Event>> {
+  person.send(Server.updates.list()).map(update => update.events)
 }
 
 // Reads the calendar's card for a day in March.

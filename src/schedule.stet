@@ -40,6 +40,30 @@ pub fn release(edit db: State, person: Str, dates: [Date], today: Date) {
   }
 }
 
+pub type MoveRefusal = holder | not_booked | already_booked | full | beyond_share
+
+// Gives up one day and books another, or fails with a `MoveRefusal`.
+pub fn move(edit db: State, person: Str, from: Date, to: Date, today: Date) {
+  catch_up(edit db, today)
+  move_day(edit db, person, from, to, today)
+}
+
+fn move_day(edit db: State, person: Str, from: Date, to: Date, today: Date) {
+  if db.usual_day.held.has(person) { fail MoveRefusal.holder }
+  if not db.day(from).parked.has(person) { fail MoveRefusal.not_booked }
+
+  // The booking is tried on a copy, so nothing has been given up if it only gets them in line.
+  var new_day = db.day(to)
+  if new_day.parked.has(person) { fail MoveRefusal.already_booked }
+  new_day.apply(:request(person), has_begun: to <= today)
+  if not new_day.is_promised(person) { fail MoveRefusal.full }
+  if weekly_share.is_move_beyond(db, person, from, to, today) { fail MoveRefusal.beyond_share }
+
+  change_day(edit db, from, :release(person), today)
+  standby.end(edit db, person, to)
+  db.days.put(to, new_day)
+}
+
 fn change_day(edit db: State, date: Date, change: Change, today: Date) {
   var day = db.day(date)
   day.apply(change, has_begun: date <= today)
