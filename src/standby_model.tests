@@ -1,5 +1,5 @@
-// A plain model of the share and standby, written from their rules in NOTES.md. It leaves each
-// day's line to `Day`, which has a model of its own. Days are numbered from 0, which is a Monday.
+// A plain model of the share, standby and moves, written from their rules in NOTES.md. It leaves
+// each day's line to `Day`, which has a model of its own. Days are numbered from 0, a Monday.
 import time { Date }
 import server/private_rows
 import server/saved_state
@@ -23,6 +23,7 @@ type DaysLater = Int where 0 <= it <= 3
 type Action =
   | request(Person, DaysAhead, DaysAhead)
   | release(Person, DaysAhead)
+  | move(Person, DaysAhead, DaysAhead)
   | assign(Label, Person)
   | close(Label)
   | leave(Person)
@@ -68,6 +69,21 @@ fn Model.request(edit self, person: Text, number: Int) {
   }
 }
 
+fn Model.release(edit self, person: Text, number: Int) {
+  @standbys.retain(it => it != (person, number))
+  @apply(number, :release(person))
+}
+
+// A move gives up the old day and then books the new one, provided that this gets them a space.
+fn Model.after_move(self, person: Text, from: Int, to: Int) -> Model? {
+  is_theirs = @days[from].parked.has(person) and not @days[from].held.has(person)
+  if not is_theirs or @days[to].parked.has(person) { return none }
+  var moved = copy self
+  moved.release(person, from)
+  moved.request(person, to)
+  if moved.days[to].parked.has(person) { moved } else { none }
+}
+
 // Returns who joined each line.
 fn Model.join_lines(edit self) -> List<(Text, Int)> {
   var joined = List<(Text, Int)>()
@@ -97,9 +113,9 @@ fn Model.act(edit self, action: Action) {
       @request(person.name, @today + min(one, other))
       @request(person.name, @today + max(one, other))
     }
-    :release(person, ahead) => {
-      @standbys.retain(it => it != (Text(person.name), @today + ahead))
-      @apply(@today + ahead, :release(person.name))
+    :release(person, ahead) => @release(person.name, @today + ahead)
+    :move(person, from, to) => {
+      if @after_move(person.name, @today + from, @today + to) is some(moved) { self = moved }
     }
     :assign(space, person) => {
       @standbys.retain(it => it.0 != person.name)
@@ -129,6 +145,12 @@ fn act(edit db: State, action: Action, today: Date) {
       schedule.request(edit db, person.name, [one, other].map(it => days_after(today, it)), today)
     :release(person, ahead) =>
       schedule.release(edit db, person.name, [days_after(today, ahead)], today)
+    :move(person, from, to) => {
+      // The store would undo a refused move. This doesn't, so it has to have done no more than
+      // catch up.
+      (old_date, new_date) = (days_after(today, from), days_after(today, to))
+      schedule.move(edit db, person.name, old_date, new_date, today) catch _ {}
+    }
     :assign(space, person) => schedule.set_status(edit db, space.name, :held(person.name), now)
     :close(space) => schedule.set_status(edit db, space.name, :closed, now)
     :leave(person) => schedule.remove_person(edit db, person.name, now)
@@ -136,7 +158,7 @@ fn act(edit db: State, action: Action, today: Date) {
   }
 
   (user_id, role): (Text, Role) = match action {
-    :request(person, _, _) | :release(person, _) => (person.name, :coworker)
+    :request(person, _, _) | :release(person, _) | :move(person, _, _) => (person.name, :coworker)
     :leave(person) => (person.name, :manager)
     :assign(_, _) | :close(_) => ("manager", :manager)
     :catch_up => ("", :coworker)
@@ -191,9 +213,37 @@ test "the share and standby agree with the model, whichever change finds a stand
   steps: List<Step>,
   last: (DaysLater, Action),
 ) {
+  _ = run_both(busy_start + steps + [:later(last.0, last.1)])
+}
+
+// Few random moves are of a day that's booked, so this tries every move from where the steps end.
+test "every move agrees with the model, and the mover gets no update for it" (
+  steps: List<Step>,
+  share: Share?,
+  days_later: DaysLater,
+) {
+  var (db, model) = run_both(busy_start + steps + [:set_share(share)])
+  if model.today + days_later + 5 < day_count { model.today += days_later }
+  joined = model.join_lines()
+  for person in Person.all {
+    for from in 0..=5 {
+      if not model.days[model.today + from].needs.has(person.name) { continue }
+      for to in 0..=5 {
+        var moved = copy db, expected = copy model
+        expected.act(:move(person, from, to))
+        act(edit moved, :move(person, from, to), date_of(model.today))
+        expect_agreement(moved, expected)
+        has_joined = joined.any(it => it.0 == person.name)
+        expect has_joined or moved.updates.count_under(person.name) == 0
+      }
+    }
+  }
+}
+
+fn run_both(steps: [Step]) -> (State, Model) {
   var db = State {}, model = Model {}
   for label in Label.all { db.spaces.insert(label.name, Space { label: label.name }) }
-  for step in busy_start + steps + [:later(last.0, last.1)] {
+  for step in steps {
     (days_later, action): (Int, Action) = match step {
       :now(action) => (0, action)
       :later(days, action) => (days, action)
@@ -210,4 +260,6 @@ test "the share and standby agree with the model, whichever change finds a stand
     expect_agreement(db, model)
     for (person, number) in joined { expect_told(db, person, date_of(number)) }
   }
+
+  (db, model)
 }
