@@ -88,6 +88,7 @@ test "nobody can tell that someone has an update, has read it or has turned emai
 fn book_and_move(mover: TestClient, label: Str) {
   _ = signed_in("admin").send(Server.spaces.add(Details { label, holder: none }))
   request(mover, [8])
+  _ = mover.send(Server.plans.move_offer(march(8)))
   _ = mover.send(Server.plans.move(march(8), march(9)))
 }
 

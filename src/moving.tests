@@ -166,6 +166,38 @@ test "a move just after midnight doesn't get ahead of a standby that's due" {
   })
 }
 
+// ## The offer
+
+test "a day is offered, within the share, just when a move to it would be made" {
+  play(() => {
+    ((_, xi), yan) = (xi_booked([3, 1, 4, 5, 6, 8, 9, 15]), borrower("yan"))
+    request(yan, [5])
+    request(xi, [8])
+    set_share(1)
+    request(xi, [4])
+    offer = xi.send(Server.plans.move_offer(march(3)))
+    expect offer.days.map(it => (it.date.day, it.is_beyond_share))
+      == [(1, false), (4, false), (6, false), (9, true), (15, false)]
+
+    for day in 1..=16 {
+      is_offered = offer.days.any(it => it.date == march(day) and not it.is_beyond_share)
+      expect (move(xi, 3, day) == "moved") == is_offered
+      if is_offered { expect move(xi, day, 3) == "moved" }
+    }
+  })
+}
+
+test "the offer runs from today to the last day that can be planned" {
+  play(() => {
+    xi = borrower("xi")
+    _ = signed_in("admin").send(Server.spaces.add(Details { label: "V1", holder: none }))
+    request(xi, [3])
+    wait(24h)
+    expect xi.send(Server.plans.move_offer(march(3))).days.map(it => it.date)
+      == [march(2)] + march(4).through(days_after(march(2), 90))
+  })
+}
+
 // ## Races and faults
 
 test "two movers and a booker race for one space, and a mover who loses keeps their day" {

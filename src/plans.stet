@@ -200,3 +200,27 @@ fn my_weeks(db: State, person: Str, mondays: [Date], today: Date) -> List<Week> 
     share,
   })
 }
+
+// ## Where a day can be moved to
+
+pub data FreeDay { key date: Date, free_count: Int, is_beyond_share: Bool }
+
+// `waiting_count` is for the day that's being moved.
+pub data MoveOffer { waiting_count: Int, days: List<FreeDay> }
+
+export query move_offer(user: User, db: State, now: Now, from: Date) -> MoveOffer {
+  today = db.calendar.today(now)
+  dates = today.through(calendar.last_day(today)).filter(date => date != from)
+  MoveOffer {
+    waiting_count: db.day(from).line().size,
+    days: dates.filter_map(date => free_day(db, user.id, from, date, today)),
+  }
+}
+
+fn free_day(db: State, person: Str, from: Date, date: Date, today: Date) -> FreeDay? {
+  day = db.day(date)
+  free_count = day.free_spaces().size
+  if free_count == 0 or day.parked.has(person) { return none }
+  is_beyond_share = weekly_share.is_move_beyond(db, person, from, date, today)
+  FreeDay { date, free_count, is_beyond_share }
+}
