@@ -5,7 +5,7 @@ import widgets/toasts
 import ../../src/plans { MyDay }
 import ./wording { short_date }
 
-table Move      | label: Str {
+table Choice      | label: Str {
   lend          | "Lend it"
   take_back     | "Come back"
   book          | "Book"
@@ -16,7 +16,7 @@ table Move      | label: Str {
   leave_standby | "Leave standby"
 }
 
-fn move_for(day: MyDay) -> Move {
+fn choice_for(day: MyDay) -> Choice {
   match day.standing {
     :own(_) => :lend
     :away(_) => :take_back
@@ -27,11 +27,11 @@ fn move_for(day: MyDay) -> Move {
   }
 }
 
-fn way_to_ask(day: MyDay) -> Move {
+fn way_to_ask(day: MyDay) -> Choice {
   if day.is_beyond_share { :stand_by } else if day.free_count > 0 { :book } else { :join_line }
 }
 
-// Returns a warning if someone else is waiting, so that the move couldn't simply be undone.
+// Returns a warning if someone else is waiting, so that the choice couldn't simply be undone.
 fn warning_for(day: MyDay) -> Str? {
   match day.standing {
     :own(_) | :borrowed(_, _) if day.waiting_count > 0 => "Someone is waiting, and will get the space at once. If you change your mind, you'll have to wait for another."
@@ -41,31 +41,31 @@ fn warning_for(day: MyDay) -> Str? {
 }
 
 pub view DayButtons(day: MyDay) {
-  <div class="moves">
+  <div class="choices">
     if day.standing is :standby(_) and not day.is_beyond_share {
-      <MoveButton day={day} move={way_to_ask(day)}/>
+      <ChoiceButton day={day} choice={way_to_ask(day)}/>
     }
-    <MoveButton day={day} move={move_for(day)}/>
+    <ChoiceButton day={day} choice={choice_for(day)}/>
   </div>
 }
 
-view MoveButton(day: MyDay, move: Move) {
+view ChoiceButton(day: MyDay, choice: Choice) {
   <button
     class="small"
-    aria-label="{move.label} on {short_date(day.date)}"
-    on.click={await make_move(day, move)}
+    aria-label="{choice.label} on {short_date(day.date)}"
+    on.click={await choose(day, choice)}
   >
-    {move.label}
+    {choice.label}
   </button>
 }
 
-fn make_move(take day: MyDay, move: Move) {
+fn choose(take day: MyDay, choice: Choice) {
   if warning_for(day) is some(warning) {
-    question = "{move.label} on {short_date(day.date)}?"
-    if not await dialog.confirm(question, detail: warning, accept: move.label) { return }
+    question = "{choice.label} on {short_date(day.date)}?"
+    if not await dialog.confirm(question, detail: warning, accept: choice.label) { return }
   }
 
-  match move {
+  match choice {
     :take_back | :book | :join_line | :stand_by => await save_days([day.date], needs_space: true)
     :lend | :cancel => await save_days([day.date], needs_space: false)
     :leave_line | :leave_standby => show_outcome([await Server.plans.leave_line(day.date)])

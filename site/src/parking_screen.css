@@ -72,7 +72,7 @@
 .day.is-free, .sign.is-free { border-color: var(--border); background: var(--card) }
 .sign.is-free { --tone-ink: var(--foreground) }
 
-.day :global(.moves) { display: grid; gap: 0.3rem; margin-top: 0.6rem }
+.day :global(.choices) { display: grid; gap: 0.3rem; margin-top: 0.6rem }
 .day :global(button) { border: 1px solid var(--tone-edge); background: var(--card) }
 .day :global(button:hover) { border-color: var(--tone-ink) }
 .day.is-free :global(button) { background: var(--tone-fill); color: var(--tone-ink); font-weight: 600 }
@@ -83,5 +83,5 @@
   .sign:first-child strong { font-size: 2.2em }
   .sign:first-child .sign-symbol { font-size: 2.6em }
   .day { grid-column: 1; grid-template-columns: 1fr auto; column-gap: 0.75rem }
-  .day :global(.moves) { grid-area: 1 / 2 / 4; align-self: center; margin: 0 }
+  .day :global(.choices) { grid-area: 1 / 2 / 4; align-self: center; margin: 0 }
 }
