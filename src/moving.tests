@@ -1,7 +1,8 @@
 // Moving a booked day to another day.
 import tasks
+import test_tabs { BrowserTab, css }
 import time { Date }
-import server/scenarios { TestClient, anonymous, checkpoint, wait }
+import server/scenarios { TestClient, anonymous, becomes_true, checkpoint, wait }
 import ./account { signed_in }
 import ./board
 import ./calendar { days_after }
@@ -9,7 +10,7 @@ import ./main { play }
 import ./people { invited }
 import ./plans
 import ./scenes {
-  borrower, holder, march, parking, release, request, set_share, updates_of, used, wait_until,
+  borrower, card, holder, march, parking, release, request, set_share, updates_of, used, wait_until,
 }
 import ./spaces { Details }
 import ./update_mail { mails_to }
@@ -227,5 +228,134 @@ test "a move is all or nothing, even if the server crashes or its disk fails" {
     _ = simulate(() => xi.post_call(Server.plans.move(march(3), march(4))))
     outcome = (parking(xi, 3), parking(xi, 4), parking(yan, 3), updates_of(yan).size)
     expect outcome == ("none", "A1", "A1", 1) or outcome == ("A1", "none", "waiting 1", 0)
+  })
+}
+
+// ## Through the page
+
+fn offered(tab: BrowserTab) -> List<Text> { tab.texts(css("dialog time")) }
+
+fn pick(tab: BrowserTab, day: Int) { tab.click(css("dialog time[datetime='{march(day)}']")) }
+
+fn is_warned(tab: BrowserTab) -> Bool { tab.has_text(css("dialog"), "Someone is waiting") }
+
+test "a move names both days and the space, and is made once whatever the network does"
+    with test_tabs {
+  play(() => {
+    (_, xi) = xi_booked([3, 4])
+    (tab, since) = (xi.open_tab("/"), checkpoint())
+    expect tab.texts(css(".day.is-borrowed button")) == ["Give it up", "Move"]
+    tab.click("Move Wed, Mar 3")
+    expect offered(tab) == ["Thu, Mar 4"] and not is_warned(tab)
+
+    tab.set_network(each(:ok, :lost_request(1), :lost_reply(1), :repeat(30s)))
+    pick(tab, 4)
+    expect becomes_true(
+      25s,
+      () => tab.is_visible("Moved from Wed, Mar 3 to Thu, Mar 4. Park in A1."),
+    )
+    wait(1m)
+    expect tab.count(css("dialog")) == 0
+    expect card(tab, 3) == "Not booked: 1 space free" and card(tab, 4) == "Park in A1: ann's space"
+    expect updates_of(xi).is_empty() and mails_to("xi", since).is_empty()
+  })
+}
+
+test "the mover is warned if someone is waiting, or starts to, and can back out" with test_tabs {
+  play(() => {
+    ((ann, xi), yan) = (xi_booked([3, 4]), borrower("yan"))
+    tab = xi.open_tab("/")
+    tab.click("Move Wed, Mar 3")
+    for person in [yan, ann] { request(person, [3]) }
+    wait(5s)
+    expect is_warned(tab)
+    tab.click("Cancel")
+    expect parking(xi, 3) == "A1"
+
+    tab.click("Move Wed, Mar 3")
+    expect is_warned(tab)
+    pick(tab, 4)
+    expect [ann, yan, xi].map(it => parking(it, 3)) == ["A1", "waiting 1", "none"]
+    expect parking(xi, 4) == "A1"
+  })
+}
+
+test "someone whose new day has just been taken is told so, and keeps the old one" with test_tabs {
+  play(() => {
+    ((_, xi), yan, zed) = (xi_booked([3, 4]), borrower("yan"), borrower("zed"))
+    request(yan, [3])
+    tab = xi.open_tab("/")
+    tab.click("Move Wed, Mar 3")
+    tab.set_network(:late_request(2s))
+    pick(tab, 4)
+    request(zed, [4])
+    expect becomes_true(10s, () => tab.screen().contains(full))
+    expect [3, 4].map(day => parking(xi, day)) == ["A1", "none"]
+    expect parking(yan, 3) == "waiting 1" and updates_of(yan).is_empty()
+  })
+}
+
+test "the days on offer have a free space and are in order, in any week" with test_tabs {
+  play(() => {
+    (_, xi) = xi_booked([3, 10, 5, 4, 1])
+    request(xi, [4])
+    request(borrower("yan"), [5])
+    tab = xi.open_tab("/")
+    tab.click("Move Wed, Mar 3")
+    expect offered(tab) == ["Mon, Mar 1", "Wed, Mar 10"]
+    pick(tab, 1)
+    expect tab.texts(css(".sign strong"))[0] == "Park in A1"
+
+    wait(1s)
+    tab.click("Move Mon, Mar 1")
+    expect offered(tab) == ["Wed, Mar 3", "Wed, Mar 10"]
+    pick(tab, 10)
+    expect tab.texts(css(".day.is-borrowed time")) == ["Thu, Mar 4", "Wed, Mar 10"]
+    expect tab.texts(css(".day.is-free time")) == ["Mon, Mar 1", "Wed, Mar 3"]
+  })
+}
+
+fn has_move_button(person: TestClient) -> Bool {
+  person.open_tab("/").texts(css(".day button")).has("Move")
+}
+
+test "Move says if no other day is free, and isn't there for anyone who can't move" with test_tabs {
+  play(() => {
+    ((ann, xi), yan) = (xi_booked([3]), borrower("yan"))
+    set_share(1)
+    request(yan, [3, 5])
+    tab = xi.open_tab("/")
+    tab.click("Move Wed, Mar 3")
+    expect tab.is_visible("No other day has a free space.")
+
+    release(ann, [4])
+    wait(5s)
+    expect offered(tab) == ["Thu, Mar 4"]
+    expect has_move_button(xi) and not has_move_button(yan) and not has_move_button(ann)
+  })
+}
+
+test "a holder who is in someone else's space can't move that day" with test_tabs {
+  play(() => {
+    (ann, (bo, bo_id)) = (holder("ann", "A1"), invited("bo"))
+    release(ann, [1, 2])
+    request(bo, [1])
+    _ = signed_in("admin").send(Server.spaces.add(Details { label: "B1", holder: bo_id }))
+    release(bo, [2])
+    expect card(bo.open_tab("/"), 1) == "Park in A1: ann's space"
+    expect not has_move_button(bo) and move(bo, 1, 2) == is_holder
+  })
+}
+
+test "a day that's beyond the share is listed, but can't be chosen" with test_tabs {
+  play(() => {
+    (_, xi) = xi_booked([3, 4, 8, 9])
+    set_share(1)
+    request(xi, [8])
+    tab = xi.open_tab("/")
+    tab.click("Move Wed, Mar 3")
+    expect offered(tab) == ["Thu, Mar 4", "Tue, Mar 9"]
+    expect tab.texts(css("dialog small")) == ["1 space free", "Beyond your share"]
+    expect tab.texts(css("dialog button:disabled time")) == ["Tue, Mar 9"]
   })
 }

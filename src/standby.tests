@@ -127,8 +127,8 @@ test "a button says if it means standby, and the day then says when it joins the
     set_share(1)
     tab = borrower("xi").open_tab("/")
     tab.click("Book on Wed, Mar 3")
-    expect tab.texts(css(".day button"))[..6] == [
-      "Join the line", "Join the line", "Give it up", "Go on standby", "Go on standby",
+    expect tab.texts(css(".day button"))[..7] == [
+      "Join the line", "Join the line", "Give it up", "Move", "Go on standby", "Go on standby",
       "Join the line",
     ]
 

@@ -18,10 +18,11 @@ pub fn is_beyond(db: State, person: Str, date: Date, today: Date) -> Bool {
 // Whether a borrower's share leaves no room for `to`, even once they've given up `from`.
 pub fn is_move_beyond(db: State, person: Str, from: Date, to: Date, today: Date) -> Bool {
   share = db.share else return false
-  to > days_after(today, 1) and share <= week_of(to).count(other => {
-    other != from
-      and db.days.read(other, day => is_used(day, person, is_over: other < today)) == true
-  })
+  to > days_after(today, 1)
+    and share <= week_of(to).count(other => {
+      other != from
+        and db.days.read(other, day => is_used(day, person, is_over: other < today)) == true
+    })
 }
 
 // Counts the days that are used in the week of `date`.

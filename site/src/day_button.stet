@@ -5,7 +5,7 @@ import widgets/toasts
 import ../../src/plans { MyDay }
 import ./wording { short_date }
 
-table Choice      | label: Str {
+table Choice    | label: Str {
   lend          | "Lend it"
   take_back     | "Come back"
   book          | "Book"
@@ -34,18 +34,23 @@ fn way_to_ask(day: MyDay) -> Choice {
 // Returns a warning if someone else is waiting, so that the choice couldn't simply be undone.
 fn warning_for(day: MyDay) -> Str? {
   match day.standing {
-    :own(_) | :borrowed(_, _) if day.waiting_count > 0 => "Someone is waiting, and will get the space at once. If you change your mind, you'll have to wait for another."
+    :own(_) | :borrowed(_, _) if day.waiting_count > 0 => wording.someone_is_waiting
     :waiting(_) if day.waiting_count > 1 => "You'll lose your turn."
     else => none
   }
 }
 
-pub view DayButtons(day: MyDay) {
+pub view DayButtons(day: MyDay, is_holder: Bool, on.move) {
   <div class="choices">
     if day.standing is :standby(_) and not day.is_beyond_share {
       <ChoiceButton day={day} choice={way_to_ask(day)}/>
     }
     <ChoiceButton day={day} choice={choice_for(day)}/>
+    if day.standing is :borrowed(_, _) and not is_holder {
+      <button class="small" aria-label="Move {short_date(day.date)}" on.click={on.move()}>
+        "Move"
+      </button>
+    }
   </div>
 }
 

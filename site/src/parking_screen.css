@@ -73,7 +73,8 @@
 .sign.is-free { --tone-ink: var(--foreground) }
 
 .day :global(.choices) { display: grid; gap: 0.3rem; margin-top: 0.6rem }
-.day :global(button) { border: 1px solid var(--tone-edge); background: var(--card) }
+.day.is-borrowed :global(.choices) { display: flex; flex-wrap: wrap }
+.day :global(button) { flex: auto; border: 1px solid var(--tone-edge); background: var(--card) }
 .day :global(button:hover) { border-color: var(--tone-ink) }
 .day.is-free :global(button) { background: var(--tone-fill); color: var(--tone-ink); font-weight: 600 }
 

@@ -6,6 +6,7 @@ import time { Date }
 import ../../src/plans { MyDay, PageNumber, Week }
 import ./day_button { DayButtons }
 import ./layout { Shell }
+import ./move_dialog { MoveDialog }
 import ./range_dialog { RangeDialog }
 import ./wording { short_date }
 import ../../src/account
@@ -13,6 +14,7 @@ import ../../src/account
 view ParkingScreen(page: PageNumber = 0, edit weekends: Bool = false) at "/" in Shell {
   live mine = await Server.plans.mine(page)
   var is_planning = false
+  var moving: Date? = none
 
   // A weekend that has plans is always shown.
   live has_weekend_plans =
@@ -47,6 +49,7 @@ view ParkingScreen(page: PageNumber = 0, edit weekends: Bool = false) at "/" in 
       on.close={@is_planning = false}
     />
   }
+  if @moving is some(date) { <MoveDialog from={date} on.close={@moving = none}/> }
   if not @mine.has_spaces { <NoSpacesYet/> }
   <div class="signs">
     <Sign title="Today" day={@mine.today}/>
@@ -73,7 +76,14 @@ view ParkingScreen(page: PageNumber = 0, edit weekends: Bool = false) at "/" in 
       if @mine.weeks.first_where(it => max(it.monday, @mine.today.date) == day.date) is some(week) {
         <WeekHeading week={week}/>
       }
-      if @shows_weekends or not is_weekend(day.date) { <DayCard day={day} is_today={is_today}/> }
+      if @shows_weekends or not is_weekend(day.date) {
+        <DayCard
+          day={day}
+          is_today={is_today}
+          is_holder={@mine.own_space is not none}
+          on.move={@moving = day.date}
+        />
+      }
     }
   </ol>
 }
@@ -151,7 +161,7 @@ view WeekHeading(week: Week) {
   </li>
 }
 
-view DayCard(day: MyDay, is_today: Bool) {
+view DayCard(day: MyDay, is_today: Bool, is_holder: Bool, on.move) {
   <li
     class="day {wording.tone(day)}"
     style.--weekday="{day.date.weekday()}"
@@ -160,6 +170,6 @@ view DayCard(day: MyDay, is_today: Bool) {
     <time datetime="{day.date}">{short_date(day.date)}</time>
     <strong>{wording.headline(day)}</strong>
     <small>{wording.detail(day)}</small>
-    <DayButtons day={day}/>
+    <DayButtons day={day} is_holder={is_holder} on.move={on.move()}/>
   </li>
 }

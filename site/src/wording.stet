@@ -64,6 +64,12 @@ pub fn tone(day: MyDay) -> Literal {
   }
 }
 
+pub const someone_is_waiting = "Someone is waiting, and will get the space at once. If you change your mind, you'll have to wait for another."
+
+pub fn moved(from: Date, to: MyDay) -> Text {
+  "Moved from {short_date(from)} to {short_date(to.date)}. {headline(to)}."
+}
+
 // Says how a change turned out, which may not be what the screen had offered.
 pub fn outcome(days: [MyDay]) -> Text {
   if days is [only] { return "{short_date(only.date)}: {headline(only)}." }
