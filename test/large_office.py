@@ -3,7 +3,7 @@
 
 Coworkers lend and book at the same time. The server is then killed and started again, and has to
 show the same board. Then more coworkers ask for every day under a weekly share, and join a line
-from standby.
+from standby. Last, one of them moves a day.
 """
 import contextlib
 import datetime
@@ -129,6 +129,21 @@ def join_from_standby(admin, people, dates):
     assert all(len(person.call("updates/list")) == 1 for person in people)
 
 
+def move_a_day(admin, person, dates):
+    """Adds spaces until every day has one free, and moves a booking to the last of these."""
+    for number in range(BORROWERS + ON_STANDBY):
+        admin.call("spaces/add", details={"label": f"V{number}"})
+    person.call("plans/request", dates=[dates[1]])
+    with timed("listing the days to move to"):
+        offer = person.call("plans/move_offer", **{"from": dates[1]})
+    # A new time zone has moved the date on, so the offer reaches past the last of these.
+    offered = [day["date"] for day in offer["days"]]
+    assert len(offered) == 90 and dates[1] not in offered and set(dates[2:]) < set(offered)
+    with timed("moving a day"):
+        moved = person.call("plans/move", **{"from": dates[1], "to": dates[-1]})
+    assert moved["date"] == dates[-1] and "borrowed" in moved["standing"]
+
+
 with tempfile.TemporaryDirectory() as folder:
     with server(folder) as admin:
         choose_zone(admin, "Pacific/Honolulu")
@@ -158,3 +173,4 @@ with tempfile.TemporaryDirectory() as folder:
         restarted = admin.call("board/on_day", wanted=dates[-1])
         assert (restarted["bays"], restarted["line"]) == (board["bays"], board["line"])
         join_from_standby(admin, [joined(admin, folder, f"late{n}") for n in range(ON_STANDBY)], dates)
+        move_a_day(admin, joined(admin, folder, "mover"), dates)
