@@ -49,6 +49,45 @@ pub fn move(edit db: State, person: Str, from: Date, to: Date, today: Date) {
 }
 
 fn move_day(edit db: State, person: Str, from: Date, to: Date, today: Date) {
+  // A move that's refused changes nothing for anyone.
+  claim if fails { identical(db, old db) }
+
+  // One that's made is a borrower's, from a day with a space to one without.
+  claim if succeeds {
+    not (old db.usual_day).held.has(person)
+      and plan_on(old db, from).parked.has(person)
+      and not plan_on(old db, to).parked.has(person)
+  }
+
+  // They're then promised the new day and off its standby, and have no space or turn on the old.
+  claim if succeeds {
+    plan_on(db, to).is_promised(person)
+      and not (db.standbys.row(to) is some(people) and people.has(person))
+      and not plan_on(db, from).needs.has(person)
+      and not plan_on(db, from).parked.has(person)
+  }
+
+  // No other day changes.
+  claim identical(db.usual_day, old db.usual_day)
+  claim every date: Date {
+    (date == from or date == to or identical(db.days.row(date), (old db.days).row(date)))
+      and (date == to or identical(db.standbys.row(date), (old db.standbys).row(date)))
+  }
+
+  // It costs nobody else a promise.
+  claim every date: Date {
+    every other: Text {
+      if other != person and plan_on(old db, date).is_promised(other) {
+        plan_on(db, date).is_promised(other)
+      }
+    }
+  }
+
+  // It's no way around the share.
+  claim if succeeds and to.day_number() >= today.day_number() + 2 and db.share is some(share) {
+    weekly_share.count_used(db, person, to, today) <= share
+  }
+
   if db.usual_day.held.has(person) { fail MoveRefusal.holder }
   if not db.day(from).parked.has(person) { fail MoveRefusal.not_booked }
 
@@ -62,7 +101,10 @@ fn move_day(edit db: State, person: Str, from: Date, to: Date, today: Date) {
   change_day(edit db, from, :release(person), today)
   standby.end(edit db, person, to)
   db.days.put(to, new_day)
+  proof weekly_share.move_uses_one_day(old db, db, person, from, to, today)
 }
+
+spec fn plan_on(db: State, date: Date) -> Day { db.days.row(date) else db.usual_day }
 
 fn change_day(edit db: State, date: Date, change: Change, today: Date) {
   var day = db.day(date)

@@ -17,6 +17,11 @@ pub fn is_beyond(db: State, person: Str, date: Date, today: Date) -> Bool {
 
 // Whether a borrower's share leaves no room for `to`, even once they've given up `from`.
 pub fn is_move_beyond(db: State, person: Str, from: Date, to: Date, today: Date) -> Bool {
+  claim result
+    == (to.day_number() >= today.day_number() + 2
+      and db.share is some(limit)
+      and count_kept(db, person, from, to, today) >= limit)
+
   share = db.share else return false
   to > days_after(today, 1)
     and share <= week_of(to).count(other => {
@@ -61,11 +66,18 @@ pub spec fn must_stand_by(db: State, person: Str, date: Date, today: Date) -> Bo
 }
 
 pub spec fn count_used(db: State, person: Str, date: Date, today: Date) -> Int {
-  monday_to_sunday(date).count(other => {
-    db.days.row(other) is some(day)
-      and not day.held.has(person)
-      and (day.parked.has(person) or (other >= today and day.is_waiting(person)))
-  })
+  monday_to_sunday(date).count(other => uses(db, person, other, today))
+}
+
+// The used days in the week of `to`, apart from `from`.
+spec fn count_kept(db: State, person: Str, from: Date, to: Date, today: Date) -> Int {
+  monday_to_sunday(to).count(other => other != from and uses(db, person, other, today))
+}
+
+spec fn uses(db: State, person: Str, date: Date, today: Date) -> Bool {
+  db.days.row(date) is some(day)
+    and not day.held.has(person)
+    and (day.parked.has(person) or (date >= today and day.is_waiting(person)))
 }
 
 pub spec fn count_borrowed(db: State, person: Str, date: Date) -> Int {
@@ -78,4 +90,30 @@ spec fn monday_to_sunday(date: Date) -> [Date] {
   monday = date.monday()
   sunday = monday.plus_days(6) else return []
   monday.through(sunday)
+}
+
+// A move uses at most one day more than those that are kept.
+pub proof fn move_uses_one_day(
+  before: State,
+  after: State,
+  person: Str,
+  from: Date,
+  to: Date,
+  today: Date,
+) {
+  require not uses(after, person, from, today)
+  require every date: Date {
+    date == from or date == to or identical(after.days.row(date), before.days.row(date))
+  }
+
+  claim count_used(after, person, to, today) <= count_kept(before, person, from, to, today) + 1
+
+  week = monday_to_sunday(to)
+  if week.is_empty() { return }
+  count_differs_at(
+    week,
+    to.day_number() - to.monday().day_number(),
+    other => uses(after, person, other, today),
+    other => other != from and uses(before, person, other, today),
+  )
 }
