@@ -1,5 +1,5 @@
 // What the scenes share. Each starts on Monday, March 1, 2027, just after 09:00 UTC.
-import calls { Edit }
+import calls { Edit, Seen }
 import test_tabs { BrowserTab, css }
 import time { Date }
 import server/scenarios { TestClient, wait }
@@ -21,6 +21,13 @@ pub fn holder(name: Str, label: Str) -> TestClient {
 }
 
 pub fn borrower(name: Str) -> TestClient { invited(name).0 }
+
+pub fn close_space(label: Str) {
+  admin = signed_in("admin")
+  listed = admin.send(Server.spaces.list())
+  found = listed.first_where(it => it.space.details.label == label) else panic("it isn't listed")
+  admin.send(Server.spaces.close(Seen.of(found.space)))
+}
 
 pub fn set_share(share: Share?) {
   admin = signed_in("admin")

@@ -3,7 +3,7 @@ import server/scenarios { wait }
 import ./account { signed_in }
 import ./main { play }
 import ./people { invited }
-import ./scenes { borrower, card, holder, march, parking, release, request }
+import ./scenes { borrower, card, close_space, holder, march, parking, release, request }
 import ./board
 import ./updates
 
@@ -347,13 +347,6 @@ test "the warning follows another manager's assignment while the form is open" w
     wait(5s)
     expect warnings(tab) == [warning_about("A1")]
   })
-}
-
-fn close_space(label: Str) {
-  admin = signed_in("admin")
-  listed = admin.send(Server.spaces.list())
-  found = listed.first_where(it => it.space.details.label == label) else panic("it isn't listed")
-  admin.send(Server.spaces.close(Seen.of(found.space)))
 }
 
 test "until the day begins, a closed space's borrower moves before the line is served" {
