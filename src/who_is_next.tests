@@ -2,12 +2,15 @@
 import test_tabs { BrowserTab, css }
 import server/scenarios { TestClient, wait }
 import ./main { play }
-import ./scenes { borrower, card, close_space, holder, parking, release, request }
+import ./scenes {
+  borrower, card, close_space, holder, march, parking, release, request, set_share, wait_until,
+}
 
 with scenarios
 
 const a1_is_closed = "A1 is closed, so nobody will get it, and you can't have it back."
 const goes_to_closed_space = "Someone in a closed space will get this one at once. If you change your mind, you'll have to wait for another."
+const goes_to_line = "Someone is waiting, and will get the space at once. If you change your mind, you'll have to wait for another."
 const is_next = "1st in line: You're next for a space"
 const is_not_next = "1st in line: Someone in a closed space goes first"
 
@@ -75,7 +78,7 @@ test "once the day has begun, someone in a closed space is ahead of nobody" with
     wait(5s)
     expect card(yan.open_tab("/"), 1) == is_next
     tab.click("Lend it on Mon, Mar 1")
-    expect warning(tab).starts_with("Someone is waiting")
+    expect warning(tab) == goes_to_line
     tab.click("Lend it")
     expect parking(yan, 1) == "B1"
   })
@@ -90,5 +93,98 @@ test "planning several days says who gets an open space, and that nobody gets a 
     expect tab.texts(css("dialog [role=status]")) == [
       "An open space goes at once to anyone who is waiting or, until the day begins, is in a closed space. If you change your mind, you may have to wait. Nobody gets a closed space, and you can't have it back.",
     ]
+  })
+}
+
+// ## Whatever is said comes true
+
+// Zed has A1, which may be closed. Xi has C1, and its holder may be waiting for it. Yan may be in
+// line. Bo is in B1, and has lent the 4th. Returns Bo, Cy, Xi, Yan and Zed.
+fn any_full_day(day: Int, is_closed: Bool) -> List<TestClient> {
+  (ann, bo, cy) = (holder("ann", "A1"), holder("bo", "B1"), holder("cy", "C1"))
+  (xi, yan, zed) = (borrower("xi"), borrower("yan"), borrower("zed"))
+  for (lender, driver) in [(ann, zed), (cy, xi)] {
+    release(lender, [day])
+    request(driver, [day])
+  }
+
+  release(bo, [4])
+  if is_closed { close_space("A1") }
+  for waiter in [yan, cy] {
+    if each(false, true) { request(waiter, [day]) }
+  }
+
+  [bo, cy, xi, yan, zed]
+}
+
+fn has_space(standing: Str) -> Bool { standing is "A1" | "B1" | "C1" }
+
+// Gives up a day through the page, and returns the warning that came first, or "".
+fn give_up(person: TestClient, day: Int, button: Str) -> Text {
+  tab = person.open_tab("/")
+  tab.click(css(".day:has(time[datetime='{march(day)}']) button", text: button))
+  told = warning(tab)
+  if button == "Move" {
+    tab.click(css("dialog time[datetime='{march(4)}']"))
+  } else if told != "" {
+    tab.click(button)
+  }
+
+  expect not has_space(parking(person, day))
+  told
+}
+
+test "the warning before a space is given up says just who then gets it" with test_tabs {
+  set_time_limit(3m)
+  play(() => {
+    (day, is_closed) = (each(1, 3), each(false, true))
+    people = any_full_day(day, is_closed)
+    (giver, button) = each((0, "Lend it"), (2, "Move"), (4, "Give it up"), (4, "Move"))
+    before = people.map(it => parking(it, day))
+    told = give_up(people[giver], day, button)
+
+    after = people.map(it => parking(it, day))
+    changed = [0, 1, 2, 3, 4].filter(i => has_space(after[i]) and after[i] != before[i])
+    if is_closed and before[giver] == "A1" {
+      expect told == a1_is_closed and changed.is_empty()
+    } else if changed.any(i => before[i].starts_with("waiting")) {
+      expect told == goes_to_line
+    } else {
+      expect told == if changed.is_empty() { "" } else { goes_to_closed_space }
+    }
+  })
+}
+
+test "whoever is told that they're next gets the next space, and nobody else in line does"
+    with test_tabs {
+  set_time_limit(2m)
+  play(() => {
+    day = each(1, 3)
+    people = any_full_day(day, is_closed: each(false, true))
+    waiters = people.filter(it => parking(it, day).starts_with("waiting"))
+    cards = waiters.map(it => card(it.open_tab("/"), day))
+    release(people[0], [day])
+    for i, waiter in waiters {
+      expect (cards[i] == is_next) == has_space(parking(waiter, day))
+      if cards[i].starts_with("1st") { expect cards[i] == is_next or cards[i] == is_not_next }
+    }
+  })
+}
+
+// For a few seconds after midnight they haven't joined the line, but any change puts them in it.
+test "someone whose standby is due counts as waiting" with test_tabs {
+  play(() => {
+    (ann, bo, xi, yan) = (holder("ann", "A1"), holder("bo", "B1"), borrower("xi"), borrower("yan"))
+    release(ann, [3, 4])
+    request(xi, [3])
+    is_full = each(false, true)
+    if not is_full { release(holder("cy", "C1"), [3]) }
+    set_share(1)
+    request(yan, [2, 3])
+    wait_until(2, 0s)
+    expect parking(yan, 3) == "standby"
+    told = if each(false, true) { give_up(bo, 3, "Lend it") } else { give_up(xi, 3, "Move") }
+    expect told == if is_full { goes_to_line } else { "" }
+    expect has_space(parking(yan, 3))
   })
 }
