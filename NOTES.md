@@ -24,6 +24,7 @@
 18. Standby never costs anyone a promised day, or their place in line.
 19. After I move a day, I have a space on the new day and none on the old one. My other days are as they were.
 20. If my move is refused, I keep the space that I had, and nobody else's plans change because of it.
+21. What I'm told about who gets a space is what would happen, as the plans then stand.
 
 Standby isn't the line. In these rules, someone on standby isn't waiting, and counts as having asked when they join the line. Moving a day counts as giving up the old one and then requesting the new one.
 
@@ -49,9 +50,11 @@ Standby isn't the line. In these rules, someone on standby isn't waiting, and co
 - Assigning a space to someone who holds another makes the two spaces trade holders. Each keeps their days away.
 - Closing a space ends its assignment. Its borrowers move to a free space if there is one, and otherwise keep the closed one for that day.
 - Until a day begins, a free space goes to waiting holders, then holders in closed spaces, then borrowers in closed spaces, and then waiting borrowers, each in the order they asked. Once it has begun, it goes only to those who are waiting. Positions in line count only those who are waiting.
+- Before "Lend it", "Give it up" or "Move", someone in a closed space is always warned that it's closed, that nobody will get it and that they can't have it back. Anyone else is warned just when someone would get the space at once, from the line or from a closed space. A standby that's due counts as being in line.
+- Whoever is first in line is told "You're next for a space" if they'd get the next one, and otherwise that someone in a closed space goes first.
 - Reopening a space asks who will hold it, which may be nobody, and does both in one step. It's refused if that person has no open account or invitation, or if the space is open already.
 - A borrower who was already promised a day may be moved into a space that has been reopened for someone else, who then waits. That happens if a holder who asked earlier is waiting for the borrower's space.
-- If adding, editing or reopening would make one more open space with no holder, the form names that space, and says that it will be promised to whoever is in line and that this can't be undone. It may be the old space of whoever is given an added or reopened one. Moving a holder to an open space that had none makes no more of them, so there's no warning.
+- If adding, editing or reopening would make one more open space with no holder, the form names that space, and says that it will be promised to whoever is in line and that this can't be undone. While another closed space is in use, it adds that anyone in one goes before borrowers in line. It may be the old space of whoever is given an added or reopened one. Moving a holder to an open space that had none makes no more of them, so there's no warning.
 - Relabeling a space sends no update. The screens show the new label, and earlier updates and emails have the old one.
 - Closing an account gives up its turns in line, and its days from tomorrow on. They don't come back if it's reopened.
 - Reopening a closed account gives its owner one update. It and its email say that their coming days, their turns and any space they held were given up, and that they need to ask again. Reopening an open account gives none.
@@ -78,7 +81,7 @@ Standby isn't the line. In these rules, someone on standby isn't waiting, and co
 
 ### Moving a day
 - A borrower's day with a space has "Move" beside "Give it up". A place in line or a standby can't be moved. Nor can a holder's day, even one in someone else's space or one that they booked before they were a holder.
-- "Move" lists the other days that can be planned on which a space is free and they have none, in date order and with weekends, or says that there are none. If someone is waiting for the old day, the warning from "Give it up" is above the list.
+- "Move" lists the other days that can be planned on which a space is free and they have none, in date order and with weekends, or says that there are none. Any warning from "Give it up" is above the list.
 - Choosing a day makes the move in one step. The old space goes to whoever is next, the new one is chosen as for any booking, and the mover's standby for the new day ends.
 - The screen names both days and the new space. The mover gets no update or email for the move.
 - A move is refused, with the reason, if either day can't be planned, they have no space on the old day, they have one on the new day, none is free, or the new day is beyond their share. It never leaves them in line or on standby.

@@ -17,6 +17,9 @@ pub type Change =
   | release(person: Text)  // A holder lends their space, or a borrower gives up the day.
   | set_status(space: Text, status: Status)
 
+// What becomes of a space that's given up. Whoever gets it comes from the line or a closed space.
+pub type Handover = closed | to_line | to_closed_space | stays_free
+
 // Whoever is in `needs` and not in `parked` is waiting. A holder who is in neither is away.
 pub type Day {
   pub readonly open: Set<Text> = Set(),
@@ -111,6 +114,21 @@ pub fn Day.position(self, person: Str) -> Int? {
   proof count_join(line[..ahead], line[ahead..], other => @goes_before(other, person))
   prove line.count(other => @goes_before(other, person)) == ahead
   ahead + 1
+}
+
+// Who gets the next space that comes free, if anyone is after one.
+pub fn Day.next_served(self, has_begun: Bool) -> Text? {
+  first = @line().first()
+  if has_begun or (first is some(person) and @held.has(person)) { return first }
+  if @next_to_leave_closed_space() is some(driver) { driver } else { first }
+}
+
+// What would become of this person's space if they gave it up. It's none if they have no space.
+pub fn Day.handover(self, person: Str, has_begun: Bool) -> Handover? {
+  space = try @parked.get(person)
+  if not @open.has(space) { return :closed }
+  next = @next_served(has_begun) else return :stays_free
+  if @parked.has(next) { :to_closed_space } else { :to_line }
 }
 
 // This is the only way to change a day, so its claims cover every change.

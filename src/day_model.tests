@@ -163,3 +163,47 @@ test "it still does while spaces are assigned, traded, closed and reopened" (
     }
   }
 }
+
+// Gives up someone's space on a copy of the day, and sees who has gained by it.
+fn expect_true_forecast(before: Day, person: Str, has_begun: Bool) {
+  told = before.handover(person, has_begun)
+  expect (told is none) == (not before.parked.has(person))
+  space = before.parked.get(person) else return
+  var after = copy before
+  after.apply(:release(person), has_begun)
+  gainers = after.parked.keys().filter(other => {
+    was = before.parked.get(other) else return true
+    not before.open.has(was) and after.parked.get(other) != was
+  })
+
+  if not before.open.has(space) {
+    expect told == some(:closed) and gainers.is_empty() and after.driver_of(space) is none
+  } else if before.next_served(has_begun) is some(next) {
+    expect gainers == [next] and after.driver_of(space) is not none
+    expect told == some(if before.line().has(next) { :to_line } else { :to_closed_space })
+  } else {
+    expect told == some(:stays_free) and gainers.is_empty() and after.driver_of(space) is none
+  }
+}
+
+// Xi and Yan have borrowed A and B, and Zoe is in line, so closing either leaves someone in it.
+const crowded: List<Change> = [
+  :release("ann"), :request("xi"), :release("bo"), :request("yan"), :request("zoe"),
+]
+
+test "whatever came before, a space that's given up goes where the day said that it would" (
+  in_advance: List<Step>,
+  on_the_day: List<Step>,
+) {
+  var day = day_after(crowded)
+  for i, step in in_advance + on_the_day {
+    has_begun = i >= in_advance.size
+    for change in step.changes() {
+      day.apply(change, has_begun)
+      for person in Person.all {
+        expect_true_forecast(day, person.name, has_begun)
+        expect_true_forecast(day, person.name, has_begun: true)
+      }
+    }
+  }
+}

@@ -66,10 +66,14 @@ fn Day.empty_closed_spaces(edit self) {
   }
 
   loop {
-    drivers = @parked.keys().filter(driver => @is_in_closed_space(driver))
-    next = drivers.min_by(driver => @place(driver)) else return
+    next = @next_to_leave_closed_space() else return
     @parked[next] = @best_free_space(next) else return
   }
+}
+
+fn Day.next_to_leave_closed_space(self) -> Text? {
+  drivers = @parked.keys().filter(driver => @is_in_closed_space(driver))
+  drivers.min_by(driver => @place(driver))
 }
 
 fn Day.is_in_closed_space(self, person: Str) -> Bool {

@@ -3,7 +3,7 @@ import calls
 import time { Date }
 import server/backend { Now, Tx, User }
 import ./calendar { days_after, days_ahead }
-import ./day { Day }
+import ./day { Day, Handover }
 import ./schedule { MoveRefusal }
 import ./state { State }
 import ./weekly_share
@@ -25,6 +25,8 @@ pub data MyDay {
   standing: Standing,
   free_count: Int,
   waiting_count: Int,
+  is_next: Bool,          // They'd get the next space that comes free.
+  handover: Handover?,    // of the space that they have
   is_beyond_share: Bool,  // Asking for it would put them on standby, or leave them there.
 }
 
@@ -107,8 +109,20 @@ fn my_day(db: State, person: Str, date: Date, today: Date) -> MyDay {
     standing: standing(db, date, day, person),
     free_count: day.free_spaces().size,
     waiting_count: day.line().size,
+    is_next: day.is_waiting(person) and day.next_served(has_begun: date <= today) == person,
     is_beyond_share: weekly_share.is_beyond(db, person, date, today),
+    handover: handover(db, date, day, person, today),
   }
+}
+
+// Standbys that are due join the line before anything is given up, so they count as waiting.
+fn handover(db: State, date: Date, take day: Day, person: Str, today: Date) -> Handover? {
+  has_begun = date <= today
+  if date <= days_after(today, 1) {
+    for other in db.on_standby(date) { day.apply(:request(other), has_begun) }
+  }
+
+  day.handover(person, has_begun)
 }
 
 fn standing(db: State, date: Date, day: Day, person: Str) -> Standing {
@@ -205,14 +219,16 @@ fn my_weeks(db: State, person: Str, mondays: [Date], today: Date) -> List<Week> 
 
 pub data FreeDay { key date: Date, free_count: Int, is_beyond_share: Bool }
 
-// `waiting_count` is for the day that's being moved.
-pub data MoveOffer { waiting_count: Int, days: List<FreeDay> }
+// `standing` and `handover` are for the day that's being moved.
+pub data MoveOffer { standing: Standing, handover: Handover?, days: List<FreeDay> }
 
 export query move_offer(user: User, db: State, now: Now, from: Date) -> MoveOffer {
   today = db.calendar.today(now)
   dates = today.through(calendar.last_day(today)).filter(date => date != from)
+  day = db.day(from)
   MoveOffer {
-    waiting_count: db.day(from).line().size,
+    standing: standing(db, from, day, user.id),
+    handover: handover(db, from, day, user.id, today),
     days: dates.filter_map(date => free_day(db, user.id, from, date, today)),
   }
 }

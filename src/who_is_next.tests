@@ -1,6 +1,7 @@
 // What people are told about who gets a space.
 import test_tabs { BrowserTab, css }
 import server/scenarios { TestClient, wait }
+import ./account { signed_in }
 import ./main { play }
 import ./scenes {
   borrower, card, close_space, holder, march, parking, release, request, set_share, wait_until,
@@ -84,6 +85,16 @@ test "once the day has begun, someone in a closed space is ahead of nobody" with
   })
 }
 
+test "Move warns of a closed space even when there's no day to move to" with test_tabs {
+  play(() => {
+    (bo, xi) = bo_and_xi()
+    request(bo, [4])
+    tab = xi.open_tab("/")
+    tab.click("Move Wed, Mar 3")
+    expect warning(tab) == "{a1_is_closed} No other day has a free space."
+  })
+}
+
 test "planning several days says who gets an open space, and that nobody gets a closed one"
     with test_tabs {
   play(() => {
@@ -93,6 +104,26 @@ test "planning several days says who gets an open space, and that nobody gets a 
     expect tab.texts(css("dialog [role=status]")) == [
       "An open space goes at once to anyone who is waiting or, until the day begins, is in a closed space. If you change your mind, you may have to wait. Nobody gets a closed space, and you can't have it back.",
     ]
+  })
+}
+
+test "the board and the form for a space also say that a closed space's borrower goes first"
+    with test_tabs {
+  play(() => {
+    ((_, xi), yan) = (bo_and_xi(), borrower("yan"))
+    request(yan, [3])
+    expect yan.open_tab("/board?date=2027-03-03").has_text(
+      css("aside"),
+      "Until the day begins, anyone in a closed space goes before borrowers.",
+    )
+
+    tab = signed_in("admin").open_tab("/spaces")
+    tab.click("Add spaces")
+    tab.type("Label", "C1")
+    expect warning(tab)
+      .ends_with("Until a day begins, anyone in a closed space goes before borrowers in line.")
+    tab.click("Add this space")
+    expect [xi, yan].map(it => parking(it, 3)) == ["C1", "waiting 1"]
   })
 }
 

@@ -130,7 +130,7 @@ view Line(waiters: [Waiter]) {
       </ol>
     }
     <small class="muted">
-      "Holders coming back go first, and then borrowers, each in the order they asked."
+      "Holders coming back go first, and then borrowers, each in the order they asked. Until the day begins, anyone in a closed space goes before borrowers."
     </small>
   </aside>
 }

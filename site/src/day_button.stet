@@ -31,12 +31,11 @@ fn way_to_ask(day: MyDay) -> Choice {
   if day.is_beyond_share { :stand_by } else if day.free_count > 0 { :book } else { :join_line }
 }
 
-// Returns a warning if someone else is waiting, so that the choice couldn't simply be undone.
-fn warning_for(day: MyDay) -> Str? {
+// Returns a warning if the choice couldn't simply be undone.
+fn warning_for(day: MyDay) -> Text? {
   match day.standing {
-    :own(_) | :borrowed(_, _) if day.waiting_count > 0 => wording.someone_is_waiting
     :waiting(_) if day.waiting_count > 1 => "You'll lose your turn."
-    else => none
+    else => wording.handover_warning(day.standing, day.handover)
   }
 }
 

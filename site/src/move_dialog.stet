@@ -7,19 +7,20 @@ import ./wording { short_date }
 
 pub view MoveDialog(from: Date, on.close) {
   live offer = Server.plans.move_offer(from)
+  live warning = if @offer is some(it) { wording.handover_warning(it.standing, it.handover) } else { none }
 
   <dialog.Dialog aria-label="Move {short_date(from)}" on.close={on.close()}>
     <div class="stack">
       <h2>"Move {short_date(from)}"</h2>
+      if @warning is some(warning) {
+        <p class="alert warning" role="status">{warning}</p>
+      }
       match @offer {
         none => <p class="muted" role="status">
           {@offer.failure?.message else "Looking for days…"}
         </p>
         some(offer) if offer.days.is_empty() => <p>"No other day has a free space."</p>
         some(offer) => {
-          if offer.waiting_count > 0 {
-            <p class="alert warning" role="status">{wording.someone_is_waiting}</p>
-          }
           <p class="muted">"Choose a day. If it has just been taken, you keep this one."</p>
           <div class="free-days">
             for day in offer.days {

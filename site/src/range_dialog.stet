@@ -71,7 +71,7 @@ table verb(is_holder: Bool, needs_space: Bool) -> Str {
 table consequence(needs_space: Bool, has_share: Bool) -> Str {
   true  | false => "On a day when no space is free, you'll join the line."
   true  | true  => "On a day when no space is free, you'll join the line. After tomorrow, days beyond your weekly share go on standby."
-  false | _     => "Anyone who is waiting gets your place at once. If you change your mind, you may have to wait."
+  false | _     => "An open space goes at once to anyone who is waiting or, until the day begins, is in a closed space. If you change your mind, you may have to wait. Nobody gets a closed space, and you can't have it back."
 }
 
 // A year that's half typed can be thousands away, so this keeps to the days that can be planned.

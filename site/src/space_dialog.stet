@@ -26,7 +26,7 @@ pub view NewSpaceDialog(spaces: [ListedSpace], on.close) {
     >
       <h2>"Add spaces"</h2>
       <LabelFields details={edit @draft}/>
-      <NoHolderWarning label={left_by_opening(@draft.label.text(), @draft.holder.value(), spaces)}/>
+      <NoHolderWarning label={left_by_opening(@draft.label.text(), @draft.holder.value(), spaces)} spaces={spaces}/>
       <HolderField holder={edit @draft.holder}/>
       <footer>
         <button type="button" on.click={on.close()}>"Done"</button>
@@ -36,7 +36,7 @@ pub view NewSpaceDialog(spaces: [ListedSpace], on.close) {
   </dialog.Dialog>
 }
 
-pub view EditSpaceDialog(listed: ListedSpace, on.close) {
+pub view EditSpaceDialog(listed: ListedSpace, spaces: [ListedSpace], on.close) {
   var draft = Draft.of(listed.space.details)
   live saved_holder = listed.space.details.holder.map(id => combobox.Option {
     value: id,
@@ -58,7 +58,7 @@ pub view EditSpaceDialog(listed: ListedSpace, on.close) {
       <h2>"Edit {listed.space.details.label}"</h2>
       <LabelFields details={edit @draft}/>
       if not listed.space.is_closed {
-        <NoHolderWarning label={if @loses_holder { @draft.label.text() } else { none }}/>
+        <NoHolderWarning label={if @loses_holder { @draft.label.text() } else { none }} spaces={spaces}/>
         <HolderField holder={edit @draft.holder} saved={@saved_holder}/>
         <p class="muted">"Whoever holds it, borrowers keep the days that they've been promised."</p>
       }
@@ -83,7 +83,7 @@ pub view ReopenSpaceDialog(space: Space, spaces: [ListedSpace], on.close) {
       }
     >
       <h2>"Who will hold {space.details.label}?"</h2>
-      <NoHolderWarning label={left_by_opening(space.details.label, @holder.value(), spaces)}/>
+      <NoHolderWarning label={left_by_opening(space.details.label, @holder.value(), spaces)} spaces={spaces.filter(it => it.space.id != space.id)}/>
       <HolderField holder={edit @holder}/>
       <footer>
         <button type="button" on.click={on.close()}>"Cancel"</button>
@@ -139,10 +139,13 @@ fn left_by_opening(label: Str, holder: Text?, spaces: [ListedSpace]) -> Text? {
 }
 
 // Draw this above the holder's field, whose list of people covers whatever is below it.
-view NoHolderWarning(label: Text?) {
+view NoHolderWarning(label: Text?, spaces: [ListedSpace]) {
   if label is some(name) and not name.is_blank() {
     <p class="alert warning" role="status">
       "{name} will have no holder, so it will be promised to whoever is in line. This can't be undone."
+      if spaces.any(it => it.needed_until is not none) {
+        " Until a day begins, anyone in a closed space goes before borrowers in line."
+      }
     </p>
   }
 }

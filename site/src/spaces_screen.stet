@@ -97,7 +97,7 @@ view SpacesScreen() at "/spaces" in Shell {
     <NewSpaceDialog spaces={@listed} on.close={@is_adding = false}/>
   }
   if @listed.first_where(it => it.space.id == @edited_id) is some(edited) {
-    <EditSpaceDialog listed={edited} on.close={@edited_id = none}/>
+    <EditSpaceDialog listed={edited} spaces={@listed} on.close={@edited_id = none}/>
   }
   if @listed.first_where(it => it.space.id == @reopened_id) is some(reopened) {
     <ReopenSpaceDialog space={reopened.space} spaces={@listed} on.close={@reopened_id = none}/>

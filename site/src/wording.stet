@@ -1,6 +1,7 @@
 // How a person's days are put into words.
 import locale
 import time { Date }
+import ../../src/day { Handover }
 import ../../src/plans { MyDay, Standing }
 
 // Gives a text such as "Tue, Mar 2".
@@ -38,7 +39,8 @@ pub fn detail(day: MyDay) -> Text {
     :own(_) => "Your own space"
     :borrowed(_, some(lender)) => "{lender}'s space"
     :borrowed(_, none) => "Yours for the day"
-    :waiting(1) => "You're next for a space"
+    :waiting(_) if day.is_next => "You're next for a space"
+    :waiting(1) => "Someone in a closed space goes first"
     :waiting(_) => "No space for you yet"
     :standby(date) => "Joins the line on {short_date(date)}"
     :away(some(borrower)) => "Lent to {borrower}"
@@ -64,7 +66,17 @@ pub fn tone(day: MyDay) -> Literal {
   }
 }
 
-pub const someone_is_waiting = "Someone is waiting, and will get the space at once. If you change your mind, you'll have to wait for another."
+// The warning before a day's space is lent, given up or moved, if that couldn't simply be undone.
+pub fn handover_warning(standing: Standing, handover: Handover?) -> Text? {
+  :own(place) | :borrowed(place, _) = standing else return none
+  no_way_back = "If you change your mind, you'll have to wait for another."
+  match try handover {
+    :closed => "{place.label} is closed, so nobody will get it, and you can't have it back."
+    :to_line => "Someone is waiting, and will get the space at once. {no_way_back}"
+    :to_closed_space => "Someone in a closed space will get this one at once. {no_way_back}"
+    :stays_free => none
+  }
+}
 
 pub fn moved(from: Date, to: MyDay) -> Text {
   "Moved from {short_date(from)} to {short_date(to.date)}. {headline(to)}."
