@@ -72,3 +72,24 @@ pub fn updates_of(person: TestClient) -> List<List<Event>> {
 pub fn card(tab: BrowserTab, day: Int) -> Text {
   tab.texts(css(".day:has(time[datetime='{march(day)}']) :is(strong, small)")).join(": ")
 }
+
+// ## The forms for a space
+
+// An empty name chooses nobody. Either way the list of people closes, which uncovers the buttons.
+pub fn choose_holder(tab: BrowserTab, name: Str) {
+  tab.type("Holder", name)
+  if name == "" { tab.press("tab") } else { tab.click(css("[role=option]", text: name)) }
+}
+
+pub fn open_form(label: Str, menu_item: Str) -> BrowserTab {
+  tab = signed_in("admin").open_tab("/spaces")
+  tab.click("Change {label}")
+  tab.click(menu_item)
+  tab
+}
+
+pub fn warnings(tab: BrowserTab) -> List<Text> { tab.texts(css("dialog .warning")) }
+
+pub fn warning_about(label: Str) -> Text {
+  "{label} will have no holder, so it will be promised to whoever is in line. This can't be undone."
+}

@@ -3,7 +3,7 @@ import server/scenarios { wait }
 import ./account { signed_in }
 import ./main { play }
 import ./people { invited }
-import ./scenes { borrower, card, close_space, holder, march, parking, release, request }
+import ./scenes { borrower, card, choose_holder, close_space, holder, march, open_form, parking, release, request, warning_about, warnings }
 import ./board
 import ./updates
 
@@ -156,25 +156,6 @@ test "a closed space's borrower who is given a space gets it ahead of waiting bo
     _ = admin.send(Server.spaces.add(Details { label: "B1", holder: xi_id }))
     expect [xi, yan].map(it => parking(it, 2)) == ["B1", "waiting 1"]
   })
-}
-
-// An empty name chooses nobody. Either way the list of people closes, which uncovers the buttons.
-fn choose_holder(tab: BrowserTab, name: Str) {
-  tab.type("Holder", name)
-  if name == "" { tab.press("tab") } else { tab.click(css("[role=option]", text: name)) }
-}
-
-fn open_form(label: Str, menu_item: Str) -> BrowserTab {
-  tab = signed_in("admin").open_tab("/spaces")
-  tab.click("Change {label}")
-  tab.click(menu_item)
-  tab
-}
-
-fn warnings(tab: BrowserTab) -> List<Text> { tab.texts(css("dialog .warning")) }
-
-fn warning_about(label: Str) -> Text {
-  "{label} will have no holder, so it will be promised to whoever is in line. This can't be undone."
 }
 
 test "a space that's closed and reopened for its holder is theirs again" with test_tabs {

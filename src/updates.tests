@@ -10,7 +10,7 @@ import ./update_mail { mails_to }
 
 with scenarios
 
-fn sentences(person: TestClient) -> List<Text> {
+pub fn sentences(person: TestClient) -> List<Text> {
   person.open_tab("/updates").texts(css("main li p"))
 }
 
