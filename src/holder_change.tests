@@ -1,23 +1,24 @@
 // What a manager is warned of before a space's holder changes, and what the holders are told after.
 import test_tabs { BrowserTab, css }
-import server/scenarios
+import server/scenarios { TestClient, wait }
 import ./account { signed_in }
 import ./main { play }
 import ./scenes {
-  borrower, choose_holder, holder, open_form, parking, release, request, set_share, warning_about,
-  warnings,
+  borrower, choose_holder, close_space, updates_of, holder, open_form, parking, release, request,
+  set_share, warning_about, warnings,
 }
-import ./spaces
+import ./plans
+import ./spaces { Details }
 import ./updates { sentences }
 
 with scenarios
 
-fn forgets(name: Str, days: Str) -> Text {
-  "{name} will be left with no space, and has lent {days}, which will be forgotten."
+fn forgets(name: Str, count: Str) -> Text {
+  "{name} will be left with no space, and has lent {count}, which will be forgotten."
 }
 
-fn risks(name: Str, days: Str) -> Text {
-  "{name} is in line or on standby on {days}. Giving the space back may not restore that."
+fn risks(name: Str, count: Str) -> Text {
+  "{name} is in line or on standby on {count}. Giving the space back may not restore that."
 }
 
 const is_expected = "You're expected every day, so you must lend any days that you'll be away. Any days that you lent before need lending again."
@@ -85,5 +86,128 @@ test "a trade or new directions lose nothing, and a form that's cancelled change
     expect signed_in("admin").send(Server.spaces.list()) == listed
     expect [parking(ann, 8), parking(bo, 9), parking(xi, 3), parking(xi, 4)]
       == ["away", "away", "waiting 1", "standby"]
+  })
+}
+
+// ## Nothing is lost without a word
+
+data Outlook { is_holder: Bool, lent: Int, in_line_or_on_standby: Int }
+
+// Counts what someone's own calendar shows, from today on.
+fn outlook(person: TestClient) -> Outlook {
+  mine = person.send(Server.plans.mine(0))
+  Outlook {
+    is_holder: mine.own_space is not none,
+    lent: mine.days.count(day => day.standing is :away(_)),
+    in_line_or_on_standby: mine.days.count(day => day.standing is :waiting(_) | :standby(_)),
+  }
+}
+
+// It's March 2. Ann, Bo and Cy hold A1, B1 and C1, U1 has no holder, and Z1 is closed. Ann lent
+// yesterday, today and the 8th. Bo has lent the 9th, and is in line on the 10th. Xi was in line
+// yesterday, has a space today, is in line tomorrow and is on standby for the 4th.
+fn office_with_plans() -> List<(Text, TestClient)> {
+  (ann, bo, cy) = (holder("ann", "A1"), holder("bo", "B1"), holder("cy", "C1"))
+  (xi, yan, zed) = (borrower("xi"), borrower("yan"), borrower("zed"))
+  for label in ["U1", "Z1"] {
+    _ = signed_in("admin").send(Server.spaces.add(Details { label }))
+  }
+
+  close_space("Z1")
+  release(ann, [1, 2, 8])
+  release(bo, [9, 10])
+  request(yan, [1, 3, 10])
+  request(zed, [1, 10])
+  request(bo, [10])
+  request(xi, [1, 2, 3])
+  set_share(1)
+  request(xi, [4])
+  wait(24h)
+  expect outlook(ann).lent == 2 and outlook(bo).in_line_or_on_standby == 1
+  expect outlook(xi).in_line_or_on_standby == 2
+  [("ann", ann), ("bo", bo), ("cy", cy), ("xi", xi), ("yan", yan)]
+}
+
+fn days(count: Int) -> Text { count.with_noun("day", "days") }
+
+test "each form warns of just the plans that saving it puts at risk, and new holders are told"
+    with test_tabs {
+  set_time_limit(3m)
+  play(() => {
+    people = office_with_plans()
+    (label, opener, save) = each(
+      ("N1", "Add spaces", "Add this space"),
+      ("A1", "Edit or assign", "Save"),
+      ("C1", "Edit or assign", "Save"),
+      ("U1", "Edit or assign", "Save"),
+      ("Z1", "Reopen", "Reopen the space"),
+    )
+    tab = if opener == "Add spaces" { add_form(label) } else { open_form(label, opener) }
+    choose_holder(tab, each("", "ann", "bo", "xi", "yan"))
+    shown = warnings(tab).filter(it => not it.contains("will have no holder"))
+    before = people.map(((_, person)) => (outlook(person), updates_of(person).size))
+    tab.click(save)
+
+    var expected = List<Text>()
+    for i, (name, person) in people {
+      ((was, update_count), now) = (before[i], outlook(person))
+      is_new_holder = now.is_holder and not was.is_holder
+      if now.lent < was.lent { expected.push(forgets(name, days(was.lent - now.lent))) }
+      if is_new_holder and was.in_line_or_on_standby > 0 {
+        expected.push(risks(name, days(was.in_line_or_on_standby)))
+      }
+
+      if updates_of(person).size > update_count {
+        newest = person.open_tab("/updates").texts(css("main li:first-child p"))
+        expect newest.has(is_expected) == is_new_holder
+        expect newest.any(it => it.ends_with("may be gone."))
+          == (was.is_holder and not now.is_holder)
+      } else {
+        expect now.is_holder == was.is_holder
+      }
+    }
+
+    expect shown == expected
+  })
+}
+
+test "plans that are made while the form is on its way aren't lost before the manager is warned"
+    with test_tabs {
+  play(() => {
+    (ann, xi, _) = (holder("ann", "A1"), borrower("xi"), holder("bo", "B1"))
+    close_space("B1")
+    (tab, save, is_lending) = match each(0..4) {
+      0 => (open_form("A1", "Edit or assign"), "Save", true)
+      1 => (open_form("A1", "Edit or assign"), "Save", false)
+      2 => (open_form("B1", "Reopen"), "Reopen the space", false)
+      else => (add_form("C1"), "Add this space", false)
+    }
+
+    choose_holder(tab, "xi")
+    tab.set_network(:late_request(2s))
+    tab.click(save)
+    if is_lending { release(ann, [8]) } else { request(xi, [8]) }
+    tab.set_network(:ok)
+    wait(10s)
+    expect outlook(ann).is_holder and not outlook(xi).is_holder
+    expect warnings(tab)
+      == [if is_lending { forgets("ann", "1 day") } else { risks("xi", "1 day") }]
+    tab.click(save)
+    expect outlook(xi).is_holder
+  })
+}
+
+test "closing a space or its holder's account warns that lent days are forgotten too"
+    with test_tabs {
+  play(() => {
+    release(holder("ann", "A1"), [8])
+    (address, menu, item) = each(
+      ("/spaces", "Change A1", "Close"),
+      ("/people", "Change ann@example.com", "Close account"),
+    )
+    tab = signed_in("admin").open_tab(address)
+    tab.click(menu)
+    tab.click(item)
+    expect tab.has_text(css("dialog"), "Any days that they've lent will be forgotten.")
   })
 }
