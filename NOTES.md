@@ -25,6 +25,7 @@
 19. After I move a day, I have a space on the new day and none on the old one. My other days are as they were.
 20. If my move is refused, I keep the space that I had, and nobody else's plans change because of it.
 21. What I'm told about who gets a space is what would happen, as the plans then stand.
+22. A manager is warned before a change of holder forgets my lent days.
 
 Standby isn't the line. In these rules, someone on standby isn't waiting, and counts as having asked when they join the line. Moving a day counts as giving up the old one and then requesting the new one.
 
@@ -46,6 +47,7 @@ Standby isn't the line. In these rules, someone on standby isn't waiting, and co
 - A space with no holder can be booked on any day. Those are handed out first, since nobody will want them back.
 - Someone who is assigned a space is treated as a holder who is coming back, on every day from today. So they wait on days when it's promised and nothing else is free.
 - Someone who is assigned a space is told so once, and is given dates only for the days when they can't park in it.
+- The update for becoming a holder adds that they're expected every day, and must lend any days away, even those lent before. A trade's doesn't. The one for ceasing to be a holder adds that they should check their days, since turns and standbys may be gone. Their emails say only where to park and what they hold.
 - Someone whose space is taken away or closed keeps it for the rest of today, and keeps any day that they were promised before they held it. If they're still in a line that they joined as a borrower, they keep that turn. They lose the days that they got as its holder.
 - Assigning a space to someone who holds another makes the two spaces trade holders. Each keeps their days away.
 - Closing a space ends its assignment. Its borrowers move to a free space if there is one, and otherwise keep the closed one for that day.
@@ -55,6 +57,8 @@ Standby isn't the line. In these rules, someone on standby isn't waiting, and co
 - Reopening a space asks who will hold it, which may be nobody, and does both in one step. It's refused if that person has no open account or invitation, or if the space is open already.
 - A borrower who was already promised a day may be moved into a space that has been reopened for someone else, who then waits. That happens if a holder who asked earlier is waiting for the borrower's space.
 - If adding, editing or reopening would make one more open space with no holder, the form names that space, and says that it will be promised to whoever is in line and that this can't be undone. While another closed space is in use, it adds that anyone in one goes before borrowers in line. It may be the old space of whoever is given an added or reopened one. Moving a holder to an open space that had none makes no more of them, so there's no warning.
+- Before adding, editing or reopening is saved, the form warns, by name and with a count of days from today on, if someone will be left with no space and has lent days, and if a new holder who holds no space is in line or on standby. A trade gives neither warning. A save is refused if the form hadn't yet shown such a warning, or its count has changed, and the next try goes through.
+- Closing a space or its holder's account forgets their lent days too. The question says so, with no count.
 - Relabeling a space sends no update. The screens show the new label, and earlier updates and emails have the old one.
 - Closing an account gives up its turns in line, and its days from tomorrow on. They don't come back if it's reopened.
 - Reopening a closed account gives its owner one update. It and its email say that their coming days, their turns and any space they held were given up, and that they need to ask again. Reopening an open account gives none.

@@ -3,6 +3,7 @@ import server/access_test { Customer }
 import server/scenarios { TestClient, anonymous }
 import server/two_worlds
 import ./account { signed_in }
+import ./losses { Loss }
 import ./main { play }
 import ./people { invited }
 import ./scenes { borrower, holder, march, release, request, set_share }
@@ -105,7 +106,10 @@ fn set_up_users(name: Str) -> Customer {
   admin = signed_in("admin")
   details = Details { label: name, holder: user_id }
   space_id = admin.send(Server.spaces.add(details))
-  _ = admin.send(Server.spaces.update(space_id, Edit.of(details, details)))
+  warned_of: List<Loss> = [:lent_days(name, 1), :turns(name, 1)]
+  _ = admin.send(
+    Server.spaces.update(space_id, Edit.of(details, details), warned_of: some(warned_of))
+  )
   expect signed_out.post("/_calls/sign_out", "").status() == 204
   ((clerk, _), (leaver, leaver_id)) =
     (invited("clerk-{name}", :manager), invited("left-{name}", :manager))

@@ -36,7 +36,7 @@ spec fn is_true(item: News, date: Date, day: Day, db: State) -> Bool {
     :served(on, label) | :moved(on, _, label) | :must_stay(on, label) =>
       on == date and space is some(id) and db.spaces.row(id)?.label == label
     :must_wait(on) | :joined_line(on) => on == date and day.needs.has(item.person) and space is none
-    :assigned(_) | :unassigned(_) | :account_reopened => false
+    :assigned(_) | :unassigned(_) | :account_reopened | :expected_daily => false
   }
 }
 

@@ -16,6 +16,7 @@ pub type Event =
   | must_stay(date: Date, space: Text)  // A new holder can't move to their space yet.
   | account_reopened                    // Closing it gave up their days, turns and space.
   | joined_line(date: Date)             // They were on standby, and no space is free.
+  | expected_daily                      // They've become a holder, which a trade doesn't make them.
 
 pub data News { person: Text, event: Event }
 
@@ -60,6 +61,12 @@ fn of_day(date: Date, before: Day, after: Day, joining: [Text], db: State) -> Li
 fn of_holders(earlier: Day, db: State) -> List<News> {
   claim tells_new_holders(result, earlier, db)
 
+  // Whoever had no space before is told that they're expected, and someone who trades isn't.
+  claim every person: Text {
+    result.has(News { person, event: :expected_daily })
+      == (db.usual_day.held.has(person) and not earlier.held.has(person))
+  }
+
   var news = List<News>()
   for person, space in earlier.held {
     if not db.usual_day.held.has(person) {
@@ -71,6 +78,8 @@ fn of_holders(earlier: Day, db: State) -> List<News> {
     if earlier.held.get(person) != space {
       news.push(News { person, event: :assigned(db.space(space).label) })
     }
+
+    if not earlier.held.has(person) { news.push(News { person, event: :expected_daily }) }
   }
 
   news
@@ -112,6 +121,6 @@ pub fn date_of(event: Event) -> Date? {
       | :must_wait(date)
       | :must_stay(date, _)
       | :joined_line(date) => date
-    :assigned(_) | :unassigned(_) | :account_reopened => none
+    :assigned(_) | :unassigned(_) | :account_reopened | :expected_daily => none
   }
 }

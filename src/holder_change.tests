@@ -9,7 +9,7 @@ import ./scenes {
 }
 import ./plans
 import ./spaces { Details }
-import ./updates { sentences }
+import ./updates { is_expected, lost_a1, sentences }
 
 with scenarios
 
@@ -20,9 +20,6 @@ fn forgets(name: Str, count: Str) -> Text {
 fn risks(name: Str, count: Str) -> Text {
   "{name} is in line or on standby on {count}. Giving the space back may not restore that."
 }
-
-const is_expected = "You're expected every day, so you must lend any days that you'll be away. Any days that you lent before need lending again."
-const lost_a1 = "You no longer hold A1. Book the days that you drive. Check your days, since turns in line and standbys may be gone."
 
 fn add_form(label: Str) -> BrowserTab {
   tab = signed_in("admin").open_tab("/spaces")

@@ -2,6 +2,7 @@ import server/private_rows
 import server/saved_state
 import ./calendar { days_after }
 import ./events { Event }
+import ./losses
 import ./roles { Role }
 import ./scenes { march }
 import ./state { Space }
@@ -100,6 +101,31 @@ test "whatever came before, a leaver's space is closed and nobody is newly sent 
   })
 }
 
+fn lent_days(db: State, person: Str, today: Date) -> Int {
+  today.through(days_after(today, 3)).count(date => {
+    db.day(date).held.has(person) and not db.day(date).needs.has(person)
+  })
+}
+
+test "whatever came before, a change of holder forgets just the lent days that were warned of" (
+  steps: List<Step>,
+) {
+  run_steps(busy_start + steps, outcome => {
+    Outcome { step, today, before, after, told: _ } = outcome
+    warned_of = match step {
+      :assign(space, person) => losses.of_assigning(before, space.name, person.name, today)
+      :unassign(space) => losses.of_assigning(before, space.name, none, today)
+      else => return
+    }
+
+    forgotten = Person.all
+      .map(person => lent_days(before, person.name, today) - lent_days(after, person.name, today))
+      .filter(count => count != 0)
+    expect forgotten
+      == warned_of.filter_map(loss => if loss is :lent_days(_, count) { count } else { none })
+  })
+}
+
 fn label_on(db: State, date: Date, person: Str) -> Text? {
   db.day(date).parked.get(person).map(id => id.upper_ascii())
 }
@@ -113,7 +139,7 @@ fn follow(events: [Event], date: Date, known: Text?) -> Text? {
       :served(on, space) | :must_stay(on, space) => if on == date { label = space }
       :moved(on, from, to) => if on == date and label == from { label = to }
       :must_wait(on) | :joined_line(on) => if on == date { label = none }
-      :unassigned(_) | :account_reopened => {}
+      :unassigned(_) | :account_reopened | :expected_daily => {}
     }
   }
 

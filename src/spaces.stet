@@ -5,6 +5,7 @@ import unicode
 import extra/text_order
 import server/backend { Now, Staff, Tx }
 import ./day { Status }
+import ./losses { Loss }
 import ./schedule
 import ./state { Directions, Label, State }
 
@@ -50,10 +51,21 @@ fn last_uses_of_closed_spaces(db: State, today: Date) -> Map<Text, Date> {
   last_uses
 }
 
-export mutation add(_: Staff, edit db: State, edit tx: Tx, details: Details) -> Text {
+// What a form warns of. `id` is none for a space that's being added.
+export query losses_for(_: Staff, db: State, now: Now, id: Text?, holder: Text?) -> List<Loss> {
+  losses.of_assigning(db, id, holder, db.calendar.today(now))
+}
+
+export mutation add(
+  _: Staff,
+  edit db: State,
+  edit tx: Tx,
+  details: Details,
+  warned_of: List<Loss>? = none,
+) -> Text {
   id = tx.new_id()
   save_label(edit db, id, details)
-  schedule.set_status(edit db, id, status_for(tx, details.holder), tx.now)
+  assign(edit db, tx, id, details.holder, warned_of)
   id
 }
 
@@ -63,6 +75,7 @@ export mutation update(
   edit tx: Tx,
   id: Text,
   change: Edit<Details>,
+  warned_of: List<Loss>? = none,
 ) -> Details {
   saved = shown(db, id)
   details = change.over(saved.details)
@@ -72,7 +85,7 @@ export mutation update(
       fail calls.invalid("That space is closed. You can assign it when you reopen it.")
     }
 
-    schedule.set_status(edit db, id, status_for(tx, details.holder), tx.now)
+    assign(edit db, tx, id, details.holder, warned_of)
   }
 
   details
@@ -84,9 +97,28 @@ export mutation close(_: Staff, edit db: State, now: Now, seen: Seen<Space>) {
 }
 
 // This assigns it too, since a space with no holder is promised to the line at once.
-export mutation reopen(_: Staff, edit db: State, edit tx: Tx, id: Text, holder: Text?) {
+export mutation reopen(
+  _: Staff,
+  edit db: State,
+  edit tx: Tx,
+  id: Text,
+  holder: Text?,
+  warned_of: List<Loss>? = none,
+) {
   if not shown(db, id).is_closed { fail calls.invalid("That space is already open.") }
-  schedule.set_status(edit db, id, status_for(tx, holder), tx.now)
+  assign(edit db, tx, id, holder, warned_of)
+}
+
+// `warned_of` is what the form showed, and is none for a caller that has no form. A save can beat
+// the warning to the screen, or people may have made plans since, and then this is refused.
+fn assign(edit db: State, tx: Tx, id: Str, holder: Text?, warned_of: List<Loss>?) {
+  status = status_for(tx, holder)
+  costs = losses.of_assigning(db, Text(id), holder, db.calendar.today(tx.now))
+  if warned_of is some(known) and not costs.all(loss => known.has(loss)) {
+    fail calls.invalid("There's a new warning, so nothing was saved. Read it, and try again.")
+  }
+
+  schedule.set_status(edit db, id, status, tx.now)
 }
 
 fn save_label(edit db: State, id: Str, details: Details) {

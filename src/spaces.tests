@@ -3,7 +3,10 @@ import server/scenarios { wait }
 import ./account { signed_in }
 import ./main { play }
 import ./people { invited }
-import ./scenes { borrower, card, choose_holder, close_space, holder, march, open_form, parking, release, request, warning_about, warnings }
+import ./scenes {
+  borrower, card, choose_holder, close_space, holder, march, open_form, parking, release, request,
+  warning_about, warnings,
+}
 import ./board
 import ./updates
 

@@ -10,6 +10,9 @@ import ./update_mail { mails_to }
 
 with scenarios
 
+pub const is_expected = "You're expected every day, so you must lend any days that you'll be away. Any days that you lent before need lending again."
+pub const lost_a1 = "You no longer hold A1. Book the days that you drive. Check your days, since turns in line and standbys may be gone."
+
 pub fn sentences(person: TestClient) -> List<Text> {
   person.open_tab("/updates").texts(css("main li p"))
 }
@@ -22,12 +25,13 @@ test "those who are served or moved are told, and nobody else is" with test_tabs
     request(yan, [2])
     request(ann, [2])
     release(bo, [3, 2])
-    expect sentences(ann) == ["Your turn has come for Tue, Mar 2. Park in A1.", "You now hold A1."]
+    expect sentences(ann)
+      == ["Your turn has come for Tue, Mar 2. Park in A1.", "You now hold A1.", is_expected]
     expect sentences(xi) == [
       "You've been moved on Tue, Mar 2. Park in B1 instead of A1.",
       "Your turn has come for Wed, Mar 3. Park in B1.",
     ]
-    expect sentences(bo) == ["You now hold B1."] and sentences(yan).is_empty()
+    expect sentences(bo) == ["You now hold B1.", is_expected] and sentences(yan).is_empty()
   })
 }
 
@@ -41,9 +45,10 @@ test "a new holder is warned of the days when the space isn't theirs yet" with t
     space = copy admin.send(Server.spaces.list())[0].space
     assigning = Edit.of(space.details, Details { label: "A1", holder: bo_id })
     _ = admin.send(Server.spaces.update(space.id, assigning))
-    expect sentences(ann)[0] == "You no longer hold A1. Book the days that you drive."
+    expect sentences(ann)[0] == lost_a1
     expect sentences(bo) == [
       "You now hold A1.",
+      is_expected,
       "On Mon, Mar 1, you still park in C1.",
       "Someone else has it on Tue, Mar 2, so you're in line that day.",
     ]

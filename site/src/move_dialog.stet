@@ -7,7 +7,11 @@ import ./wording { short_date }
 
 pub view MoveDialog(from: Date, on.close) {
   live offer = Server.plans.move_offer(from)
-  live warning = if @offer is some(it) { wording.handover_warning(it.standing, it.handover) } else { none }
+  live warning = if @offer is some(it) {
+    wording.handover_warning(it.standing, it.handover)
+  } else {
+    none
+  }
 
   <dialog.Dialog aria-label="Move {short_date(from)}" on.close={on.close()}>
     <div class="stack">

@@ -11,6 +11,7 @@ import ../../src/account { UserName }
 import ../../src/people { Person }
 import ../../src/roles { Role }
 import ./layout { Field, Shell }
+import ./wording
 
 // The table sorts and searches by these texts.
 data Row { person: Person, role: Text, status: Text }
@@ -93,7 +94,8 @@ view PersonMenu(person: Person, is_admin: Bool) {
   action close_account() {
     skip if running
 
-    detail = "This is for someone who has left. Their bookings go to others from tomorrow, and reopening the account won't bring those back. {@space_warning else ""}"
+    holders_warning = @space_warning.map(it => Text("{it} {wording.lent_days_are_forgotten}"))
+    detail = "This is for someone who has left. Their bookings go to others from tomorrow, and reopening the account won't bring those back. {holders_warning else ""}"
     if await dialog.confirm(
       "Close {person.name}'s account?",
       detail: detail,

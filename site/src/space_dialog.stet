@@ -4,13 +4,16 @@ import text_search
 import widgets/combobox
 import widgets/dialog
 import widgets/toasts
+import ../../src/losses { Loss }
 import ../../src/people { Person }
 import ../../src/spaces { Details, ListedSpace, Space }
 import ./layout { Field }
+import ./wording { day_count }
 
 // This stays open after a save, since spaces are mostly added in one sitting.
 pub view NewSpaceDialog(spaces: [ListedSpace], on.close) {
   var draft = Draft<Details>.blank()
+  live losses = Server.spaces.losses_for(none, @draft.holder.value())
 
   <dialog.Dialog aria-label="Add spaces" on.close={on.close()}>
     <form
@@ -18,7 +21,7 @@ pub view NewSpaceDialog(spaces: [ListedSpace], on.close) {
       key={1}
       on.submit={
         label = @draft.label.text()
-        _ = await Server.spaces.add(form)
+        _ = await Server.spaces.add(form, warned_of: some(@losses else []))
         toasts.show("{label} has been added.", kind: :success)
         form.reset()
         Window.focus("space-label")
@@ -26,7 +29,11 @@ pub view NewSpaceDialog(spaces: [ListedSpace], on.close) {
     >
       <h2>"Add spaces"</h2>
       <LabelFields details={edit @draft}/>
-      <NoHolderWarning label={left_by_opening(@draft.label.text(), @draft.holder.value(), spaces)} spaces={spaces}/>
+      <LossWarnings losses={@losses else []}/>
+      <NoHolderWarning
+        label={left_by_opening(@draft.label.text(), @draft.holder.value(), spaces)}
+        spaces={spaces}
+      />
       <HolderField holder={edit @draft.holder}/>
       <footer>
         <button type="button" on.click={on.close()}>"Done"</button>
@@ -43,6 +50,8 @@ pub view EditSpaceDialog(listed: ListedSpace, spaces: [ListedSpace], on.close) {
     label: listed.holder_name else "",
   })
 
+  live losses = Server.spaces.losses_for(listed.space.id, @draft.holder.value())
+
   // A trade may leave another space with no holder, but only in place of this one.
   live loses_holder = @saved_holder is not none and @draft.holder.value() is none
 
@@ -51,14 +60,18 @@ pub view EditSpaceDialog(listed: ListedSpace, spaces: [ListedSpace], on.close) {
       edits={edit @draft}
       key={listed.space.id}
       on.submit={
-        await Server.spaces.update(listed.space.id, form)
+        await Server.spaces.update(listed.space.id, form, warned_of: some(@losses else []))
         await on.close()
       }
     >
       <h2>"Edit {listed.space.details.label}"</h2>
       <LabelFields details={edit @draft}/>
       if not listed.space.is_closed {
-        <NoHolderWarning label={if @loses_holder { @draft.label.text() } else { none }} spaces={spaces}/>
+        <LossWarnings losses={@losses else []}/>
+        <NoHolderWarning
+          label={if @loses_holder { @draft.label.text() } else { none }}
+          spaces={spaces}
+        />
         <HolderField holder={edit @draft.holder} saved={@saved_holder}/>
         <p class="muted">"Whoever holds it, borrowers keep the days that they've been promised."</p>
       }
@@ -72,18 +85,23 @@ pub view EditSpaceDialog(listed: ListedSpace, spaces: [ListedSpace], on.close) {
 
 pub view ReopenSpaceDialog(space: Space, spaces: [ListedSpace], on.close) {
   var holder = Draft<Text?>.blank()
+  live losses = Server.spaces.losses_for(space.id, @holder.value())
 
   <dialog.Dialog aria-label="Reopen {space.details.label}" on.close={on.close()}>
     <form
       edits={edit @holder}
       key={space.id}
       on.submit={
-        await Server.spaces.reopen(space.id, form)
+        await Server.spaces.reopen(space.id, form, warned_of: some(@losses else []))
         await on.close()
       }
     >
       <h2>"Who will hold {space.details.label}?"</h2>
-      <NoHolderWarning label={left_by_opening(space.details.label, @holder.value(), spaces)} spaces={spaces.filter(it => it.space.id != space.id)}/>
+      <LossWarnings losses={@losses else []}/>
+      <NoHolderWarning
+        label={left_by_opening(space.details.label, @holder.value(), spaces)}
+        spaces={spaces.filter(it => it.space.id != space.id)}
+      />
       <HolderField holder={edit @holder}/>
       <footer>
         <button type="button" on.click={on.close()}>"Cancel"</button>
@@ -138,7 +156,22 @@ fn left_by_opening(label: Str, holder: Text?, spaces: [ListedSpace]) -> Text? {
   spaces.first_where(it => it.space.details.holder == holder)?.space.details.label
 }
 
-// Draw this above the holder's field, whose list of people covers whatever is below it.
+// Draw these warnings above the holder's field, whose list of people covers whatever is below it.
+view LossWarnings(losses: [Loss]) {
+  for i, loss in losses key i {
+    <p class="alert warning" role="status">
+      match loss {
+        :lent_days(
+          name, count,
+        ) => "{name} will be left with no space, and has lent {day_count(count)}, which will be forgotten."
+        :turns(
+          name, count,
+        ) => "{name} is in line or on standby on {day_count(count)}. Giving the space back may not restore that."
+      }
+    </p>
+  }
+}
+
 view NoHolderWarning(label: Text?, spaces: [ListedSpace]) {
   if label is some(name) and not name.is_blank() {
     <p class="alert warning" role="status">

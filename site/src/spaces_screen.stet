@@ -125,7 +125,7 @@ view SpaceMenu(space: Space, on.edit, on.reopen) {
   action close() {
     skip if running
 
-    detail = "Its holder loses it from tomorrow, and nobody new is sent to it. A borrower who can't be moved to a free space keeps it for that day."
+    detail = "Nobody new is sent to it, and its holder loses it from tomorrow. {wording.lent_days_are_forgotten} A borrower who can't be moved to a free space keeps it for that day."
     if await dialog.confirm(
       "Close {space.details.label}?",
       detail: detail,

@@ -42,6 +42,7 @@ view UpdateRow(update: ShownUpdate) {
 view EventIcon(event: Event) {
   match event {
     :served(_, _) | :assigned(_) | :must_stay(_, _) => <Icon name={icons.circle_parking}/>
+    :expected_daily => <Icon name={icons.calendar_range}/>
     :moved(_, _, _) => <Icon name={icons.arrow_left_right}/>
     :unassigned(_) | :account_reopened => <Icon name={icons.circle_parking_off}/>
     :must_wait(_) | :joined_line(_) => <Icon name={icons.hourglass}/>
@@ -54,7 +55,8 @@ fn sentence(event: Event) -> Text {
     :moved(date, from, to) =>
       "You've been moved on {short_date(date)}. Park in {to} instead of {from}."
     :assigned(space) => "You now hold {space}."
-    :unassigned(space) => "You no longer hold {space}. Book the days that you drive."
+    :expected_daily => "You're expected every day, so you must lend any days that you'll be away. Any days that you lent before need lending again."
+    :unassigned(space) => "You no longer hold {space}. Book the days that you drive. Check your days, since turns in line and standbys may be gone."
     :must_wait(date) => "Someone else has it on {short_date(date)}, so you're in line that day."
     :must_stay(date, space) => "On {short_date(date)}, you still park in {space}."
     :joined_line(date) => "Your standby for {short_date(date)} has ended, and you're now in line."

@@ -78,6 +78,8 @@ pub fn handover_warning(standing: Standing, handover: Handover?) -> Text? {
   }
 }
 
+pub const lent_days_are_forgotten = "Any days that they've lent will be forgotten."
+
 pub fn moved(from: Date, to: MyDay) -> Text {
   "Moved from {short_date(from)} to {short_date(to.date)}. {headline(to)}."
 }
