@@ -29,6 +29,10 @@ pub type Directions = Text where it.char_count() <= 100, "Keep the directions to
 // How many days of a week a borrower may ask for in advance.
 pub type Share = Int where 1 <= it <= 6, "Choose from 1 to 6 days."
 
+// Changing a space rewrites every planned day, which has to fit in one request's memory. Closed
+// spaces count too.
+pub const max_spaces = 1000
+
 pub data Profile { name: UserName, wants_mail: Bool = true, last_read_update: Text = "" }
 
 pub data Space { label: Label, directions: Directions = "" }
@@ -123,6 +127,11 @@ pub State is saved_state.Stored {
     spaces_stay = spaces.all_changes(before.spaces, (_, _, space) => space is not none)
     kept_spaces = tx.keeps_rule("a space is never removed", spaces_stay)
     proved require kept_spaces
+
+    // An office that was saved with more keeps them.
+    is_within_limit = spaces.size() <= max(max_spaces, before.spaces.size())
+    kept_limit = tx.keeps_rule("no space is added beyond the limit", is_within_limit)
+    proved require kept_limit
 
     guard_dates(before, after, edit tx)
     guard_days(before, after, edit tx)

@@ -62,6 +62,22 @@ test "a space is never removed" {
   expect broken_rule("manager", db => db.spaces.remove("A")).contains("never removed")
 }
 
+test "no space is added beyond the limit, but an office that's over it can go on" {
+  (count, rule) = each(
+    (999, ""),
+    (1000, "no space is added beyond the limit"),
+    (3000, "no space is added beyond the limit"),
+  )
+  var before = sample_state()
+  for number in 3..count {
+    before.spaces.insert("{number}", Space { label: "{number}" })
+  }
+
+  expect broken_rule_from(before, "manager", db => db.spaces.insert("D", Space { label: "D" }))
+    == rule
+  expect broken_rule_from(before, "manager", db => relabel(edit db)) == ""
+}
+
 fn relabel(edit db: State) {
   _ = db.spaces.update("A", space => { space.label = "Z9" })
 }
