@@ -7,7 +7,7 @@ import server/backend { Now, Staff, Tx }
 import ./day { Status }
 import ./losses { Loss }
 import ./schedule
-import ./state { Directions, Label, State }
+import ./state { Directions, Label, State, max_spaces }
 
 // `holder` is an account's id.
 pub data Details { label: Label, directions: Directions = "", holder: Text? = none }
@@ -63,6 +63,10 @@ export mutation add(
   details: Details,
   warned_of: List<Loss>? = none,
 ) -> Text {
+  if db.spaces.size() >= max_spaces {
+    fail calls.invalid("An office can have at most {max_spaces.with_commas()} spaces, closed ones included.")
+  }
+
   id = tx.new_id()
   save_label(edit db, id, details)
   assign(edit db, tx, id, details.holder, warned_of)
