@@ -3,7 +3,7 @@ import server/access_test { Customer }
 import server/scenarios { TestClient, anonymous }
 import server/two_worlds
 import ./account { signed_in }
-import ./losses { Loss }
+import ./losses { Kind, Loss }
 import ./main { play }
 import ./people { invited }
 import ./scenes { borrower, holder, march, release, request, set_share }
@@ -106,7 +106,7 @@ fn set_up_users(name: Str) -> Customer {
   admin = signed_in("admin")
   details = Details { label: name, holder: user_id }
   space_id = admin.send(Server.spaces.add(details))
-  warned_of: List<Loss> = [:lent_days(name, 1), :turns(name, 1)]
+  warned_of = Kind.all.map(kind => Loss { kind, name, count: 1 })
   _ = admin.send(
     Server.spaces.update(space_id, Edit.of(details, details), warned_of: some(warned_of))
   )

@@ -3,10 +3,12 @@ import time { Date }
 import ./calendar
 import ./state { State }
 
-// Each counts days from today on.
-pub type Loss =
-  | lent_days(name: Text, count: Int)  // They'd be left with no space, so these are forgotten.
-  | turns(name: Text, count: Int)      // The new holder is in line or on standby on these.
+pub type Kind =
+  | lent_days  // They'd be left with no space, so these are forgotten.
+  | turns      // The new holder is in line or on standby on these days.
+
+// `count` is of days from today on.
+pub data Loss { kind: Kind, name: Text, count: Int }
 
 // `space` is none for one that's being added.
 pub fn of_assigning(db: State, space: Text?, holder: Text?, today: Date) -> List<Loss> {
@@ -17,7 +19,9 @@ pub fn of_assigning(db: State, space: Text?, holder: Text?, today: Date) -> List
   var losses = List<Loss>()
   if space is some(id) and db.usual_day.holder_of(id) is some(person) {
     count = dates.count(date => db.days.read(date, day => day.needs.has(person)) == false)
-    if count > 0 { losses.push(:lent_days(db.name_of(person), count)) }
+    if count > 0 {
+      losses.push(Loss { kind: :lent_days, name: db.name_of(person), count })
+    }
   }
 
   if holder is some(person) {
@@ -25,7 +29,9 @@ pub fn of_assigning(db: State, space: Text?, holder: Text?, today: Date) -> List
       db.days.read(date, day => day.is_waiting(person)) == true or db.is_on_standby(person, date)
     })
 
-    if count > 0 { losses.push(:turns(db.name_of(person), count)) }
+    if count > 0 {
+      losses.push(Loss { kind: :turns, name: db.name_of(person), count })
+    }
   }
 
   losses

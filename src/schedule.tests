@@ -121,8 +121,7 @@ test "whatever came before, a change of holder forgets just the lent days that w
     forgotten = Person.all
       .map(person => lent_days(before, person.name, today) - lent_days(after, person.name, today))
       .filter(count => count != 0)
-    expect forgotten
-      == warned_of.filter_map(loss => if loss is :lent_days(_, count) { count } else { none })
+    expect forgotten == warned_of.filter(loss => loss.kind is :lent_days).map(loss => loss.count)
   })
 }
 

@@ -64,7 +64,9 @@ export mutation add(
   warned_of: List<Loss>? = none,
 ) -> Text {
   if db.spaces.size() >= max_spaces {
-    fail calls.invalid("An office can have at most {max_spaces.with_commas()} spaces, closed ones included.")
+    fail calls.invalid(
+      "An office can have at most {max_spaces.with_commas()} spaces, closed ones included."
+    )
   }
 
   id = tx.new_id()

@@ -158,15 +158,12 @@ fn left_by_opening(label: Str, holder: Text?, spaces: [ListedSpace]) -> Text? {
 
 // Draw these warnings above the holder's field, whose list of people covers whatever is below it.
 view LossWarnings(losses: [Loss]) {
-  for i, loss in losses key i {
+  for loss in losses key loss.kind {
+    days = day_count(loss.count)
     <p class="alert warning" role="status">
-      match loss {
-        :lent_days(
-          name, count,
-        ) => "{name} will be left with no space, and has lent {day_count(count)}, which will be forgotten."
-        :turns(
-          name, count,
-        ) => "{name} is in line or on standby on {day_count(count)}. Giving the space back may not restore that."
+      match loss.kind {
+        :lent_days => "{loss.name} will be left with no space, and has lent {days}, which will be forgotten."
+        :turns => "{loss.name} is in line or on standby on {days}. Giving the space back may not restore that."
       }
     </p>
   }
