@@ -1,0 +1,66 @@
+// Different people and spaces mustn't look alike to a manager.
+import calls { Edit }
+import test_tabs { BrowserTab, css }
+import server/scenarios
+import ./account { signed_in }
+import ./main { play }
+import ./people
+import ./scenes { open_form }
+import ./spaces { Details }
+
+with scenarios
+
+fn offered(tab: BrowserTab, typed: Str) -> List<Text> {
+  tab.type("Holder", typed)
+  tab.texts(css("[role=option]"))
+}
+
+fn holders_address() -> Text? {
+  everyone = signed_in("admin").send(Server.people.list())
+  everyone.first_where(it => it.space_label is not none)?.email
+}
+
+test "the list of holders shows addresses, and finds people by them" with test_tabs {
+  play(() => {
+    admin = signed_in("admin")
+    admin.send(Server.people.invite("Sam Roy", "sam@example.com", :coworker))
+    admin.send(Server.people.invite("Sam Roy ", "roy@example.com", :coworker))
+    _ = admin.send(Server.spaces.add(Details { label: "A1" }))
+    tab = open_form("A1", "Edit or assign")
+    expect offered(tab, "Sam") == ["Sam Roy (sam@example.com)", "Sam Roy (roy@example.com)"]
+    expect offered(tab, "roy@") == ["Sam Roy (roy@example.com)"]
+    tab.click(css("[role=option]"))
+    tab.click("Save")
+    expect holders_address() == "roy@example.com"
+  })
+}
+
+// Adds a space with this label, or gives it to the first one. Returns "saved", or the reason why
+// not.
+fn save_label(label: Str, is_new: Bool) -> Text {
+  admin = signed_in("admin")
+  first = copy admin.send(Server.spaces.list())[0].space
+  details = Details { label }
+  {
+    if is_new {
+      _ = admin.send(Server.spaces.add(details))
+    } else {
+      _ = admin.send(Server.spaces.update(first.id, Edit.of(first.details, details)))
+    }
+  } catch refusal {
+    return refusal.message
+  }
+
+  "saved"
+}
+
+const not_plain = "A label can't have a line break, a tab or another control character."
+
+test "a label can have a space in it, but not a line break or a tab" {
+  play(() => {
+    _ = signed_in("admin").send(Server.spaces.add(Details { label: "A1" }))
+    is_new = each(false, true)
+    for label in ["A\n2", "A\t2"] { expect save_label(label, is_new) == not_plain }
+    expect save_label("A 2", is_new) == "saved"
+  })
+}
