@@ -64,3 +64,54 @@ test "a label can have a space in it, but not a line break or a tab" {
     expect save_label("A 2", is_new) == "saved"
   })
 }
+
+// These differ by spaces, by a letter that isn't Latin, by one that's invisible, or not at all.
+const sams: List<Text> = [
+  "Sam Roy",
+  "Sam Roy",
+  "Sam Roy ",
+  " Sam  Roy",
+  "Sam\u{a0}Roy",
+  "Sam R\u{43e}y",
+  "Sam Roy\u{200b}",
+  "Sam Ray",
+]
+
+test "whatever their name, a holder is shown with their address, and it finds just them"
+    with test_tabs {
+  play(() => {
+    admin = signed_in("admin")
+    for i, name in sams {
+      admin.send(Server.people.invite(name, "s{i}@example.com", :coworker))
+    }
+
+    _ = admin.send(Server.spaces.add(Details { label: "A1" }))
+    address = "s{each(0..sams.size)}@example.com"
+    tab = open_form("A1", "Edit or assign")
+    expect offered(tab, "Sam").count(option => option.ends_with("({address})")) == 1
+    expect offered(tab, address).size == 1
+    tab.click(css("[role=option]"))
+    tab.click("Save")
+    expect holders_address() == address
+    expect open_form("A1", "Edit or assign").value("Holder").ends_with("({address})")
+  })
+}
+
+test "every control character and line break is refused, wherever it is in a label" {
+  play(() => {
+    _ = signed_in("admin").send(Server.spaces.add(Details { label: "A1" }))
+    is_new = each(false, true)
+    for (first, last) in [(0, 0x1f), (0x7f, 0x9f), (0x2028, 0x202e), (0x2066, 0x2069)] {
+      for code in first..=last {
+        odd = Char.of(u32(code)) else panic("it's a character")
+        for label in ["{odd}A2", "A{odd}2", "A2{odd}"] {
+          expect save_label(label, is_new) == not_plain
+        }
+      }
+    }
+
+    for label in ["Süd-2", "駐車 2", "موقف\u{200c}۲", "🚗 2"] {
+      expect save_label(label, is_new) == "saved"
+    }
+  })
+}

@@ -24,6 +24,9 @@ pub type Label = Text
   where not it.is_blank() and it.char_count() <= 12,
     "Enter what's painted on it, in up to 12 characters."
 
+// This isn't part of `Label`, since labels that were saved without it still have to open.
+pub fn has_control_character(label: Str) -> Bool { label.chars.any(it => it.is_unsafe_to_print()) }
+
 pub type Directions = Text where it.char_count() <= 100, "Keep the directions to 100 characters."
 
 // How many days of a week a borrower may ask for in advance.
@@ -132,6 +135,14 @@ pub State is saved_state.Stored {
     is_within_limit = spaces.size() <= max(max_spaces, before.spaces.size())
     kept_limit = tx.keeps_rule("no space is added beyond the limit", is_within_limit)
     proved require kept_limit
+
+    labels_are_plain = spaces.all_new_values(
+      before.spaces,
+      space => space.label,
+      label => not has_control_character(label),
+    )
+    kept_labels = tx.keeps_rule("a new label has no control character", labels_are_plain)
+    proved require kept_labels
 
     guard_dates(before, after, edit tx)
     guard_days(before, after, edit tx)

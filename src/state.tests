@@ -78,6 +78,17 @@ test "no space is added beyond the limit, but an office that's over it can go on
   expect broken_rule_from(before, "manager", db => relabel(edit db)) == ""
 }
 
+test "a new label has no control character, but one that was saved with it can stay" {
+  odd = Space { label: "A\n2" }
+  expect broken_rule("manager", db => db.spaces.put(each("A", "D"), odd)).contains("control")
+  var before = sample_state()
+  before.spaces.put("A", odd)
+  expect broken_rule_from(before, "manager", db => db.spaces.put("A", Space {
+    ..odd,
+    directions: "Left",
+  })) == ""
+}
+
 fn relabel(edit db: State) {
   _ = db.spaces.update("A", space => { space.label = "Z9" })
 }
