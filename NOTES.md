@@ -60,6 +60,8 @@ Standby isn't the line. In these rules, someone on standby isn't waiting, and co
 - Before adding, editing or reopening is saved, the form warns, by name and with a count of days from today on, if someone will be left with no space and has lent days, and if a new holder who holds no space is in line or on standby. A trade gives neither warning. A save is refused if the form hadn't yet shown such a warning, or its count has changed, and the next try goes through.
 - Closing a space or its holder's account forgets their lent days too. The question says so, with no count.
 - An office can have 1,000 spaces, closed ones included, and another is refused with that reason. One that was saved with more keeps them.
+- A new or changed label can't have a line break, a tab or another control character, including those that change the direction of text. A label that was saved with one can stay.
+- The Holder list shows everyone's address, and finds people by name or address, with matching names first.
 - Relabeling a space sends no update. The screens show the new label, and earlier updates and emails have the old one.
 - Closing an account gives up its turns in line, and its days from tomorrow on. They don't come back if it's reopened.
 - Reopening a closed account gives its owner one update. It and its email say that their coming days, their turns and any space they held were given up, and that they need to ask again. Reopening an open account gives none.

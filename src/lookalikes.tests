@@ -97,6 +97,16 @@ test "whatever their name, a holder is shown with their address, and it finds ju
   })
 }
 
+test "someone whose name is part of everyone's address is offered first" with test_tabs {
+  play(() => {
+    admin = signed_in("admin")
+    admin.send(Server.people.invite("Le", "l@example.com", :coworker))
+    _ = admin.send(Server.spaces.add(Details { label: "A1" }))
+    expect offered(open_form("A1", "Edit or assign"), "Le")
+      == ["Le (l@example.com)", "Admin (admin@example.com)"]
+  })
+}
+
 test "every control character and line break is refused, wherever it is in a label" {
   play(() => {
     _ = signed_in("admin").send(Server.spaces.add(Details { label: "A1" }))

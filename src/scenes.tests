@@ -78,7 +78,11 @@ pub fn card(tab: BrowserTab, day: Int) -> Text {
 // An empty name chooses nobody. Either way the list of people closes, which uncovers the buttons.
 pub fn choose_holder(tab: BrowserTab, name: Str) {
   tab.type("Holder", name)
-  if name == "" { tab.press("tab") } else { tab.click(css("[role=option]", text: name)) }
+  if name == "" {
+    tab.press("tab")
+  } else {
+    tab.click(css("[role=option]", text: "{name} ({name}@example.com)"))
+  }
 }
 
 pub fn open_form(label: Str, menu_item: Str) -> BrowserTab {

@@ -128,6 +128,13 @@ fn assign(edit db: State, tx: Tx, id: Str, holder: Text?, warned_of: List<Loss>?
 }
 
 fn save_label(edit db: State, id: Str, details: Details) {
+  if db.spaces.get(id)?.label != details.label and state.has_control_character(details.label) {
+    fail calls.invalid(
+      "A label can't have a line break, a tab or another control character.",
+      field: "label",
+    )
+  }
+
   namesake = db.spaces.find(it => it.label, unicode.name_key(details.label))
   if namesake is some((other_id, other)) and other_id != id {
     fail calls.invalid("There's already a space called {other.label}.", field: "label")

@@ -25,7 +25,7 @@ test "a manager adds spaces, which are listed in the order of their numbers" wit
     tab.click("Add spaces")
     tab.type("Directions", "By the gate")
     tab.type("Holder", "an")
-    tab.click(css("[role=option]", text: "ann"))
+    tab.click(css("[role=option]", text: "ann (ann@example.com)"))
     for label in ["A10", "B1", "A2"] {
       tab.type("Label", label)
       tab.click("Add this space")
@@ -51,7 +51,7 @@ test "a new holder waits for promised days, and the old one keeps today" with te
     tab.click("Change A1")
     tab.click("Edit or assign")
     tab.type("Holder", "b")
-    tab.click(css("[role=option]", text: "bo"))
+    tab.click(css("[role=option]", text: "bo (bo@example.com)"))
     tab.click("Save")
 
     days = [1, 2, 3, 4, 5]
@@ -113,6 +113,15 @@ test "a space can't go to someone who has no account, or be assigned while it's 
     assigning = Edit.of(Details { label: "A1" }, Details { label: "A1", holder: bo_id })
     expect admin.send(Server.spaces.update(id, assigning)) fails e and e.message.contains("closed")
   })
+}
+
+test "a label that was saved with a line break can be kept, but not changed to another" {
+  var db = State {}
+  db.spaces.insert("a", state.Space { label: "A\n2" })
+  save_label(edit db, "a", Details { label: "A\n2", directions: "By the gate" })
+  expect db.space("a").directions == "By the gate"
+  expect save_label(edit db, "a", Details { label: "A\n3" }) fails e
+    and e.message.contains("line break")
 }
 
 test "clearing the holder opens a space to all" with test_tabs {

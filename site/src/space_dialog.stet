@@ -132,6 +132,9 @@ view HolderField(edit holder: Draft<Text?>, saved: combobox.Option? = none) {
   live everyone = Server.people.list()
   live options = @everyone.map(all => holder_options(all, @search))
 
+  // The saved holder is shown by name alone until the addresses have come.
+  live saved_person = @everyone?.first_where(it => it.id == saved?.value)
+
   <div>
     <label>
       "Holder"
@@ -139,7 +142,7 @@ view HolderField(edit holder: Draft<Text?>, saved: combobox.Option? = none) {
         aria-label="Holder"
         placeholder="Nobody"
         value={edit @holder}
-        saved={saved}
+        saved={if @saved_person is some(person) { option_for(person) } else { saved }}
         options={@options}
         on.search={@search = value}
       />
@@ -180,12 +183,15 @@ view NoHolderWarning(label: Text?, spaces: [ListedSpace]) {
   }
 }
 
-// Two people who have the same name are told apart by their addresses.
+// A short name may be part of everyone's address, so those whose names match come first.
 fn holder_options(everyone: [Person], search: Str) -> List<combobox.Option> {
-  matching = everyone.filter(it => not it.is_disabled and text_search.contains(it.name, search))
-  matching[..min(matching.size, 100)].map(person => {
-    has_namesake = everyone.count(other => other.name == person.name) > 1
-    label = if has_namesake { "{person.name} ({person.email})" } else { person.name }
-    combobox.Option { value: person.id, label }
-  })
+  matching = everyone
+    .filter(it => not it.is_disabled and text_search.contains(option_for(it).label, search))
+    .sorted_by(it => not text_search.contains(it.name, search))
+  matching[..min(matching.size, 100)].map(person => option_for(person))
+}
+
+// Names can look alike even when they differ, so everyone is shown with their address.
+fn option_for(person: Person) -> combobox.Option {
+  combobox.Option { value: person.id, label: "{person.name} ({person.email})" }
 }
