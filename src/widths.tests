@@ -1,7 +1,11 @@
 // The pages fit every window from a small phone's to a laptop's.
+import calls { Edit }
 import test_tabs { BoundingBox, BrowserTab, css }
-import server/scenarios
-import ./account { signed_in }
+import server/scenarios { TestClient }
+import ./account { UserName, signed_in }
+import ./people { invited }
+import ./roles { Role }
+import ./spaces { Details }
 import ./main { play }
 import ./scenes { borrower, holder, release, request, set_share }
 
@@ -54,6 +58,39 @@ test "an admin's header holds all of its parts at those widths" with test_tabs {
     for width in [320, 834, 932, 1280] {
       tab.resize(width, 800)
       expect header_fits(tab)
+    }
+  })
+}
+
+// ## The widths between, with the longest words
+
+fn named_at_length(name: Str, role: Role) -> (TestClient, Text) {
+  (person, id) = invited(name, role)
+  _ = person.send(Server.account.rename(Edit<UserName>.of(name, "W".repeat(100))))
+  (person, id)
+}
+
+// Between them, a holder and a borrower have every kind of card. Both are admins with updates.
+test "the cards and the header fit at widths from 320 to 1280 px" with test_tabs {
+  set_time_limit(5m)
+  play(() => {
+    ((ann, ann_id), (xi, _)) = (named_at_length("ann", :admin), named_at_length("xi", :admin))
+    _ = ann.send(Server.spaces.add(Details { label: "WWWWWWWWWWWW", holder: ann_id }))
+    request(xi, [3, 4, 8])
+    release(ann, [3, 5, 8, 9])
+    request(ann, [8])
+    set_share(1)
+    request(xi, [9, 15, 16])
+    release(xi, [15])
+
+    tab = each(ann, xi).open_tab("/?weekends={each(false, true)}")
+
+    // The layout changes at whole numbers of rem, and is at its tightest just past one.
+    for step in 305..=1280 by 16 {
+      width = max(step, 320)
+      tab.resize(width, 800)
+      expect (width, cards_fit(tab), header_fits(tab)) == (width, true, true)
+      expect not tab.overflows_horizontally(css("html"))
     }
   })
 }
