@@ -34,6 +34,17 @@ nav a:has(.new-count) { position: relative }
 }
 
 .account-link { --gap: 0.5rem; color: inherit; text-decoration: none }
+
+/* The header is one row, in which only the person's name gives way. */
+.shell > header :is(.brand, nav, .icon), .account-link > :first-child { flex: none }
+.shell > header .row { flex-wrap: nowrap; min-width: 0 }
+.account-link .wide-only { overflow: hidden; text-overflow: ellipsis; white-space: nowrap }
+
+/* A tablet has no room for the icons of a manager's five links. */
+@media (48rem < width <= 60rem) {
+  .shell > header nav:has([href="/spaces"]) svg { display: none }
+}
+
 .person { display: inline-flex; align-items: center; gap: 0.6rem }
 
 [role=combobox] { width: 100% }

@@ -54,7 +54,7 @@
 .day {
   display: grid;
   grid-column: var(--weekday);
-  grid-template-rows: auto auto 1fr;
+  grid-template: auto auto 1fr / minmax(0, 1fr);
   padding: 0.7rem 0.8rem;
   border: 1px solid var(--tone-edge);
   border-radius: var(--radius);
@@ -75,6 +75,7 @@
 .day :global(.choices) { display: grid; gap: 0.3rem; margin-top: 0.6rem }
 .day.is-borrowed :global(.choices) { display: flex; flex-wrap: wrap }
 .day :global(button) { flex: auto; border: 1px solid var(--tone-edge); background: var(--card) }
+.day :global(button) { height: auto; padding-block: 0.1rem; white-space: normal }
 .day :global(button:hover) { border-color: var(--tone-ink) }
 .day.is-free :global(button) { background: var(--tone-fill); color: var(--tone-ink); font-weight: 600 }
 
@@ -83,6 +84,6 @@
   .sign { font-size: 0.85rem }
   .sign:first-child strong { font-size: 2.2em }
   .sign:first-child .sign-symbol { font-size: 2.6em }
-  .day { grid-column: 1; grid-template-columns: 1fr auto; column-gap: 0.75rem }
+  .day { grid-column: 1; grid-template-columns: minmax(0, 1fr) auto; column-gap: 0.75rem }
   .day :global(.choices) { grid-area: 1 / 2 / 4; align-self: center; margin: 0 }
 }
