@@ -1,7 +1,7 @@
 # Notes
 
 ## Open questions
-- Should a move be let past the weekly share? The ticket for moving a day offers every day with a free space, and doesn't mention the share. Rule 16 outranks it, so a day beyond the share is listed but can't be chosen, and a move to it is refused.
+None.
 
 ## Rules that must always hold
 1. Once I've been promised a day, I have some space that day unless I give it up or my account is closed.
@@ -89,6 +89,7 @@ Standby isn't the line. In these rules, someone on standby isn't waiting, and co
 ### Moving a day
 - A borrower's day with a space has "Move" beside "Give it up". A place in line or a standby can't be moved. Nor can a holder's day, even one in someone else's space or one that they booked before they were a holder.
 - "Move" lists the other days that can be planned on which a space is free and they have none, in date order and with weekends, or says that there are none. Any warning from "Give it up" is above the list.
+- A move may not pass the weekly share, so a day beyond it is listed but can't be chosen.
 - Choosing a day makes the move in one step. The old space goes to whoever is next, the new one is chosen as for any booking, and the mover's standby for the new day ends.
 - The screen names both days and the new space. The mover gets no update or email for the move.
 - A move is refused, with the reason, if either day can't be planned, they have no space on the old day, they have one on the new day, none is free, or the new day is beyond their share. It never leaves them in line or on standby.
