@@ -118,6 +118,13 @@ pub fn Day.position(self, person: Str) -> Int? {
 
 // Who gets the next space that comes free, if anyone is after one.
 pub fn Day.next_served(self, has_begun: Bool) -> Text? {
+  claim if result is some(next) { @is_after_a_space(next, has_begun) }
+  claim every other, _ in @needs {
+    if @is_after_a_space(other, has_begun) {
+      result is some(next) and not @is_served_before(other, next)
+    }
+  }
+
   first = @line().first()
   if has_begun or (first is some(person) and @held.has(person)) { return first }
   if @next_to_leave_closed_space() is some(driver) { driver } else { first }
@@ -129,6 +136,31 @@ pub fn Day.handover(self, person: Str, has_begun: Bool) -> Handover? {
   if not @open.has(space) { return :closed }
   next = @next_served(has_begun) else return :stays_free
   if @parked.has(next) { :to_closed_space } else { :to_line }
+}
+
+// Whoever is said to be next is never passed over, and if nobody is, a space that's given up goes
+// to nobody.
+pub proof fn next_is_served_first(day: Day, giver: Text, has_begun: Bool, after: Day) {
+  require identical(day.after_release(giver, has_begun), some(after))
+
+  claim every other, _ in after.parked {
+    if after.has_gained(day, other) {
+      day.next_served(has_begun) is some(next) and (next == giver or after.has_gained(day, next))
+    }
+  }
+
+  // Nobody gets a space that's said to be closed.
+  claim if day.handover(giver, has_begun) == some(:closed) {
+    every _, space in after.parked { day.parked.get(giver) != space }
+  }
+
+  prove after.open == day.open and after.held == day.held
+  prove not after.needs.has(giver)
+  prove after.sends_to_open_spaces(day.parked)
+  prove every person, _ in after.needs { after.has_same_turn(day, person) }
+  prove every person, _ in day.needs { person == giver or after.needs.has(person) }
+  prove after.served_in_order(day.parked) and after.left_closed_spaces_in_order(day.parked)
+  prove has_begun or after.serves_borrowers_last(day.parked)
 }
 
 // This is the only way to change a day, so its claims cover every change.
