@@ -57,7 +57,7 @@ Standby isn't the line. In these rules, someone on standby isn't waiting, and co
 - Reopening a space asks who will hold it, which may be nobody, and does both in one step. It's refused if that person has no open account or invitation, or if the space is open already.
 - A borrower who was already promised a day may be moved into a space that has been reopened for someone else, who then waits. That happens if a holder who asked earlier is waiting for the borrower's space.
 - If adding, editing or reopening would make one more open space with no holder, the form names that space, and says that it will be promised to whoever is in line and that this can't be undone. While another closed space is in use, it adds that anyone in one goes before borrowers in line. It may be the old space of whoever is given an added or reopened one. Moving a holder to an open space that had none makes no more of them, so there's no warning.
-- Before adding, editing or reopening is saved, the form warns, by name and with a count of days from today on, if someone will be left with no space and has lent days, and if a new holder who holds no space is in line or on standby. A trade gives neither warning. A save is refused if the form hadn't yet shown such a warning, or its count has changed, and the next try goes through.
+- Before adding, editing or reopening is saved, the form warns, by name and with a count of days from today on, if someone will be left with no space of their own and has lent days, and if a new holder who holds no space is in line or on standby. A trade gives neither warning. A save is refused if the form hadn't yet shown such a warning, or its count has changed, and the next try goes through.
 - Closing a space or its holder's account forgets their lent days too. The question says so, with no count.
 - An office can have 1,000 spaces, closed ones included, and another is refused with that reason. One that was saved with more keeps them.
 - A new or changed label can't have a line break, a tab or another control character, including those that change the direction of text. A label that was saved with one can stay.

@@ -14,7 +14,7 @@ import ./updates { is_expected, lost_a1, sentences }
 with scenarios
 
 fn forgets(name: Str, count: Str) -> Text {
-  "{name} will be left with no space, and has lent {count}, which will be forgotten."
+  "{name} will be left with no space of their own, and has lent {count}, which will be forgotten."
 }
 
 fn risks(name: Str, count: Str) -> Text {

@@ -165,7 +165,7 @@ view LossWarnings(losses: [Loss]) {
     days = day_count(loss.count)
     <p class="alert warning" role="status">
       match loss.kind {
-        :lent_days => "{loss.name} will be left with no space, and has lent {days}, which will be forgotten."
+        :lent_days => "{loss.name} will be left with no space of their own, and has lent {days}, which will be forgotten."
         :turns => "{loss.name} is in line or on standby on {days}. Giving the space back may not restore that."
       }
     </p>
