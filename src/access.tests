@@ -2,14 +2,14 @@ import calls { Edit }
 import server/access_test { Customer }
 import server/scenarios { TestClient, anonymous }
 import server/two_worlds
-import ./account { signed_in }
+import ./account
 import ./losses { Kind, Loss }
 import ./main { play }
-import ./people { invited }
-import ./scenes { borrower, holder, march, release, request, set_share }
-import ./spaces { Details }
 import ./office
+import ./people
 import ./plans
+import ./scenes { borrower, holder, invited, march, release, request, set_share, signed_in }
+import ./spaces { Details }
 import ./updates
 
 // This fails if a user can see or change what's another's, or use what's only for managers. It

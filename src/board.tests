@@ -1,9 +1,9 @@
 import calls { Edit, Seen }
 import test_tabs { css }
 import server/scenarios { anonymous, wait }
-import ./account { UserName, signed_in }
+import ./account { UserName }
 import ./main { play }
-import ./scenes { borrower, holder, march, release, request, set_share }
+import ./scenes { borrower, holder, march, release, request, set_share, signed_in }
 import ./spaces { Details }
 
 with scenarios

@@ -1,13 +1,11 @@
 import test_tabs { css }
 import server/saved_state
 import server/scenarios { wait }
-import ./account { signed_in }
 import ./day { day_after }
 import ./day_model { Person, Step }
 import ./main { play }
-import ./people { invited }
 import ./plans
-import ./scenes { borrower, holder, march, release, request }
+import ./scenes { borrower, holder, invited, march, release, request, signed_in }
 import ./spaces { Details }
 import ./state { Space }
 import ./updates

@@ -1,15 +1,13 @@
 // What a manager is warned of before a space's holder changes, and what the holders are told after.
 import test_tabs { BrowserTab, css }
 import server/scenarios { TestClient, wait }
-import ./account { signed_in }
 import ./main { play }
-import ./scenes {
-  borrower, choose_holder, close_space, updates_of, holder, open_form, parking, release, request,
-  set_share, warning_about, warnings,
-}
 import ./plans
+import ./scenes {
+  add_form, borrower, choose_holder, close_space, holder, is_expected, lost_a1, open_form, parking,
+  release, request, sentences, set_share, signed_in, updates_of, warning_about, warnings,
+}
 import ./spaces { Details }
-import ./updates { is_expected, lost_a1, sentences }
 
 with scenarios
 
@@ -19,13 +17,6 @@ fn forgets(name: Str, count: Str) -> Text {
 
 fn risks(name: Str, count: Str) -> Text {
   "{name} is in line or on standby on {count}. Giving the space back may not restore that."
-}
-
-fn add_form(label: Str) -> BrowserTab {
-  tab = signed_in("admin").open_tab("/spaces")
-  tab.click("Add spaces")
-  tab.type("Label", label)
-  tab
 }
 
 test "giving a space to the wrong person and back is warned of, and both are told what's gone"

@@ -2,14 +2,13 @@
 import tasks
 import test_tabs { css }
 import server/scenarios { TestClient, checkpoint, kill, start, wait }
-import ./main { play }
-import ./office { choose_zone }
-import ./scenes {
-  borrower, holder, march, parking, release, request, set_share, updates_of, used, wait_until,
-}
-import ./update_mail { mails_to }
 import ./board
+import ./main { play }
 import ./plans
+import ./scenes {
+  borrower, choose_zone, holder, mails_to, march, parking, release, request, set_share, updates_of,
+  used, wait_until,
+}
 
 with scenarios
 

@@ -2,10 +2,9 @@
 import calls { Edit }
 import test_tabs { BrowserTab, css }
 import server/scenarios
-import ./account { signed_in }
 import ./main { play }
 import ./people
-import ./scenes { open_form }
+import ./scenes { open_form, signed_in }
 import ./spaces { Details }
 
 with scenarios

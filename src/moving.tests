@@ -3,17 +3,15 @@ import tasks
 import test_tabs { BrowserTab, css }
 import time { Date }
 import server/scenarios { TestClient, anonymous, becomes_true, checkpoint, wait }
-import ./account { signed_in }
 import ./board
 import ./calendar { days_after }
 import ./main { play }
-import ./people { invited }
 import ./plans
 import ./scenes {
-  borrower, card, holder, march, parking, release, request, set_share, updates_of, used, wait_until,
+  borrower, card, holder, invited, mails_to, march, parking, release, request, set_share, signed_in,
+  updates_of, used, wait_until,
 }
 import ./spaces { Details }
-import ./update_mail { mails_to }
 
 with scenarios
 

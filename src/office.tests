@@ -1,19 +1,11 @@
 import test_tabs { BrowserTab, css }
 import time
 import server/scenarios { TestClient, wait }
-import ./account { signed_in }
 import ./main { play }
-import ./scenes { borrower, holder, march, parking, release, request }
 import ./plans
+import ./scenes { borrower, choose_zone, holder, march, parking, release, request, signed_in }
 
 with scenarios
-
-pub fn choose_zone(name: Str) {
-  admin = signed_in("admin")
-  change = Edit.of(admin.send(Server.office.time_zone()), some(Text(name)))
-  agreed_date = admin.send(Server.office.later_date(Text(name)))
-  _ = admin.send(Server.office.set_time_zone(change, agreed_date: agreed_date))
-}
 
 fn today_for(person: TestClient) -> Int { person.send(Server.plans.mine(0)).today.date.day }
 

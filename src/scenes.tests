@@ -2,17 +2,39 @@
 import calls { Edit, Seen }
 import test_tabs { BrowserTab, css }
 import time { Date }
-import server/scenarios { TestClient, wait }
-import ./account { signed_in }
+import server/scenarios {
+  Checkpoint, TestClient, anonymous, as_user, becomes_true, checkpoint, last_as_reply, wait,
+}
+import ./account
 import ./events { Event }
 import ./office
-import ./people { invited }
+import ./people
 import ./plans
+import ./reset
+import ./roles { Role }
 import ./spaces { Details }
 import ./state { Share }
 import ./updates
 
 pub fn march(day: Int) -> Date { Date.of(2027, 3, day) else panic("March has no such day") }
+
+pub fn wait_until(day: Int, time: Duration) { wait(march(day).start_of_day() + time - Clock.now()) }
+
+// ## People
+
+// The settings in `play` add an admin, who is `signed_in("admin")`.
+pub fn signed_in(name: Str) -> TestClient {
+  signing_in = Server.account.sign_in("{name}@example.com", "a-password")
+  as_user(name).with_login(anonymous().post_call(signing_in))
+}
+
+// Returns someone whom the admin has invited, and their account's id.
+pub fn invited(name: Str, role: Role = :coworker) -> (TestClient, Text) {
+  (admin, since) = (signed_in("admin"), checkpoint())
+  admin.send(Server.people.invite(name, "{name}@example.com", role))
+  anonymous().send(Server.reset.set_password(mailed_code(name, since), "a-password"))
+  (signed_in(name), id_of(admin, name))
+}
 
 pub fn holder(name: Str, label: Str) -> TestClient {
   (client, id) = invited(name)
@@ -21,6 +43,19 @@ pub fn holder(name: Str, label: Str) -> TestClient {
 }
 
 pub fn borrower(name: Str) -> TestClient { invited(name).0 }
+
+pub fn id_of(staff: TestClient, name: Str) -> Text {
+  everyone = staff.send(Server.people.list())
+  copy (everyone.first_where(it => it.email == "{name}@example.com") else panic("not listed")).id
+}
+
+pub fn sign_in_by_form(tab: BrowserTab, name: Str, password: Str) {
+  tab.type("Email", "{name}@example.com")
+  tab.type("Password", password)
+  tab.click("Sign in")
+}
+
+// ## What a manager does
 
 pub fn close_space(label: Str) {
   admin = signed_in("admin")
@@ -33,6 +68,15 @@ pub fn set_share(share: Share?) {
   admin = signed_in("admin")
   _ = admin.send(Server.office.set_share(Edit.of(admin.send(Server.office.share()), share)))
 }
+
+pub fn choose_zone(name: Str) {
+  admin = signed_in("admin")
+  change = Edit.of(admin.send(Server.office.time_zone()), some(Text(name)))
+  agreed_date = admin.send(Server.office.later_date(Text(name)))
+  _ = admin.send(Server.office.set_time_zone(change, agreed_date: agreed_date))
+}
+
+// ## Days
 
 pub fn request(person: TestClient, days: [Int]) {
   _ = person.send(Server.plans.request(days.map(march)))
@@ -61,19 +105,56 @@ pub fn used(person: TestClient, day: Int) -> Text {
   "{week.used} of {week.share}"
 }
 
-pub fn wait_until(day: Int, time: Duration) { wait(march(day).start_of_day() + time - Clock.now()) }
+// Reads the calendar's card for a day in March.
+pub fn card(tab: BrowserTab, day: Int) -> Text {
+  tab.texts(css(".day:has(time[datetime='{march(day)}']) :is(strong, small)")).join(": ")
+}
+
+// ## Updates and mail
 
 // The events of each update, newest first.
 pub fn updates_of(person: TestClient) -> List<List<Event>> {
   person.send(Server.updates.list()).map(update => update.events)
 }
 
-// Reads the calendar's card for a day in March.
-pub fn card(tab: BrowserTab, day: Int) -> Text {
-  tab.texts(css(".day:has(time[datetime='{march(day)}']) :is(strong, small)")).join(": ")
+// What the Updates screen says, newest first.
+pub fn sentences(person: TestClient) -> List<Text> {
+  person.open_tab("/updates").texts(css("main li p"))
 }
 
-// ## The forms for a space
+pub const is_expected = "You're expected every day, so you must lend any days that you'll be away. Any days that you lent before need lending again."
+pub const lost_a1 = "You no longer hold A1. Book the days that you drive. Check your days, since turns in line and standbys may be gone."
+
+// Gives the lines of each mail that come before its link.
+pub fn mails_to(name: Str, since: Checkpoint) -> List<Text> {
+  since.outgoing_calls("MAIL {name}@example.com").map(sent => {
+    sent.body.lines().filter(line => not line.is_blank() and not line.contains("https:")).join(" ")
+  })
+}
+
+// Returns the code at the end of the link in the newest mail to them.
+pub fn mailed_code(name: Str, since: Checkpoint) -> Text {
+  to_them: Text = "MAIL {name.lower_ascii()}@example.com"
+  expect becomes_true(20s, () => not since.outgoing_calls(to_them).is_empty())
+  line = copy last_as_reply(since.outgoing_calls(to_them)).body.lines()[0]
+  Text(line.cut('#').1 else line)
+}
+
+// ## Dialogs
+
+pub fn add_form(label: Str) -> BrowserTab {
+  tab = signed_in("admin").open_tab("/spaces")
+  tab.click("Add spaces")
+  tab.type("Label", label)
+  tab
+}
+
+pub fn open_form(label: Str, menu_item: Str) -> BrowserTab {
+  tab = signed_in("admin").open_tab("/spaces")
+  tab.click("Change {label}")
+  tab.click(menu_item)
+  tab
+}
 
 // An empty name chooses nobody. Either way the list of people closes, which uncovers the buttons.
 pub fn choose_holder(tab: BrowserTab, name: Str) {
@@ -83,13 +164,6 @@ pub fn choose_holder(tab: BrowserTab, name: Str) {
   } else {
     tab.click(css("[role=option]", text: "{name} ({name}@example.com)"))
   }
-}
-
-pub fn open_form(label: Str, menu_item: Str) -> BrowserTab {
-  tab = signed_in("admin").open_tab("/spaces")
-  tab.click("Change {label}")
-  tab.click(menu_item)
-  tab
 }
 
 pub fn warnings(tab: BrowserTab) -> List<Text> { tab.texts(css("dialog .warning")) }

@@ -1,13 +1,12 @@
 import test_tabs { BrowserTab, css }
 import server/scenarios { wait }
-import ./account { signed_in }
-import ./main { play }
-import ./people { invited }
-import ./scenes {
-  borrower, card, choose_holder, close_space, holder, march, open_form, parking, release, request,
-  warning_about, warnings,
-}
 import ./board
+import ./main { play }
+import ./people
+import ./scenes {
+  borrower, card, choose_holder, close_space, holder, invited, march, open_form, parking, release,
+  request, signed_in, warning_about, warnings,
+}
 import ./updates
 
 with scenarios

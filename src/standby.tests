@@ -2,13 +2,14 @@ import calls { Seen }
 import tasks
 import test_tabs { css }
 import server/scenarios { wait }
-import ./account { signed_in }
-import ./people { invited }
-import ./spaces { Details }
 import ./main { play }
-import ./scenes { borrower, card, holder, march, parking, release, request, set_share, used }
-import ./updates
+import ./people
 import ./plans
+import ./scenes {
+  borrower, card, holder, invited, march, parking, release, request, set_share, signed_in, used,
+}
+import ./spaces { Details }
+import ./updates
 
 with scenarios
 

@@ -3,7 +3,7 @@ import server/scenarios {
   Checkpoint, PeerResponse, becomes_true, checkpoint, kill, last_as_reply, set_peer, start, wait,
 }
 import ./main { play }
-import ./scenes { borrower, holder, release, request }
+import ./scenes { borrower, holder, mails_to, release, request }
 
 with scenarios
 
@@ -36,13 +36,6 @@ test "someone who turns email off gets none" with test_tabs {
     release(ann, [2])
     wait(1m)
     expect since.outgoing_calls("MAIL xi@example.com").is_empty() == turns_off
-  })
-}
-
-// Gives the lines of each mail that come before its link.
-pub fn mails_to(name: Str, since: Checkpoint) -> List<Text> {
-  since.outgoing_calls("MAIL {name}@example.com").map(sent => {
-    sent.body.lines().filter(line => not line.is_blank() and not line.contains("https:")).join(" ")
   })
 }
 

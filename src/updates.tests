@@ -1,21 +1,15 @@
 import calls { Edit }
 import test_tabs { css }
 import server/scenarios { TestClient, checkpoint, wait }
-import ./account { signed_in }
 import ./main { play }
-import ./people { invited }
-import ./scenes { borrower, holder, parking, release, request }
+import ./people
+import ./scenes {
+  borrower, holder, invited, is_expected, lost_a1, mails_to, parking, release, request, sentences,
+  signed_in,
+}
 import ./spaces { Details }
-import ./update_mail { mails_to }
 
 with scenarios
-
-pub const is_expected = "You're expected every day, so you must lend any days that you'll be away. Any days that you lent before need lending again."
-pub const lost_a1 = "You no longer hold A1. Book the days that you drive. Check your days, since turns in line and standbys may be gone."
-
-pub fn sentences(person: TestClient) -> List<Text> {
-  person.open_tab("/updates").texts(css("main li p"))
-}
 
 test "those who are served or moved are told, and nobody else is" with test_tabs {
   play(() => {

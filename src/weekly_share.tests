@@ -1,10 +1,8 @@
 import calls { Seen }
 import test_tabs { css }
 import server/scenarios { wait }
-import ./account { signed_in }
 import ./main { play }
-import ./people { invited }
-import ./scenes { borrower, holder, release, request, set_share, used }
+import ./scenes { borrower, holder, invited, release, request, set_share, signed_in, used }
 import ./spaces { Details }
 
 with scenarios

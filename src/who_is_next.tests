@@ -1,10 +1,10 @@
 // What people are told about who gets a space.
 import test_tabs { BrowserTab, css }
 import server/scenarios { TestClient, wait }
-import ./account { signed_in }
 import ./main { play }
 import ./scenes {
-  borrower, card, close_space, holder, march, parking, release, request, set_share, wait_until,
+  borrower, card, close_space, holder, march, parking, release, request, set_share, signed_in,
+  wait_until,
 }
 
 with scenarios

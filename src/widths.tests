@@ -2,12 +2,11 @@
 import calls { Edit }
 import test_tabs { BoundingBox, BrowserTab, css }
 import server/scenarios { TestClient }
-import ./account { UserName, signed_in }
-import ./people { invited }
-import ./roles { Role }
-import ./spaces { Details }
+import ./account { UserName }
 import ./main { play }
-import ./scenes { borrower, holder, release, request, set_share }
+import ./roles { Role }
+import ./scenes { borrower, holder, invited, release, request, set_share, signed_in }
+import ./spaces { Details }
 
 with scenarios
 
