@@ -8,7 +8,9 @@ import ./main { play }
 import ./office
 import ./people
 import ./plans
-import ./scenes { borrower, holder, invited, march, release, request, set_share, signed_in }
+import ./scenes {
+  add_space, borrower, holder, invited, march, release, request, set_share, signed_in,
+}
 import ./spaces { Details }
 import ./updates
 
@@ -87,7 +89,7 @@ test "nobody can tell that someone has an update, has read it or has turned emai
 
 // A move only works for a borrower with a booking, which these tests can't arrange by themselves.
 fn book_and_move(mover: TestClient, label: Str) {
-  _ = signed_in("admin").send(Server.spaces.add(Details { label, holder: none }))
+  add_space(label)
   request(mover, [8])
   _ = mover.send(Server.plans.move_offer(march(8)))
   _ = mover.send(Server.plans.move(march(8), march(9)))

@@ -3,7 +3,7 @@ import test_tabs { css }
 import server/scenarios { anonymous, wait }
 import ./account { UserName }
 import ./main { play }
-import ./scenes { borrower, holder, march, release, request, set_share, signed_in }
+import ./scenes { borrower, close_space, holder, march, release, request, set_share, signed_in }
 import ./spaces { Details }
 
 with scenarios
@@ -63,10 +63,10 @@ test "the board is for coworkers, and doesn't show the past" with test_tabs {
 
 test "a closed space is on the board only while someone parks in it" {
   play(() => {
-    (admin, ann) = (signed_in("admin"), holder("ann", "A1"))
+    ann = holder("ann", "A1")
     release(ann, [2])
     request(borrower("xi"), [2])
-    admin.send(Server.spaces.close(Seen.of(admin.send(Server.spaces.list())[0].space)))
+    close_space("A1")
     expect ann.send(Server.board.on_day(march(2))).bays.map(bay => bay.driver else "") == ["xi"]
     expect ann.send(Server.board.on_day(march(3))).bays.is_empty()
   })

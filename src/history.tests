@@ -5,8 +5,7 @@ import ./day { day_after }
 import ./day_model { Person, Step }
 import ./main { play }
 import ./plans
-import ./scenes { borrower, holder, invited, march, release, request, signed_in }
-import ./spaces { Details }
+import ./scenes { add_space, borrower, holder, invited, march, release, request, signed_in }
 import ./state { Space }
 import ./updates
 
@@ -14,7 +13,7 @@ test "usage counts only the days that are over" with scenarios, test_tabs {
   play(() => {
     (ann, xi, yan) = (holder("ann", "A1"), borrower("xi"), borrower("yan"))
     (admin, zoe) = (signed_in("admin"), borrower("zoe"))
-    _ = admin.send(Server.spaces.add(Details { label: "B1" }))
+    add_space("B1")
     release(ann, [1, 2, 5])
     request(xi, [1, 3, 4])
     request(yan, [1, 3, 4])
@@ -30,7 +29,7 @@ test "a day in your own space isn't borrowed, even if you booked it before you h
     (admin, (xi, xi_id)) = (signed_in("admin"), invited("xi"))
     release(holder("ann", "A1"), [2, 3])
     request(xi, [2, 3])
-    _ = admin.send(Server.spaces.add(Details { label: "B1", holder: xi_id }))
+    add_space("B1", holder_id: xi_id)
     wait(72h)
     expect admin.send(Server.history.usage()) == Usage { borrowed: 0, lent_unused: 2 }
   })

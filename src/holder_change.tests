@@ -4,12 +4,15 @@ import server/scenarios { TestClient, wait }
 import ./main { play }
 import ./plans
 import ./scenes {
-  add_form, borrower, choose_holder, close_space, holder, is_expected, lost_a1, open_form, parking,
-  release, request, sentences, set_share, signed_in, updates_of, warning_about, warnings,
+  add_form, add_space, borrower, choose_holder, close_space, holder, is_expected, lost_a1,
+  open_form, parking, release, request, sentences, set_share, signed_in, updates_of, warning_about,
+  warnings,
 }
 import ./spaces { Details }
 
 with scenarios
+
+const not_saved = "There's a new warning, so nothing was saved. Read it, and try again."
 
 fn forgets(name: Str, count: Str) -> Text {
   "{name} will be left with no space of their own, and has lent {count}, which will be forgotten."
@@ -63,7 +66,7 @@ test "a trade or new directions lose nothing, and a form that's cancelled change
         []
       }
 
-      expect warnings(tab) == expected
+      expect warnings(tab) == expected and tab.count(css("dialog .warning")) == expected.size
       tab.click("Cancel")
     }
 
@@ -97,9 +100,7 @@ fn outlook(person: TestClient) -> Outlook {
 fn office_with_plans() -> List<(Text, TestClient)> {
   (ann, bo, cy) = (holder("ann", "A1"), holder("bo", "B1"), holder("cy", "C1"))
   (xi, yan, zed) = (borrower("xi"), borrower("yan"), borrower("zed"))
-  for label in ["U1", "Z1"] {
-    _ = signed_in("admin").send(Server.spaces.add(Details { label }))
-  }
+  for label in ["U1", "Z1"] { add_space(label) }
 
   close_space("Z1")
   release(ann, [1, 2, 8])
@@ -179,7 +180,7 @@ test "plans that are made while the form is on its way aren't lost before the ma
     wait(10s)
     expect outlook(ann).is_holder and not outlook(xi).is_holder
     expect warnings(tab)
-      == [if is_lending { forgets("ann", "1 day") } else { risks("xi", "1 day") }]
+      == [if is_lending { forgets("ann", "1 day") } else { risks("xi", "1 day") }, not_saved]
     tab.click(save)
     expect outlook(xi).is_holder
   })

@@ -4,7 +4,7 @@ import test_tabs { BrowserTab, css }
 import server/scenarios
 import ./main { play }
 import ./people
-import ./scenes { open_form, signed_in }
+import ./scenes { add_space, open_form, signed_in }
 import ./spaces { Details }
 
 with scenarios
@@ -24,7 +24,7 @@ test "the list of holders shows addresses, and finds people by them" with test_t
     admin = signed_in("admin")
     admin.send(Server.people.invite("Sam Roy", "sam@example.com", :coworker))
     admin.send(Server.people.invite("Sam Roy ", "roy@example.com", :coworker))
-    _ = admin.send(Server.spaces.add(Details { label: "A1" }))
+    add_space("A1")
     tab = open_form("A1", "Edit or assign")
     expect offered(tab, "Sam") == ["Sam Roy (sam@example.com)", "Sam Roy (roy@example.com)"]
     expect offered(tab, "roy@") == ["Sam Roy (roy@example.com)"]
@@ -57,7 +57,7 @@ const not_plain = "A label can't have a line break, a tab or another control cha
 
 test "a label can have a space in it, but not a line break or a tab" {
   play(() => {
-    _ = signed_in("admin").send(Server.spaces.add(Details { label: "A1" }))
+    add_space("A1")
     is_new = each(false, true)
     for label in ["A\n2", "A\t2"] { expect save_label(label, is_new) == not_plain }
     expect save_label("A 2", is_new) == "saved"
@@ -84,7 +84,7 @@ test "whatever their name, a holder is shown with their address, and it finds ju
       admin.send(Server.people.invite(name, "s{i}@example.com", :coworker))
     }
 
-    _ = admin.send(Server.spaces.add(Details { label: "A1" }))
+    add_space("A1")
     address = "s{each(0..sams.size)}@example.com"
     tab = open_form("A1", "Edit or assign")
     expect offered(tab, "Sam").count(option => option.ends_with("({address})")) == 1
@@ -100,7 +100,7 @@ test "someone whose name is part of everyone's address is offered first" with te
   play(() => {
     admin = signed_in("admin")
     admin.send(Server.people.invite("Le", "l@example.com", :coworker))
-    _ = admin.send(Server.spaces.add(Details { label: "A1" }))
+    add_space("A1")
     expect offered(open_form("A1", "Edit or assign"), "Le")
       == ["Le (l@example.com)", "Admin (admin@example.com)"]
   })
@@ -108,7 +108,7 @@ test "someone whose name is part of everyone's address is offered first" with te
 
 test "every control character and line break is refused, wherever it is in a label" {
   play(() => {
-    _ = signed_in("admin").send(Server.spaces.add(Details { label: "A1" }))
+    add_space("A1")
     is_new = each(false, true)
     for (first, last) in [(0, 0x1f), (0x7f, 0x9f), (0x2028, 0x202e), (0x2066, 0x2069)] {
       for code in first..=last {

@@ -8,10 +8,9 @@ import ./calendar { days_after }
 import ./main { play }
 import ./plans
 import ./scenes {
-  borrower, card, holder, invited, mails_to, march, parking, release, request, set_share, signed_in,
-  updates_of, used, wait_until,
+  add_space, borrower, card, goes_to_line, holder, invited, mails_to, march, parking, release,
+  request, set_share, signed_in, updates_of, used, wait_until, warnings,
 }
-import ./spaces { Details }
 
 with scenarios
 
@@ -60,7 +59,7 @@ test "the old day goes to whoever is next, who is told, and the mover isn't" {
 test "the new space is chosen as for any booking" {
   play(() => {
     (_, xi) = xi_booked([3, 4])
-    _ = signed_in("admin").send(Server.spaces.add(Details { label: "V1", holder: none }))
+    add_space("V1")
     expect move(xi, 3, 4) == "moved" and parking(xi, 4) == "V1"
 
     // Nobody has planned the 5th.
@@ -189,7 +188,7 @@ test "a day is offered, within the share, just when a move to it would be made" 
 test "the offer runs from today to the last day that can be planned" {
   play(() => {
     xi = borrower("xi")
-    _ = signed_in("admin").send(Server.spaces.add(Details { label: "V1", holder: none }))
+    add_space("V1")
     request(xi, [3])
     wait(24h)
     expect xi.send(Server.plans.move_offer(march(3))).days.map(it => it.date)
@@ -235,8 +234,6 @@ fn offered(tab: BrowserTab) -> List<Text> { tab.texts(css("dialog time")) }
 
 fn pick(tab: BrowserTab, day: Int) { tab.click(css("dialog time[datetime='{march(day)}']")) }
 
-fn is_warned(tab: BrowserTab) -> Bool { tab.has_text(css("dialog"), "Someone is waiting") }
-
 test "a move names both days and the space, and is made once whatever the network does"
     with test_tabs {
   play(() => {
@@ -244,7 +241,7 @@ test "a move names both days and the space, and is made once whatever the networ
     (tab, since) = (xi.open_tab("/"), checkpoint())
     expect tab.texts(css(".day.is-borrowed button")) == ["Give it up", "Move"]
     tab.click("Move Wed, Mar 3")
-    expect offered(tab) == ["Thu, Mar 4"] and not is_warned(tab)
+    expect offered(tab) == ["Thu, Mar 4"] and warnings(tab).is_empty()
 
     tab.set_network(each(:ok, :lost_request(1), :lost_reply(1), :repeat(30s)))
     pick(tab, 4)
@@ -266,12 +263,12 @@ test "the mover is warned if someone is waiting, or starts to, and can back out"
     tab.click("Move Wed, Mar 3")
     for person in [yan, ann] { request(person, [3]) }
     wait(5s)
-    expect is_warned(tab)
+    expect warnings(tab) == [goes_to_line]
     tab.click("Cancel")
     expect parking(xi, 3) == "A1"
 
     tab.click("Move Wed, Mar 3")
-    expect is_warned(tab)
+    expect warnings(tab) == [goes_to_line]
     pick(tab, 4)
     expect [ann, yan, xi].map(it => parking(it, 3)) == ["A1", "waiting 1", "none"]
     expect parking(xi, 4) == "A1"
@@ -338,7 +335,7 @@ test "a holder who is in someone else's space can't move that day" with test_tab
     (ann, (bo, bo_id)) = (holder("ann", "A1"), invited("bo"))
     release(ann, [1, 2])
     request(bo, [1])
-    _ = signed_in("admin").send(Server.spaces.add(Details { label: "B1", holder: bo_id }))
+    add_space("B1", holder_id: bo_id)
     release(bo, [2])
     expect card(bo.open_tab("/"), 1) == "Park in A1: ann's space"
     expect not has_move_button(bo) and move(bo, 1, 2) == is_holder

@@ -3,7 +3,9 @@ import time
 import server/scenarios { TestClient, wait }
 import ./main { play }
 import ./plans
-import ./scenes { borrower, choose_zone, holder, march, parking, release, request, signed_in }
+import ./scenes {
+  borrower, choose_zone, holder, march, parking, release, request, signed_in, wait_until,
+}
 
 with scenarios
 
@@ -138,7 +140,7 @@ test "a save that arrives after midnight in the chosen zone doesn't end today un
     tab.click("Choose the time zone")
     tab.type("Time zone", "Pacific/Auckland")
     tab.click(css("[role=option]", text: "Pacific/Auckland"))
-    wait(march(1).start_of_day() + 11h - 1s - Clock.now())
+    wait_until(1, 11h - 1s)
     tab.set_network(:late_request(2s))
     tab.click("Save")
     wait(1m)

@@ -4,9 +4,9 @@ import ./main { play }
 import ./people
 import ./reset
 import ./scenes {
-  borrower, holder, id_of, invited, mailed_code, parking, release, request, signed_in,
+  add_space, borrower, holder, id_of, invited, mailed_code, parking, release, request, signed_in,
+  space_called,
 }
-import ./spaces { Details }
 import ./updates
 
 test "an admin invites someone as a manager, demotes them, and disables them"
@@ -78,7 +78,7 @@ test "closing a holder's account closes their space, and promises it to nobody" 
     admin.send(Server.people.set_disabled(id_of(admin, "ann"), true))
     for day in 2..=5 { expect parking(xi, day) == "waiting 1" }
     expect xi.send(Server.updates.list()).is_empty()
-    expect admin.send(Server.spaces.list())[0].space.is_closed
+    expect space_called("A1").is_closed
   })
 }
 
@@ -98,10 +98,10 @@ test "withdrawing an invitation closes the space that was assigned to it" with s
   play(() => {
     admin = signed_in("admin")
     admin.send(Server.people.invite("ann", "ann@example.com", :coworker))
-    _ = admin.send(Server.spaces.add(Details { label: "A1", holder: id_of(admin, "ann") }))
+    add_space("A1", holder_id: id_of(admin, "ann"))
     request(admin, [2])
     admin.send(Server.people.withdraw(id_of(admin, "ann")))
-    expect parking(admin, 2) == "waiting 1" and admin.send(Server.spaces.list())[0].space.is_closed
+    expect parking(admin, 2) == "waiting 1" and space_called("A1").is_closed
   })
 }
 
@@ -118,14 +118,14 @@ test "the manager is told first that a holder's space will be closed" with scena
       admin.send(Server.people.invite("ann", "ann@example.com", :coworker))
     }
 
-    _ = admin.send(Server.spaces.add(Details { label: "A1", holder: id_of(admin, "ann") }))
+    add_space("A1", holder_id: id_of(admin, "ann"))
     tab = admin.open_tab("/people")
     for button in ["Cancel", answer] {
       tab.click("Change ann@example.com")
       tab.click(choice)
       expect tab.has_text(css("dialog"), "Their space, A1, will be closed")
       tab.click(button)
-      expect admin.send(Server.spaces.list())[0].space.is_closed == (button == answer)
+      expect space_called("A1").is_closed == (button == answer)
     }
   })
 }

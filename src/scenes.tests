@@ -12,7 +12,7 @@ import ./people
 import ./plans
 import ./reset
 import ./roles { Role }
-import ./spaces { Details }
+import ./spaces { Details, Space }
 import ./state { Share }
 import ./updates
 
@@ -38,7 +38,7 @@ pub fn invited(name: Str, role: Role = :coworker) -> (TestClient, Text) {
 
 pub fn holder(name: Str, label: Str) -> TestClient {
   (client, id) = invited(name)
-  _ = signed_in("admin").send(Server.spaces.add(Details { label, holder: id }))
+  add_space(label, holder_id: id)
   client
 }
 
@@ -57,11 +57,23 @@ pub fn sign_in_by_form(tab: BrowserTab, name: Str, password: Str) {
 
 // ## What a manager does
 
+pub fn add_space(label: Str, holder_id: Text? = none) {
+  _ = signed_in("admin").send(Server.spaces.add(Details { label, holder: holder_id }))
+}
+
+pub fn space_called(label: Str) -> Space {
+  listed = signed_in("admin").send(Server.spaces.list())
+  copy (listed.first_where(it => it.space.details.label == label) else panic("not listed")).space
+}
+
+pub fn assign_space(label: Str, holder_id: Text) {
+  space = space_called(label)
+  change = Edit.of(space.details, Details { ..space.details, holder: holder_id })
+  _ = signed_in("admin").send(Server.spaces.update(space.id, change))
+}
+
 pub fn close_space(label: Str) {
-  admin = signed_in("admin")
-  listed = admin.send(Server.spaces.list())
-  found = listed.first_where(it => it.space.details.label == label) else panic("it isn't listed")
-  admin.send(Server.spaces.close(Seen.of(found.space)))
+  signed_in("admin").send(Server.spaces.close(Seen.of(space_called(label))))
 }
 
 pub fn set_share(share: Share?) {
@@ -166,7 +178,10 @@ pub fn choose_holder(tab: BrowserTab, name: Str) {
   }
 }
 
-pub fn warnings(tab: BrowserTab) -> List<Text> { tab.texts(css("dialog .warning")) }
+// What the open dialog says, apart from its hints.
+pub fn warnings(tab: BrowserTab) -> List<Text> { tab.texts(css("dialog p:not(.muted)")) }
+
+pub const goes_to_line = "Someone is waiting, and will get the space at once. If you change your mind, you'll have to wait for another."
 
 pub fn warning_about(label: Str) -> Text {
   "{label} will have no holder, so it will be promised to whoever is in line. This can't be undone."

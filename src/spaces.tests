@@ -4,14 +4,12 @@ import ./board
 import ./main { play }
 import ./people
 import ./scenes {
-  borrower, card, choose_holder, close_space, holder, invited, march, open_form, parking, release,
-  request, signed_in, warning_about, warnings,
+  add_form, add_space, assign_space, borrower, card, choose_holder, close_space, holder, invited,
+  march, open_form, parking, release, request, signed_in, space_called, warning_about, warnings,
 }
 import ./updates
 
 with scenarios
-
-fn first_space() -> Space { copy signed_in("admin").send(Server.spaces.list())[0].space }
 
 fn column(tab: BrowserTab, number: Int) -> List<Text> {
   tab.texts(css("tbody tr > :nth-child({number})"))
@@ -46,9 +44,7 @@ test "a new holder waits for promised days, and the old one keeps today" with te
     (ann, bo, xi) = (holder("ann", "A1"), borrower("bo"), borrower("xi"))
     release(ann, [2, 3])
     request(xi, [2, 4])
-    tab = signed_in("admin").open_tab("/spaces")
-    tab.click("Change A1")
-    tab.click("Edit or assign")
+    tab = open_form("A1", "Edit or assign")
     tab.type("Holder", "b")
     tab.click(css("[role=option]", text: "bo (bo@example.com)"))
     tab.click("Save")
@@ -66,9 +62,7 @@ test "closing a space strands nobody, and the manager sees how long it's needed"
     release(ann, [2, 3, 4])
     request(xi, [2, 3])
     release(holder("bo", "B1"), [3])
-    tab = signed_in("admin").open_tab("/spaces")
-    tab.click("Change A1")
-    tab.click("Close")
+    tab = open_form("A1", "Close")
     tab.click("Close the space")
     request(xi, [4])
     expect [2, 3, 4].map(day => parking(xi, day)) == ["A1", "B1", "waiting 1"]
@@ -84,7 +78,7 @@ test "closing a space strands nobody, and the manager sees how long it's needed"
 test "a manager whose screen is out of date can't undo another's assignment" {
   play(() => {
     (admin, _, (bo, bo_id)) = (signed_in("admin"), holder("ann", "A1"), invited("bo"))
-    seen = first_space()
+    seen = space_called("A1")
     assigning = Edit.of(seen.details, Details { ..seen.details, holder: bo_id })
     _ = admin.send(Server.spaces.update(seen.id, assigning))
 
@@ -108,7 +102,7 @@ test "a space can't go to someone who has no account, or be assigned while it's 
     }
 
     id = admin.send(Server.spaces.add(Details { label: "A1" }))
-    admin.send(Server.spaces.close(Seen.of(first_space())))
+    close_space("A1")
     assigning = Edit.of(Details { label: "A1" }, Details { label: "A1", holder: bo_id })
     expect admin.send(Server.spaces.update(id, assigning)) fails e and e.message.contains("closed")
   })
@@ -127,9 +121,7 @@ test "clearing the holder opens a space to all" with test_tabs {
   play(() => {
     (ann, xi) = (holder("ann", "A1"), borrower("xi"))
     request(xi, [2])
-    tab = signed_in("admin").open_tab("/spaces")
-    tab.click("Change A1")
-    tab.click("Edit or assign")
+    tab = open_form("A1", "Edit or assign")
     tab.type("Holder", "")
     tab.click("Save")
     expect column(tab, 4) == ["Open to all"]
@@ -138,20 +130,14 @@ test "clearing the holder opens a space to all" with test_tabs {
   })
 }
 
-fn assign_first_space(holder_id: Str) {
-  space = first_space()
-  change = Edit.of(space.details, Details { ..space.details, holder: holder_id })
-  _ = signed_in("admin").send(Server.spaces.update(space.id, change))
-}
-
 test "a space that's assigned by mistake to someone in line can be given back" {
   play(() => {
     (ann, (xi, xi_id), yan) = (holder("ann", "A1"), invited("xi"), borrower("yan"))
-    ann_id = first_space().details.holder else panic("Ann holds it")
+    ann_id = space_called("A1").details.holder else panic("Ann holds it")
     request(yan, [2])
     request(xi, [2])
-    assign_first_space(xi_id)
-    assign_first_space(ann_id)
+    assign_space("A1", xi_id)
+    assign_space("A1", ann_id)
     expect [ann, yan].map(it => parking(it, 2)) == ["A1", "waiting 1"]
   })
 }
@@ -162,9 +148,8 @@ test "a closed space's borrower who is given a space gets it ahead of waiting bo
     release(ann, [2])
     request(xi, [2])
     request(yan, [2])
-    admin = signed_in("admin")
-    admin.send(Server.spaces.close(Seen.of(first_space())))
-    _ = admin.send(Server.spaces.add(Details { label: "B1", holder: xi_id }))
+    close_space("A1")
+    add_space("B1", holder_id: xi_id)
     expect [xi, yan].map(it => parking(it, 2)) == ["B1", "waiting 1"]
   })
 }
@@ -173,7 +158,7 @@ test "a space that's closed and reopened for its holder is theirs again" with te
   play(() => {
     (ann, xi) = (holder("ann", "A1"), borrower("xi"))
     request(xi, [2])
-    signed_in("admin").send(Server.spaces.close(Seen.of(first_space())))
+    close_space("A1")
     tab = open_form("A1", "Reopen")
     expect parking(xi, 2) == "waiting 1"
     choose_holder(tab, "ann")
@@ -183,7 +168,7 @@ test "a space that's closed and reopened for its holder is theirs again" with te
 }
 
 fn hand_over_to(holder_id: Str) {
-  (admin, space) = (signed_in("admin"), first_space())
+  (admin, space) = (signed_in("admin"), space_called("A1"))
   admin.send(Server.people.set_disabled(space.details.holder else panic("it's held"), true))
   admin.send(Server.spaces.reopen(space.id, Text(holder_id)))
 }
@@ -229,14 +214,14 @@ test "a space isn't reopened for someone who has no account, or if it's open" wi
     (admin, _, (_, cy_id)) = (signed_in("admin"), holder("ann", "A1"), invited("cy"))
     xi = borrower("xi")
     request(xi, [2])
-    admin.send(Server.spaces.close(Seen.of(first_space())))
+    close_space("A1")
     admin.send(Server.people.set_disabled(cy_id, true))
     for id in [cy_id, "nobody"] {
-      expect admin.send(Server.spaces.reopen(first_space().id, id)) fails e
+      expect admin.send(Server.spaces.reopen(space_called("A1").id, id)) fails e
         and e.message.contains("no longer has an account")
     }
 
-    expect first_space().is_closed and parking(xi, 2) == "waiting 1"
+    expect space_called("A1").is_closed and parking(xi, 2) == "waiting 1"
     (tab, late_tab) = (open_form("A1", "Reopen"), open_form("A1", "Reopen"))
     expect warnings(tab) == [warning_about("A1")]
     tab.click("Reopen the space")
@@ -253,7 +238,7 @@ test "of two managers who reopen a space at once, one is refused" with test_tabs
   play(() => {
     (ann, bo, xi) = (holder("ann", "A1"), borrower("bo"), borrower("xi"))
     request(xi, [2])
-    signed_in("admin").send(Server.spaces.close(Seen.of(first_space())))
+    close_space("A1")
     tabs = [open_form("A1", "Reopen"), open_form("A1", "Reopen")]
     for i, name in ["ann", "bo"] { choose_holder(tabs[i], name) }
     for tab in tabs {
@@ -273,9 +258,7 @@ test "adding a space for a holder warns that their old one goes to the line" wit
   play(() => {
     (ann, xi) = (holder("ann", "A1"), borrower("xi"))
     request(xi, [2])
-    tab = signed_in("admin").open_tab("/spaces")
-    tab.click("Add spaces")
-    tab.type("Label", "B1")
+    tab = add_form("B1")
     choose_holder(tab, "ann")
     expect warnings(tab) == [warning_about("A1")]
     tab.click("Add this space")
@@ -296,10 +279,10 @@ test "each form warns just when it will give a space to the line, and names that
     with test_tabs {
   set_time_limit(120s)
   play(() => {
-    (admin, _, _) = (signed_in("admin"), holder("ann", "A1"), holder("bo", "B1"))
-    (_, xi, yan) = (borrower("cy"), borrower("xi"), borrower("yan"))
-    for label in ["C1", "U1"] { _ = admin.send(Server.spaces.add(Details { label })) }
-    admin.send(Server.spaces.close(Seen.of(admin.send(Server.spaces.list())[2].space)))
+    _ = (holder("ann", "A1"), holder("bo", "B1"), borrower("cy"))
+    (xi, yan) = (borrower("xi"), borrower("yan"))
+    for label in ["C1", "U1"] { add_space(label) }
+    close_space("C1")
     request(yan, [2])
     request(xi, [2])
 
@@ -309,11 +292,8 @@ test "each form warns just when it will give a space to the line, and names that
       ("U1", "Edit or assign", "Save"),
       ("C1", "Reopen", "Reopen the space"),
     )
-    tab = admin.open_tab("/spaces")
-    if opener != "Add spaces" { tab.click("Change {label}") }
-    tab.click(opener)
+    tab = if opener == "Add spaces" { add_form(label) } else { open_form(label, opener) }
     expect parking(xi, 2) == "waiting 1"
-    if opener == "Add spaces" { tab.type("Label", label) }
     name = each("", "ann", "bo", "cy")
     choose_holder(tab, name)
     shown = warnings(tab)
@@ -331,11 +311,9 @@ test "each form warns just when it will give a space to the line, and names that
 test "the warning follows another manager's assignment while the form is open" with test_tabs {
   play(() => {
     (_, (_, bo_id)) = (holder("ann", "A1"), invited("bo"))
-    tab = signed_in("admin").open_tab("/spaces")
-    tab.click("Add spaces")
-    tab.type("Label", "B1")
+    tab = add_form("B1")
     choose_holder(tab, "bo")
-    assign_first_space(bo_id)
+    assign_space("A1", bo_id)
     wait(5s)
     expect warnings(tab) == [warning_about("A1")]
   })

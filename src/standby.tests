@@ -1,4 +1,3 @@
-import calls { Seen }
 import tasks
 import test_tabs { css }
 import server/scenarios { wait }
@@ -6,9 +5,9 @@ import ./main { play }
 import ./people
 import ./plans
 import ./scenes {
-  borrower, card, holder, invited, march, parking, release, request, set_share, signed_in, used,
+  add_space, borrower, card, close_space, holder, invited, march, parking, release, request,
+  set_share, signed_in, used, wait_until,
 }
-import ./spaces { Details }
 import ./updates
 
 with scenarios
@@ -92,18 +91,18 @@ test "closing an account or becoming a holder ends every standby, and a holder i
     for is_closed in [true, false] { admin.send(Server.people.set_disabled(xi_id, is_closed)) }
     expect [5, 6].map(day => parking(signed_in("xi"), day)) == ["none", "none"]
 
-    _ = admin.send(Server.spaces.add(Details { label: "B1", holder: yan_id }))
+    add_space("B1", holder_id: yan_id)
     expect parking(yan, 5) == "B1"
     week = [8, 9, 10, 11, 12]
     release(yan, week)
     request(yan, week)
     expect week.all(day => parking(yan, day) == "B1")
 
-    wait(march(4).start_of_day() + 1m - Clock.now())
+    wait_until(4, 1m)
     expect ann.send(Server.plans.mine(0)).tomorrow.free_count == 1
 
     // The 6th had no plan of its own, and its standby doesn't come back either.
-    admin.send(Server.spaces.close(Seen.of(admin.send(Server.spaces.list())[1].space)))
+    close_space("B1")
     expect parking(yan, 6) == "none"
   })
 }

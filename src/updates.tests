@@ -4,10 +4,9 @@ import server/scenarios { TestClient, checkpoint, wait }
 import ./main { play }
 import ./people
 import ./scenes {
-  borrower, holder, invited, is_expected, lost_a1, mails_to, parking, release, request, sentences,
-  signed_in,
+  add_space, assign_space, borrower, holder, invited, is_expected, lost_a1, mails_to, parking,
+  release, request, sentences, signed_in,
 }
-import ./spaces { Details }
 
 with scenarios
 
@@ -31,14 +30,12 @@ test "those who are served or moved are told, and nobody else is" with test_tabs
 
 test "a new holder is warned of the days when the space isn't theirs yet" with test_tabs {
   play(() => {
-    (admin, ann, (bo, bo_id)) = (signed_in("admin"), holder("ann", "A1"), invited("bo"))
+    (ann, (bo, bo_id)) = (holder("ann", "A1"), invited("bo"))
     release(ann, [2, 3])
     request(borrower("xi"), [2])
     release(holder("cy", "C1"), [1])
     request(bo, [1])
-    space = copy admin.send(Server.spaces.list())[0].space
-    assigning = Edit.of(space.details, Details { label: "A1", holder: bo_id })
-    _ = admin.send(Server.spaces.update(space.id, assigning))
+    assign_space("A1", bo_id)
     expect sentences(ann)[0] == lost_a1
     expect sentences(bo) == [
       "You now hold A1.",
@@ -93,9 +90,7 @@ test "however an account is closed and reopened, each return gives one update an
     request(xi, [2])
     standing = each("holder", "borrower", "waiting")
     if standing == "borrower" { release(ann, [2]) }
-    if standing == "holder" {
-      _ = admin.send(Server.spaces.add(Details { label: "B1", holder: xi_id }))
-    }
+    if standing == "holder" { add_space("B1", holder_id: xi_id) }
 
     since = checkpoint()
     var was_closed = false, returns = 0

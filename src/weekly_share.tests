@@ -1,9 +1,9 @@
-import calls { Seen }
 import test_tabs { css }
 import server/scenarios { wait }
 import ./main { play }
-import ./scenes { borrower, holder, invited, release, request, set_share, signed_in, used }
-import ./spaces { Details }
+import ./scenes {
+  add_space, borrower, close_space, holder, invited, release, request, set_share, used,
+}
 
 with scenarios
 
@@ -44,11 +44,11 @@ test "a past day is used only if they had a space, and its week is shown to the 
 
 test "the days on which someone held a space aren't used" {
   play(() => {
-    (admin, (xi, xi_id)) = (signed_in("admin"), invited("xi"))
+    (xi, xi_id) = invited("xi")
     set_share(2)
-    _ = admin.send(Server.spaces.add(Details { label: "A1", holder: xi_id }))
+    add_space("A1", holder_id: xi_id)
     wait(48h)
-    admin.send(Server.spaces.close(Seen.of(admin.send(Server.spaces.list())[0].space)))
+    close_space("A1")
 
     // Xi keeps the space for the rest of today, but no longer holds it.
     expect used(xi, 3) == "1 of 2"

@@ -3,15 +3,14 @@ import test_tabs { BrowserTab, css }
 import server/scenarios { TestClient, wait }
 import ./main { play }
 import ./scenes {
-  borrower, card, close_space, holder, march, parking, release, request, set_share, signed_in,
-  wait_until,
+  add_form, borrower, card, close_space, goes_to_line, holder, march, parking, release, request,
+  set_share, wait_until, warning_about, warnings,
 }
 
 with scenarios
 
 const a1_is_closed = "A1 is closed, so nobody will get it, and you can't have it back."
 const goes_to_closed_space = "Someone in a closed space will get this one at once. If you change your mind, you'll have to wait for another."
-const goes_to_line = "Someone is waiting, and will get the space at once. If you change your mind, you'll have to wait for another."
 const is_next = "1st in line: You're next for a space"
 const is_not_next = "1st in line: Someone in a closed space goes first"
 
@@ -25,9 +24,6 @@ fn bo_and_xi() -> (TestClient, TestClient) {
   (bo, xi)
 }
 
-// What the open dialog warns of, or "".
-fn warning(tab: BrowserTab) -> Text { tab.texts(css("dialog p:not(.muted)")).join(" ") }
-
 test "a closed space goes to nobody, and its borrower goes before the line" with test_tabs {
   play(() => {
     ((_, xi), yan) = (bo_and_xi(), borrower("yan"))
@@ -36,10 +32,10 @@ test "a closed space goes to nobody, and its borrower goes before the line" with
     expect card(yans, 3) == is_not_next
 
     tab.click("Move Wed, Mar 3")
-    expect warning(tab) == a1_is_closed
+    expect warnings(tab) == [a1_is_closed]
     tab.click("Cancel")
     tab.click("Give it up on Wed, Mar 3")
-    expect warning(tab) == a1_is_closed
+    expect warnings(tab) == [a1_is_closed]
     tab.click("Give it up")
     wait(5s)
     expect parking(xi, 3) == "none" and card(yans, 3) == is_next
@@ -52,11 +48,11 @@ test "with nobody in line, a lender is warned that a closed space's borrower wil
     (bo, xi) = bo_and_xi()
     (tab, xis) = (bo.open_tab("/"), xi.open_tab("/"))
     xis.click("Give it up on Wed, Mar 3")
-    expect warning(xis) == a1_is_closed
+    expect warnings(xis) == [a1_is_closed]
     xis.click("Cancel")
 
     tab.click("Lend it on Wed, Mar 3")
-    expect warning(tab) == goes_to_closed_space
+    expect warnings(tab) == [goes_to_closed_space]
     tab.click("Lend it")
     expect parking(xi, 3) == "B1"
     wait(1s)
@@ -79,7 +75,7 @@ test "once the day has begun, someone in a closed space is ahead of nobody" with
     wait(5s)
     expect card(yan.open_tab("/"), 1) == is_next
     tab.click("Lend it on Mon, Mar 1")
-    expect warning(tab) == goes_to_line
+    expect warnings(tab) == [goes_to_line]
     tab.click("Lend it")
     expect parking(yan, 1) == "B1"
   })
@@ -91,7 +87,7 @@ test "Move warns of a closed space even when there's no day to move to" with tes
     request(bo, [4])
     tab = xi.open_tab("/")
     tab.click("Move Wed, Mar 3")
-    expect warning(tab) == "{a1_is_closed} No other day has a free space."
+    expect warnings(tab) == [a1_is_closed, "No other day has a free space."]
   })
 }
 
@@ -117,11 +113,10 @@ test "the board and the form for a space also say that a closed space's borrower
       "Until the day begins, anyone in a closed space goes before borrowers.",
     )
 
-    tab = signed_in("admin").open_tab("/spaces")
-    tab.click("Add spaces")
-    tab.type("Label", "C1")
-    expect warning(tab)
-      .ends_with("Until a day begins, anyone in a closed space goes before borrowers in line.")
+    tab = add_form("C1")
+    expect warnings(tab) == [
+      "{warning_about("C1")} Until a day begins, anyone in a closed space goes before borrowers in line.",
+    ]
     tab.click("Add this space")
     expect [xi, yan].map(it => parking(it, 3)) == ["C1", "waiting 1"]
   })
@@ -150,14 +145,14 @@ fn any_full_day(day: Int, is_closed: Bool) -> List<TestClient> {
 
 fn has_space(standing: Str) -> Bool { standing is "A1" | "B1" | "C1" }
 
-// Gives up a day through the page, and returns the warning that came first, or "".
-fn give_up(person: TestClient, day: Int, button: Str) -> Text {
+// Gives up a day through the page, and returns the warnings that came first.
+fn give_up(person: TestClient, day: Int, button: Str) -> List<Text> {
   tab = person.open_tab("/")
   tab.click(css(".day:has(time[datetime='{march(day)}']) button", text: button))
-  told = warning(tab)
+  told = warnings(tab)
   if button == "Move" {
     tab.click(css("dialog time[datetime='{march(4)}']"))
-  } else if told != "" {
+  } else if not told.is_empty() {
     tab.click(button)
   }
 
@@ -177,11 +172,11 @@ test "the warning before a space is given up says just who then gets it" with te
     after = people.map(it => parking(it, day))
     changed = [0, 1, 2, 3, 4].filter(i => has_space(after[i]) and after[i] != before[i])
     if is_closed and before[giver] == "A1" {
-      expect told == a1_is_closed and changed.is_empty()
+      expect told == [a1_is_closed] and changed.is_empty()
     } else if changed.any(i => before[i].starts_with("waiting")) {
-      expect told == goes_to_line
+      expect told == [goes_to_line]
     } else {
-      expect told == if changed.is_empty() { "" } else { goes_to_closed_space }
+      expect told == if changed.is_empty() { [] } else { [goes_to_closed_space] }
     }
   })
 }
@@ -215,7 +210,7 @@ test "someone whose standby is due counts as waiting" with test_tabs {
     wait_until(2, 0s)
     expect parking(yan, 3) == "standby"
     told = if each(false, true) { give_up(bo, 3, "Lend it") } else { give_up(xi, 3, "Move") }
-    expect told == if is_full { goes_to_line } else { "" }
+    expect told == if is_full { [goes_to_line] } else { [] }
     expect has_space(parking(yan, 3))
   })
 }
