@@ -1,12 +1,10 @@
-import server/private_rows
-import server/saved_state
+// Random steps of lending, booking and managing, and what has to hold after each of them.
 import ./calendar { days_after }
 import ./events { Event }
+import ./fake_store { Caller }
 import ./losses
-import ./roles { Role }
 import ./scenes { march }
 import ./state { Space }
-import ./updates
 
 type Person = ann | bo | cy | xi | yan
 type Label = a | b | c
@@ -21,16 +19,15 @@ type Step =
   | leave(Person)
   | midnight
 
-// A fake Tx has no accounts to close, so a leaver stands in for the manager who removes them.
-fn taker_of(step: Step) -> (Text, Role) {
+fn taker_of(step: Step) -> Caller {
   match step {
-    :request(person, _) | :release(person, _) => (person.name, :coworker)
-    :leave(person) => (person.name, :manager)
-    else => ("manager", :manager)
+    :request(person, _) | :release(person, _) => :coworker(person.name)
+    :leave(person) => :remover_of(person.name)
+    else => :manager
   }
 }
 
-fn take_step(edit db: State, edit today: Date, step: Step) {
+fn take_step(edit db: State, today: Date, step: Step) {
   now = today.start_of_day()
   match step {
     :request(person, ahead) => request(edit db, person.name, [days_after(today, ahead)], today)
@@ -39,12 +36,12 @@ fn take_step(edit db: State, edit today: Date, step: Step) {
     :unassign(space) => set_status(edit db, space.name, :unassigned, now)
     :close(space) => set_status(edit db, space.name, :closed, now)
     :leave(person) => remove_person(edit db, person.name, now)
-    :midnight => today = days_after(today, 1)
+    :midnight => {}
   }
 }
 
-// One step, with the updates that it saved for each person.
-data Outcome { step: Step, today: Date, before: State, after: State, told: Map<Text, List<Event>> }
+// `after` has only the updates that this step gave.
+data Outcome { step: Step, today: Date, before: State, after: State }
 
 // A busy office has lent spaces and lines from the start, so that most steps serve or move someone.
 const busy_start: List<Step> = [
@@ -53,7 +50,6 @@ const busy_start: List<Step> = [
   :release(:ann, 2), :request(:xi, 2), :release(:bo, 2),
 ]
 
-// Takes each step as the store would, and expects its rules to pass.
 fn run_steps(steps: [Step], look_at: fn(Outcome)) {
   var db = State {}, today = march(1)
   for label in Label.all {
@@ -61,23 +57,10 @@ fn run_steps(steps: [Step], look_at: fn(Outcome)) {
   }
 
   for step in steps {
-    db.updates.clear()
+    if step is :midnight { today = days_after(today, 1) }
     before = copy db
-    take_step(edit db, edit today, step)
-    (user_id, role) = taker_of(step)
-    var tx = saved_state.fake_tx(user_id, today.start_of_day(), role.rank())
-    saved_state.run_rules(before, db, edit tx)
-    expect tx.broken_rule is none
-
-    // `run_rules` only recorded them in a copy.
-    updates.record(before, edit db, edit tx)
-    var told = Map<Text, List<Event>>()
-    for stored in db.updates.all().values() {
-      update = stored.read(private_rows.read_as(stored.owner)) else panic("it's read as its owner")
-      told.get_or_insert(stored.owner, []).extend(update.events)
-    }
-
-    look_at(Outcome { step, today, before, after: copy db, told })
+    fake_store.change(edit db, taker_of(step), today, draft => take_step(edit draft, today, step))
+    look_at(Outcome { step, today, before, after: copy db })
   }
 }
 
@@ -111,7 +94,7 @@ test "whatever came before, a change of holder forgets just the lent days that w
   steps: List<Step>,
 ) {
   run_steps(busy_start + steps, outcome => {
-    Outcome { step, today, before, after, told: _ } = outcome
+    Outcome { step, today, before, after } = outcome
     warned_of = match step {
       :assign(space, person) => losses.of_assigning(before, space.name, person.name, today)
       :unassign(space) => losses.of_assigning(before, space.name, none, today)
@@ -146,8 +129,8 @@ fn follow(events: [Event], date: Date, known: Text?) -> Text? {
 }
 
 fn expect_informed(outcome: Outcome, person: Person) {
-  Outcome { step, today, before, after, told } = outcome
-  events = told.get(person.name) else []
+  Outcome { step, today, before, after } = outcome
+  events = fake_store.updates_of(after, person.name).flat_map(update => update)
   var has_news = before.usual_day.held.get(person.name) != after.usual_day.held.get(person.name)
 
   // The last of these days never has a plan of its own.

@@ -1,17 +1,14 @@
 // A plain model of the share, standby and moves, written from their rules in NOTES.md. It leaves
 // each day's line to `Day`, which has a model of its own. Days are numbered from 0, a Monday.
 import time { Date }
-import server/private_rows
-import server/saved_state
 import ./calendar { days_after }
 import ./day { Change, Day }
 import ./events { Event }
+import ./fake_store { Caller }
 import ./plans
-import ./roles { Role }
 import ./scenes { march }
 import ./schedule
 import ./state { Share, Space, State }
-import ./updates
 
 const day_count = 21
 
@@ -135,12 +132,18 @@ fn Model.act(edit self, action: Action) {
 
 fn date_of(number: Int) -> Date { days_after(march(1), number) }
 
-// Takes the action as the store would, and expects its rules to pass. A fake Tx has no accounts to
-// close, so a leaver stands in for the manager who removes them.
-fn act(edit db: State, action: Action, today: Date) {
-  db.updates.clear()
-  (before, now) = (copy db, today.start_of_day())
+fn taker_of(action: Action) -> Caller {
   match action {
+    :request(person, _, _) | :release(person, _) | :move(person, _, _) => :coworker(person.name)
+    :leave(person) => :remover_of(person.name)
+    :assign(_, _) | :close(_) => :manager
+    :catch_up => :background_task
+  }
+}
+
+fn act(edit state: State, action: Action, today: Date) {
+  now = today.start_of_day()
+  fake_store.change(edit state, taker_of(action), today, db => match action {
     :request(person, one, other) =>
       schedule.request(edit db, person.name, [one, other].map(it => days_after(today, it)), today)
     :release(person, ahead) =>
@@ -155,19 +158,7 @@ fn act(edit db: State, action: Action, today: Date) {
     :close(space) => schedule.set_status(edit db, space.name, :closed, now)
     :leave(person) => schedule.remove_person(edit db, person.name, now)
     :catch_up => schedule.catch_up(edit db, today)
-  }
-
-  (user_id, role): (Text, Role) = match action {
-    :request(person, _, _) | :release(person, _) | :move(person, _, _) => (person.name, :coworker)
-    :leave(person) => (person.name, :manager)
-    :assign(_, _) | :close(_) => ("manager", :manager)
-    :catch_up => ("", :coworker)
-  }
-
-  var tx = saved_state.fake_tx(user_id, now, role.rank())
-  saved_state.run_rules(before, db, edit tx)
-  expect tx.broken_rule is none
-  updates.record(before, edit db, edit tx)
+  })
 }
 
 fn expect_agreement(db: State, model: Model) {
@@ -189,15 +180,14 @@ fn expect_agreement(db: State, model: Model) {
 fn expect_told(db: State, person: Str, date: Date) {
   day = db.day(date)
   if not day.needs.has(person) { return }
-  [stored] = db.updates.all().under(Text(person)).values() else panic("they get one update")
-  update = stored.read(private_rows.read_as(person)) else panic("it's read as its owner")
+  [events] = fake_store.updates_of(db, person) else panic("they get one update")
   expected: Event = if day.parked.get(person) is some(space) {
     :served(date, space)
   } else {
     :joined_line(date)
   }
 
-  expect update.events.has(expected) or update.events.any(event => event is :assigned(_))
+  expect events.has(expected) or events.any(event => event is :assigned(_))
 }
 
 // It's Wednesday. Ann has lent most of the coming days, and everyone else wants them.
