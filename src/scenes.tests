@@ -76,6 +76,13 @@ pub fn close_space(label: Str) {
   signed_in("admin").send(Server.spaces.close(Seen.of(space_called(label))))
 }
 
+pub fn labels_open_to_all() -> List<Text> {
+  signed_in("admin")
+    .send(Server.spaces.list())
+    .filter(it => not it.space.is_closed and it.space.details.holder is none)
+    .map(it => Text(it.space.details.label))
+}
+
 pub fn set_share(share: Share?) {
   admin = signed_in("admin")
   _ = admin.send(Server.office.set_share(Edit.of(admin.send(Server.office.share()), share)))

@@ -4,8 +4,9 @@ import ./board
 import ./main { play }
 import ./people
 import ./scenes {
-  add_form, add_space, assign_space, borrower, card, choose_holder, close_space, holder, invited,
-  march, open_form, parking, release, request, signed_in, space_called, warning_about, warnings,
+  add_space, assign_space, borrower, card, choose_holder, close_space, holder, invited,
+  labels_open_to_all, march, open_form, parking, release, request, signed_in, space_called,
+  warning_about, warnings,
 }
 import ./updates
 
@@ -251,71 +252,6 @@ test "of two managers who reopen a space at once, one is refused" with test_tabs
     for i, person in [ann, bo] {
       expect tabs[i].is_visible("That space is already open.") == (parking(person, 2) == "none")
     }
-  })
-}
-
-test "adding a space for a holder warns that their old one goes to the line" with test_tabs {
-  play(() => {
-    (ann, xi) = (holder("ann", "A1"), borrower("xi"))
-    request(xi, [2])
-    tab = add_form("B1")
-    choose_holder(tab, "ann")
-    expect warnings(tab) == [warning_about("A1")]
-    tab.click("Add this space")
-    expect [ann, xi].map(it => parking(it, 2)) == ["B1", "A1"]
-  })
-}
-
-fn labels_open_to_all() -> List<Text> {
-  signed_in("admin")
-    .send(Server.spaces.list())
-    .filter(it => not it.space.is_closed and it.space.details.holder is none)
-    .map(it => Text(it.space.details.label))
-}
-
-// Ann and Bo hold A1 and B1, and Cy holds nothing. C1 is closed. Yan has booked U1, which has no
-// holder, and Xi is in line.
-test "each form warns just when it will give a space to the line, and names that space"
-    with test_tabs {
-  set_time_limit(120s)
-  play(() => {
-    _ = (holder("ann", "A1"), holder("bo", "B1"), borrower("cy"))
-    (xi, yan) = (borrower("xi"), borrower("yan"))
-    for label in ["C1", "U1"] { add_space(label) }
-    close_space("C1")
-    request(yan, [2])
-    request(xi, [2])
-
-    (label, opener, save) = each(
-      ("N1", "Add spaces", "Add this space"),
-      ("A1", "Edit or assign", "Save"),
-      ("U1", "Edit or assign", "Save"),
-      ("C1", "Reopen", "Reopen the space"),
-    )
-    tab = if opener == "Add spaces" { add_form(label) } else { open_form(label, opener) }
-    expect parking(xi, 2) == "waiting 1"
-    name = each("", "ann", "bo", "cy")
-    choose_holder(tab, name)
-    shown = warnings(tab)
-    tab.click(save)
-
-    if parking(xi, 2).starts_with("waiting") {
-      expect shown.is_empty()
-      expect labels_open_to_all().size == if label == "U1" and name == "cy" { 0 } else { 1 }
-    } else {
-      expect shown == [warning_about(parking(xi, 2))] and labels_open_to_all().size == 2
-    }
-  })
-}
-
-test "the warning follows another manager's assignment while the form is open" with test_tabs {
-  play(() => {
-    (_, (_, bo_id)) = (holder("ann", "A1"), invited("bo"))
-    tab = add_form("B1")
-    choose_holder(tab, "bo")
-    assign_space("A1", bo_id)
-    wait(5s)
-    expect warnings(tab) == [warning_about("A1")]
   })
 }
 

@@ -1,10 +1,10 @@
-// What people are told about who gets a space.
+// What holders and borrowers are told about who gets a space.
 import test_tabs { BrowserTab, css }
 import server/scenarios { TestClient, wait }
 import ./main { play }
 import ./scenes {
-  add_form, borrower, card, close_space, goes_to_line, holder, march, parking, release, request,
-  set_share, wait_until, warning_about, warnings,
+  borrower, card, close_space, goes_to_line, holder, march, parking, release, request, set_share,
+  wait_until, warnings,
 }
 
 with scenarios
@@ -103,8 +103,7 @@ test "planning several days says who gets an open space, and that nobody gets a 
   })
 }
 
-test "the board and the form for a space also say that a closed space's borrower goes first"
-    with test_tabs {
+test "the board also says that a closed space's borrower goes first" with test_tabs {
   play(() => {
     ((_, xi), yan) = (bo_and_xi(), borrower("yan"))
     request(yan, [3])
@@ -112,13 +111,6 @@ test "the board and the form for a space also say that a closed space's borrower
       css("aside"),
       "Until the day begins, anyone in a closed space goes before borrowers.",
     )
-
-    tab = add_form("C1")
-    expect warnings(tab) == [
-      "{warning_about("C1")} Until a day begins, anyone in a closed space goes before borrowers in line.",
-    ]
-    tab.click("Add this space")
-    expect [xi, yan].map(it => parking(it, 3)) == ["C1", "waiting 1"]
   })
 }
 

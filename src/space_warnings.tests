@@ -1,16 +1,96 @@
-// What a manager is warned of before a space's holder changes, and what the holders are told after.
+// The warnings on the forms that add, edit, close and reopen a space.
 import test_tabs { BrowserTab, css }
 import server/scenarios { TestClient, wait }
 import ./main { play }
 import ./plans
 import ./scenes {
-  add_form, add_space, borrower, choose_holder, close_space, holder, is_expected, lost_a1,
-  open_form, parking, release, request, sentences, set_share, signed_in, updates_of, warning_about,
-  warnings,
+  add_form, add_space, assign_space, borrower, choose_holder, close_space, holder, invited,
+  is_expected, labels_open_to_all, lost_a1, open_form, parking, release, request, sentences,
+  set_share, signed_in, updates_of, warning_about, warnings,
 }
 import ./spaces { Details }
 
 with scenarios
+
+// ## A space that would have no holder
+
+test "adding a space for a holder warns that their old one goes to the line" with test_tabs {
+  play(() => {
+    (ann, xi) = (holder("ann", "A1"), borrower("xi"))
+    request(xi, [2])
+    tab = add_form("B1")
+    choose_holder(tab, "ann")
+    expect warnings(tab) == [warning_about("A1")]
+    tab.click("Add this space")
+    expect [ann, xi].map(it => parking(it, 2)) == ["B1", "A1"]
+  })
+}
+
+// Ann and Bo hold A1 and B1, and Cy holds nothing. C1 is closed. Yan has booked U1, which has no
+// holder, and Xi is in line.
+test "each form warns just when it will give a space to the line, and names that space"
+    with test_tabs {
+  set_time_limit(120s)
+  play(() => {
+    _ = (holder("ann", "A1"), holder("bo", "B1"), borrower("cy"))
+    (xi, yan) = (borrower("xi"), borrower("yan"))
+    for label in ["C1", "U1"] { add_space(label) }
+    close_space("C1")
+    request(yan, [2])
+    request(xi, [2])
+
+    (label, opener, save) = each(
+      ("N1", "Add spaces", "Add this space"),
+      ("A1", "Edit or assign", "Save"),
+      ("U1", "Edit or assign", "Save"),
+      ("C1", "Reopen", "Reopen the space"),
+    )
+    tab = if opener == "Add spaces" { add_form(label) } else { open_form(label, opener) }
+    expect parking(xi, 2) == "waiting 1"
+    name = each("", "ann", "bo", "cy")
+    choose_holder(tab, name)
+    shown = warnings(tab)
+    tab.click(save)
+
+    if parking(xi, 2).starts_with("waiting") {
+      expect shown.is_empty()
+      expect labels_open_to_all().size == if label == "U1" and name == "cy" { 0 } else { 1 }
+    } else {
+      expect shown == [warning_about(parking(xi, 2))] and labels_open_to_all().size == 2
+    }
+  })
+}
+
+test "the warning follows another manager's assignment while the form is open" with test_tabs {
+  play(() => {
+    (_, (_, bo_id)) = (holder("ann", "A1"), invited("bo"))
+    tab = add_form("B1")
+    choose_holder(tab, "bo")
+    assign_space("A1", bo_id)
+    wait(5s)
+    expect warnings(tab) == [warning_about("A1")]
+  })
+}
+
+test "while a closed space is in use, the warning adds that its borrower goes first"
+    with test_tabs {
+  play(() => {
+    (ann, xi, yan) = (holder("ann", "A1"), borrower("xi"), borrower("yan"))
+    release(ann, [1, 3])
+    request(xi, [1, 3])
+    close_space("A1")
+    request(yan, [3])
+    tab = add_form("C1")
+    expect warnings(tab) == [
+      "{warning_about("C1")} Until a day begins, anyone in a closed space goes before borrowers in line.",
+    ]
+    tab.click("Add this space")
+    expect [xi, yan].map(it => parking(it, 3)) == ["C1", "waiting 1"]
+  })
+}
+
+// ## Plans that a change of holder would cost
+// schedule.tests also counts the lent days after random steps.
 
 const not_saved = "There's a new warning, so nothing was saved. Read it, and try again."
 
