@@ -159,7 +159,11 @@ pub fn mailed_code(name: Str, since: Checkpoint) -> Text {
   Text(line.cut('#').1 else line)
 }
 
-// ## Dialogs
+// ## The Spaces screen, and dialogs
+
+pub fn column(tab: BrowserTab, number: Int) -> List<Text> {
+  tab.texts(css("tbody tr > :nth-child({number})"))
+}
 
 pub fn add_form(label: Str) -> BrowserTab {
   tab = signed_in("admin").open_tab("/spaces")

@@ -1,11 +1,9 @@
-// Different people and spaces mustn't look alike to a manager.
-import calls { Edit }
+// The list of people that a space's holder is chosen from. No two of them may look alike.
 import test_tabs { BrowserTab, css }
 import server/scenarios
 import ./main { play }
 import ./people
 import ./scenes { add_space, open_form, signed_in }
-import ./spaces { Details }
 
 with scenarios
 
@@ -31,36 +29,6 @@ test "the list of holders shows addresses, and finds people by them" with test_t
     tab.click(css("[role=option]"))
     tab.click("Save")
     expect holders_address() == "roy@example.com"
-  })
-}
-
-// Adds a space with this label, or gives it to the first one. Returns "saved", or the reason why
-// not.
-fn save_label(label: Str, is_new: Bool) -> Text {
-  admin = signed_in("admin")
-  first = copy admin.send(Server.spaces.list())[0].space
-  details = Details { label }
-  {
-    if is_new {
-      _ = admin.send(Server.spaces.add(details))
-    } else {
-      _ = admin.send(Server.spaces.update(first.id, Edit.of(first.details, details)))
-    }
-  } catch refusal {
-    return refusal.message
-  }
-
-  "saved"
-}
-
-const not_plain = "A label can't have a line break, a tab or another control character."
-
-test "a label can have a space in it, but not a line break or a tab" {
-  play(() => {
-    add_space("A1")
-    is_new = each(false, true)
-    for label in ["A\n2", "A\t2"] { expect save_label(label, is_new) == not_plain }
-    expect save_label("A 2", is_new) == "saved"
   })
 }
 
@@ -103,24 +71,5 @@ test "someone whose name is part of everyone's address is offered first" with te
     add_space("A1")
     expect offered(open_form("A1", "Edit or assign"), "Le")
       == ["Le (l@example.com)", "Admin (admin@example.com)"]
-  })
-}
-
-test "every control character and line break is refused, wherever it is in a label" {
-  play(() => {
-    add_space("A1")
-    is_new = each(false, true)
-    for (first, last) in [(0, 0x1f), (0x7f, 0x9f), (0x2028, 0x202e), (0x2066, 0x2069)] {
-      for code in first..=last {
-        odd = Char.of(u32(code)) else panic("it's a character")
-        for label in ["{odd}A2", "A{odd}2", "A2{odd}"] {
-          expect save_label(label, is_new) == not_plain
-        }
-      }
-    }
-
-    for label in ["Süd-2", "駐車 2", "موقف\u{200c}۲", "🚗 2"] {
-      expect save_label(label, is_new) == "saved"
-    }
   })
 }
