@@ -1,5 +1,5 @@
 #!/usr/bin/env python3
-"""Runs a large office through the built server: 300 spaces, with plans on all 91 days.
+"""Runs a busy office through the built server: 300 spaces, with plans on all 91 days.
 
 Coworkers lend and book at the same time. The server is then killed and started again, and has to
 show the same board. Then more coworkers ask for every day under a weekly share, and join a line
