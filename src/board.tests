@@ -3,7 +3,10 @@ import test_tabs { css }
 import server/scenarios { anonymous, wait }
 import ./account { UserName }
 import ./main { play }
-import ./scenes { borrower, close_space, holder, march, release, request, set_share, signed_in }
+import ./people
+import ./scenes {
+  add_space, borrower, close_space, holder, id_of, march, release, request, set_share, signed_in,
+}
 import ./spaces { Details }
 
 with scenarios
@@ -61,6 +64,13 @@ test "the board is for coworkers, and doesn't show the past" with test_tabs {
   })
 }
 
+test "a link to a day that's too far ahead shows the last one that can be planned" with test_tabs {
+  play(() => {
+    tab = borrower("xi").open_tab("/board?date=2027-12-25")
+    expect tab.value("Day") == "2027-05-30" and tab.has_text(css("hgroup"), "May 30")
+  })
+}
+
 test "a closed space is on the board only while someone parks in it" {
   play(() => {
     ann = holder("ann", "A1")
@@ -69,6 +79,22 @@ test "a closed space is on the board only while someone parks in it" {
     close_space("A1")
     expect ann.send(Server.board.on_day(march(2))).bays.map(bay => bay.driver else "") == ["xi"]
     expect ann.send(Server.board.on_day(march(3))).bays.is_empty()
+  })
+}
+
+test "someone whose invitation is withdrawn is on today's board, and on no later one"
+    with test_tabs {
+  play(() => {
+    admin = signed_in("admin")
+    admin.send(Server.people.invite("bo", "bo@example.com", :coworker))
+    add_space("B1", holder_id: id_of(admin, "bo"))
+    admin.send(Server.people.withdraw(id_of(admin, "bo")))
+
+    tab = admin.open_tab("/board")
+    expect tab.texts(css(".bay :is(b, strong, small)")) == ["B1", "A former coworker", "No holder"]
+    tab.type("Find a person or a space", "zzz")
+    expect tab.is_visible("No space or driver matches that.") and tab.count(css(".bay")) == 0
+    expect admin.open_tab("/board?date=2027-03-02").count(css(".bay")) == 0
   })
 }
 

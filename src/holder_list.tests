@@ -3,7 +3,7 @@ import test_tabs { BrowserTab, css }
 import server/scenarios
 import ./main { play }
 import ./people
-import ./scenes { add_space, open_form, signed_in }
+import ./scenes { add_space, holder, invited, open_form, signed_in }
 
 with scenarios
 
@@ -71,5 +71,15 @@ test "someone whose name is part of everyone's address is offered first" with te
     add_space("A1")
     expect offered(open_form("A1", "Edit or assign"), "Le")
       == ["Le (l@example.com)", "Admin (admin@example.com)"]
+  })
+}
+
+test "someone whose account is closed isn't offered until it's reopened" with test_tabs {
+  play(() => {
+    (admin, _, (_, bo_id)) = (signed_in("admin"), holder("ann", "A1"), invited("bo"))
+    admin.send(Server.people.set_disabled(bo_id, true))
+    expect offered(open_form("A1", "Edit or assign"), "bo").is_empty()
+    admin.send(Server.people.set_disabled(bo_id, false))
+    expect offered(open_form("A1", "Edit or assign"), "bo") == ["bo (bo@example.com)"]
   })
 }

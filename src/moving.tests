@@ -152,6 +152,22 @@ test "a move can't pass the share, except to today or tomorrow" {
   })
 }
 
+test "moving today in the evening frees it from the share and from the manager's figures"
+    with test_tabs {
+  play(() => {
+    (_, xi) = xi_booked([1, 3])
+    set_share(1)
+    wait_until(1, 18h)
+    expect move(xi, 1, 3) == "moved"
+    expect parking(xi, 3) == "A1" and used(xi, 3) == "1 of 1"
+
+    wait_until(2, 9h)
+    tab = signed_in("admin").open_tab("/spaces")
+    expect tab.texts(css(".stats :is(dt, dd)"))
+      == ["Days borrowed", "0", "Waited and got no space", "0", "Lent and not booked", "1"]
+  })
+}
+
 test "a move just after midnight doesn't get ahead of a standby that's due" {
   play(() => {
     ((_, xi), yan) = (xi_booked([8, 5]), borrower("yan"))

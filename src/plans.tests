@@ -2,7 +2,7 @@ import tasks
 import test_tabs { css }
 import server/scenarios { anonymous, becomes_true, kill, start, wait }
 import ./main { play }
-import ./scenes { borrower, card, holder, march, parking }
+import ./scenes { add_space, borrower, card, holder, march, parking }
 
 with scenarios
 
@@ -104,6 +104,21 @@ test "each person's calendar follows a loan, a booking and a change of mind" wit
   })
 }
 
+test "a space with no holder is yours for the day, and only tomorrow's may still change"
+    with test_tabs {
+  play(() => {
+    add_space("V1")
+    xi = borrower("xi")
+    scenes.request(xi, [1, 2])
+    tab = xi.open_tab("/")
+    expect card(tab, 2) == "Park in V1: Yours for the day"
+    expect tab.texts(css(".sign[aria-label=Tomorrow] small"))
+      == ["Which space you get can change until midnight."]
+    expect tab.has_text(css(".sign[aria-label=Today]"), "Park in V1")
+    expect not tab.has_text(css(".sign[aria-label=Today]"), "can change")
+  })
+}
+
 test "someone who books the last space too late is told that they're in line" with test_tabs {
   play(() => {
     scenes.release(holder("ann", "A1"), [2])
@@ -177,6 +192,35 @@ test "a holder lends every Friday, and a borrower asks for two weeks" with test_
     xi.click("I don't need a space")
     xi.click("Give up 5 days")
     expect xi.texts(css(".day.is-borrowed time")) == ["Fri, Mar 12"]
+  })
+}
+
+test "planning several days says so when they all turn out alike" with test_tabs {
+  play(() => {
+    scenes.release(holder("ann", "A1"), [2, 3, 4, 5, 8])
+    (xi, yan) = (borrower("xi").open_tab("/"), borrower("yan").open_tab("/"))
+    for tab in [xi, yan] {
+      tab.click("Plan several days")
+      tab.click("Book 5 days")
+    }
+
+    expect xi.is_visible("You have a space on all 5 days.")
+    expect yan.is_visible("You're in line on all 5 days.")
+    yan.click("Plan several days")
+    yan.click("I don't need a space")
+    yan.click("Give up 5 days")
+    expect yan.is_visible("You have nothing booked on those 5 days.")
+  })
+}
+
+test "a range that has none of the ticked weekdays can't be saved" with test_tabs {
+  play(() => {
+    tab = borrower("yan").open_tab("/")
+    tab.click("Plan several days")
+    tab.type("Last day", "2027-03-07")
+    tab.type("First day", "2027-03-06")
+    expect tab.is_visible("None of those dates is on a day that you've ticked.")
+    expect tab.is_disabled(css("dialog .primary"))
   })
 }
 

@@ -266,6 +266,25 @@ test "plans that are made while the form is on its way aren't lost before the ma
   })
 }
 
+test "a save is refused if the count has changed, even to fewer days, and the next goes through"
+    with test_tabs {
+  play(() => {
+    (ann, xi) = (holder("ann", "A1"), borrower("xi"))
+    release(ann, [8, 9])
+    tab = open_form("A1", "Edit or assign")
+    choose_holder(tab, "xi")
+    expect warnings(tab) == [forgets("ann", "2 days")]
+    tab.set_network(:late_request(2s))
+    tab.click("Save")
+    request(ann, [9])
+    tab.set_network(:ok)
+    wait(10s)
+    expect outlook(ann).is_holder and warnings(tab) == [forgets("ann", "1 day"), not_saved]
+    tab.click("Save")
+    expect parking(xi, 8) == "A1"
+  })
+}
+
 test "closing a space or its holder's account warns that lent days are forgotten too"
     with test_tabs {
   play(() => {

@@ -4,8 +4,8 @@ import server/scenarios
 import ./main { play }
 import ./people
 import ./scenes {
-  add_space, assign_space, borrower, card, close_space, column, holder, invited, open_form, parking,
-  release, request, signed_in, space_called,
+  add_form, add_space, assign_space, borrower, card, close_space, column, holder, invited,
+  open_form, parking, release, request, signed_in, space_called,
 }
 
 with scenarios
@@ -110,6 +110,23 @@ test "a space that's assigned by mistake to someone in line can be given back" {
 }
 
 // ## Labels and directions
+
+test "a label has up to 12 characters, and directions up to 100" with test_tabs {
+  play(() => {
+    (admin, tab) = (signed_in("admin"), add_form("L".repeat(13)))
+    tab.click("Add this space")
+    expect tab.is_visible("Enter what's painted on it, in up to 12 characters.")
+    tab.type("Label", "L".repeat(12))
+    tab.type("Directions", "d".repeat(101))
+    tab.click("Add this space")
+    expect tab.is_visible("Keep the directions to 100 characters.")
+    expect admin.send(Server.spaces.list()).is_empty()
+
+    tab.type("Directions", "d".repeat(100))
+    tab.click("Add this space")
+    expect space_called("L".repeat(12)).details.directions == "d".repeat(100)
+  })
+}
 
 // Adds a space with this label, or gives it to the first one. Returns "saved", or the reason why
 // not.

@@ -4,8 +4,8 @@ import server/scenarios { TestClient, checkpoint, wait }
 import ./main { play }
 import ./people
 import ./scenes {
-  add_space, assign_space, borrower, holder, invited, is_expected, lost_a1, mails_to, parking,
-  release, request, sentences, signed_in,
+  add_space, assign_space, borrower, card, holder, invited, is_expected, lost_a1, mails_to,
+  open_form, parking, release, request, sentences, signed_in, updates_of,
 }
 
 with scenarios
@@ -43,6 +43,21 @@ test "a new holder is warned of the days when the space isn't theirs yet" with t
       "On Mon, Mar 1, you still park in C1.",
       "Someone else has it on Tue, Mar 2, so you're in line that day.",
     ]
+  })
+}
+
+test "a new label shows on the calendar, but gives no update and changes none" with test_tabs {
+  play(() => {
+    (ann, xi) = (holder("ann", "A1"), borrower("xi"))
+    request(xi, [3])
+    release(ann, [3])
+    earlier = updates_of(ann)
+    tab = open_form("A1", "Edit or assign")
+    tab.type("Label", "Z9")
+    tab.click("Save")
+    expect card(xi.open_tab("/"), 3) == "Park in Z9: ann's space"
+    expect sentences(xi) == ["Your turn has come for Wed, Mar 3. Park in A1."]
+    expect updates_of(ann) == earlier
   })
 }
 
