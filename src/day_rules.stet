@@ -1,15 +1,157 @@
-// How a saved day may change, for `State.rules`. These read a day's fields and not its methods, so
-// that a mistake there isn't repeated here. `may_leave` says whose day this change may give up.
+// The store's rules about how the saved days may change.
+import time { Date }
+import server/saved_state { Tx }
 import ./day { Day }
+import ./schedule
+import ./standby
+import ./state { State }
+import ./state_rules { all_changed_days }
 
-pub fn keeps_promises(before: Day, after: Day, may_leave: fn(Str) -> Bool) -> Bool {
+pub fn guard(before: State, after: State, edit tx: Tx) {
+  guard_dates(before, after, edit tx)
+  guard_plans(before, after, edit tx)
+}
+
+fn guard_dates(before: State, after: State, edit tx: Tx) {
+  today = before.calendar.today(tx.now)
+
+  past_is_fixed =
+    after.days.all_changes(before.days, (date, _, day) => (day is none) == (date < today))
+  tx.guard_rule("a day that's over can only be forgotten, and no other can be", past_is_fixed)
+
+  goes_forward = after.calendar.today(tx.now) >= today or after.days.size() == 0
+  kept_date = tx.keeps_rule("a day that has begun doesn't become tomorrow again", goes_forward)
+  proved require kept_date
+}
+
+// `Day.apply` is proved to keep these rules. Here they also catch a mutation that gives it the
+// wrong person or the wrong time, or that replaces a whole day.
+fn guard_plans(before: State, after: State, edit tx: Tx) {
+  today = before.calendar.today(tx.now)
+  joined = joined_days(before, after, today)
+
+  promises_kept = all_steps(before, after, joined, (_, was, now) => {
+    keeps_promises(was, now, person => state_rules.may_leave(tx, person))
+  })
+
+  tx.guard_rule("a borrower keeps a promised day unless they give it up", promises_kept)
+
+  holders_kept = all_steps(before, after, joined, (_, was, now) => {
+    keeps_holders_parked(was, now, person => state_rules.may_leave(tx, person))
+  })
+
+  tx.guard_rule("a holder who has a space keeps one unless they lend it", holders_kept)
+
+  nobody_moved = moves_nobody(before.day(today), after.day(today), person => person == tx.user_id)
+  tx.guard_rule("nobody is moved once the day has begun", nobody_moved)
+
+  tx.guard_rule(
+    "a borrower's space changes only if it's wanted back or closed",
+    all_steps(before, after, joined, (_, was, now) => moves_only_for_cause(was, now)),
+  )
+
+  tx.guard_rule(
+    "nobody is newly sent to a closed space",
+    all_steps(before, after, joined, (_, was, now) => sends_to_open_spaces(was, now)),
+  )
+
+  // With the rule above, this keeps their space from being promised before it has a new holder.
+  leavers_spaces_closed = before.usual_day.held.all((holder, space) => {
+    after.usual_day.held.has(holder)
+      or not has_lost_account(before, after, tx, holder)
+      or not after.usual_day.open.has(space)
+  })
+
+  tx.guard_rule("a space is closed when its holder loses their account", leavers_spaces_closed)
+
+  line_kept = all_steps(before, after, joined, (_, was, now) => {
+    respects_line(was, now, person => state_rules.may_leave(tx, person))
+  })
+
+  tx.guard_rule("the line is served in order, with holders first", line_kept)
+
+  closed_spaces_first = all_steps(before, after, joined, (date, was, now) => {
+    date <= today or empties_closed_spaces_first(was, now)
+  })
+
+  tx.guard_rule("closed spaces are emptied before a borrower is served", closed_spaces_first)
+
+  only_own_days = all_steps(before, after, joined, (date, was, now) => {
+    asks_only_for(was, now, person => {
+      person == tx.user_id or (joined.has(date) and before.is_on_standby(person, date))
+    })
+  })
+
+  tx.guard_rule("people plan only their own days", only_own_days)
+
+  // Otherwise one change could book or lend all the days that have no plan of their own.
+  tx.guard_rule(
+    "nobody books or lends the usual day",
+    after.usual_day == before.usual_day or has_no_plans(after.usual_day),
+  )
+
+  tx.guard_rule(
+    "every day from today on has the same spaces and holders",
+    days_match_spaces(before, after, today),
+  )
+}
+
+fn days_match_spaces(before: State, after: State, today: Date) -> Bool {
+  if after.usual_day != before.usual_day {
+    return after.days.all().from(today).values().all(day => has_same_spaces(day, after.usual_day))
+  }
+
+  all_changed_days(before, after, (_, _, now) => has_same_spaces(now, after.usual_day))
+}
+
+// Withdrawing an invitation removes its profile.
+fn has_lost_account(before: State, after: State, tx: Tx, person: Str) -> Bool {
+  tx.members.get(person)?.disabled == true
+    or (before.profiles.has(person) and not after.profiles.has(person))
+}
+
+// A change that finds standbys due puts them in line first. These are their days' plans in between.
+fn joined_days(before: State, after: State, today: Date) -> Map<Date, Day> {
+  dates =
+    standby.due_dates(before, today).filter(date => date >= today and not after.standbys.has(date))
+  if dates.is_empty() { return Map() }
+  var caught_up = copy before
+
+  // allow(lost-edit): the change has done the same, and this is only to see how that left things.
+  schedule.catch_up(edit caught_up, today)
+  Map.of(dates, date => (date, caught_up.day(date)))
+}
+
+// Like `all_changed_days`, but joining from standby and the rest of the change are tested as two
+// steps. Taken as one, a borrower who was served in the first could seem to have passed a holder
+// who came back in the second.
+fn all_steps(
+  before: State,
+  after: State,
+  joined: Map<Date, Day>,
+  rule: fn(Date, Day, Day) -> Bool,
+) -> Bool {
+  for date, between in joined {
+    if not rule(date, before.day(date), between) or not rule(date, between, after.day(date)) {
+      return false
+    }
+  }
+
+  all_changed_days(before, after, (date, was, now) => joined.has(date) or rule(date, was, now))
+}
+
+// ## One day, before and after
+// These read a day's fields and not its methods, so that a mistake there isn't repeated here.
+// `may_leave` says whose day this change may give up.
+
+fn keeps_promises(before: Day, after: Day, may_leave: fn(Str) -> Bool) -> Bool {
   before.needs.all((person, need) => {
     is_promised = need.is_borrower and before.parked.has(person)
     not is_promised or after.parked.has(person) or has_left(after, person, may_leave)
   })
 }
 
-pub fn keeps_holders_parked(before: Day, after: Day, may_leave: fn(Str) -> Bool) -> Bool {
+fn keeps_holders_parked(before: Day, after: Day, may_leave: fn(Str) -> Bool) -> Bool {
   after.held.all((holder, _) => {
     after.parked.has(holder) or not before.parked.has(holder) or has_left(after, holder, may_leave)
   })
@@ -21,7 +163,7 @@ fn has_left(after: Day, person: Str, may_leave: fn(Str) -> Bool) -> Bool {
 }
 
 // A new holder is expected on every day, without asking.
-pub fn asks_only_for(before: Day, after: Day, may_ask: fn(Str) -> Bool) -> Bool {
+fn asks_only_for(before: Day, after: Day, may_ask: fn(Str) -> Bool) -> Bool {
   after.needs.all((person, _) => {
     if has_same_turn(before, after, person) { return true }
     is_new_holder = after.held.has(person) and not before.held.has(person)
@@ -29,14 +171,14 @@ pub fn asks_only_for(before: Day, after: Day, may_ask: fn(Str) -> Bool) -> Bool 
   }) and after.held.all((holder, _) => before.held.has(holder) or after.needs.has(holder))
 }
 
-pub fn moves_nobody(before: Day, after: Day, may_leave: fn(Str) -> Bool) -> Bool {
+fn moves_nobody(before: Day, after: Day, may_leave: fn(Str) -> Bool) -> Bool {
   before.parked.all((person, space) => match after.parked.get(person) {
     some(new_space) => new_space == space
     none => has_left(after, person, may_leave)
   })
 }
 
-pub fn moves_only_for_cause(before: Day, after: Day) -> Bool {
+fn moves_only_for_cause(before: Day, after: Day) -> Bool {
   before.parked.all((person, was) => {
     space = after.parked.get(person) else return true
     space == was
@@ -46,23 +188,16 @@ pub fn moves_only_for_cause(before: Day, after: Day) -> Bool {
   })
 }
 
-pub fn sends_to_open_spaces(before: Day, after: Day) -> Bool {
+fn sends_to_open_spaces(before: Day, after: Day) -> Bool {
   after.parked.all((person, space) => after.open.has(space) or before.parked.get(person) == space)
 }
 
-pub fn empties_closed_spaces_first(before: Day, after: Day) -> Bool {
+fn empties_closed_spaces_first(before: Day, after: Day) -> Bool {
   after.parked.all((_, space) => after.open.has(space))
     or after.parked.all((person, _) => before.parked.has(person) or after.held.has(person))
 }
 
-// Someone who has only just asked gets their answer on the screen.
-pub fn tells_whoever_moves(before: Day, after: Day, is_told: fn(Str) -> Bool) -> Bool {
-  after.parked.all((person, space) => {
-    before.parked.get(person) == space or not before.needs.has(person) or is_told(person)
-  })
-}
-
-pub fn respects_line(before: Day, after: Day, may_leave: fn(Str) -> Bool) -> Bool {
+fn respects_line(before: Day, after: Day, may_leave: fn(Str) -> Bool) -> Bool {
   keeps_turns(before, after, may_leave)
     and joins_at_the_back(before, after)
     and serves_in_order(before, after)
@@ -108,10 +243,10 @@ fn serves_in_order(before: Day, after: Day) -> Bool {
   served.all(place => place <= first_waiting) and after.open.all(space => taken.has(space))
 }
 
-pub fn has_same_spaces(a: Day, b: Day) -> Bool { a.open == b.open and a.held == b.held }
+fn has_same_spaces(a: Day, b: Day) -> Bool { a.open == b.open and a.held == b.held }
 
 // Each holder is in their own space, and nobody else has asked for one.
-pub fn has_no_plans(day: Day) -> Bool {
+fn has_no_plans(day: Day) -> Bool {
   day.parked == day.held
     and day.needs.all((person, need) => day.held.has(person) and not need.is_borrower)
 }

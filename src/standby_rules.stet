@@ -1,15 +1,35 @@
-// How the share and standby limit a change, for `State.rules`.
+// The store's rules about the share and standby. They work out for themselves which days are due,
+// so that a mistake in standby.stet isn't repeated here.
 import time { Date }
+import server/saved_state { Tx }
 import ./calendar { days_after }
 import ./state { State }
+import ./state_rules { all_changed_days }
 import ./weekly_share
 
+// day_rules.stet sees to it that a standby that's due has its turn, ahead of whoever asks next.
+pub fn guard(before: State, after: State, edit tx: Tx) {
+  today = before.calendar.today(tx.now)
+
+  tx.guard_rule(
+    "nobody gets a day after tomorrow beyond their share",
+    keeps_to_share(before, after, today),
+  )
+
+  tx.guard_rule(
+    "standbys that are due join the line before any plan changes",
+    joins_first(before, after, today),
+  )
+
+  order_kept =
+    keeps_order(before, after, today, tx.user_id, person => state_rules.may_leave(tx, person))
+  tx.guard_rule("people begin and end only their own standbys", order_kept)
+}
+
 // Today and tomorrow are asked for first, so a later day is within the share if its week now is.
-pub fn keeps_to_share(before: State, after: State, today: Date) -> Bool {
+fn keeps_to_share(before: State, after: State, today: Date) -> Bool {
   share = after.share else return true
-  after.days.all_changes(before.days, (date, saved, changed) => {
-    now = changed else return true
-    was = saved else before.usual_day
+  all_changed_days(before, after, (date, was, now) => {
     date <= days_after(today, 1) or now.needs.all((person, _) => {
       was.needs.has(person)
         or now.held.has(person)
@@ -19,14 +39,14 @@ pub fn keeps_to_share(before: State, after: State, today: Date) -> Bool {
 }
 
 // Forgetting an old day changes nobody's plans.
-pub fn joins_first(before: State, after: State, today: Date) -> Bool {
+fn joins_first(before: State, after: State, today: Date) -> Bool {
   has_same_plans = after.days.all_changes(before.days, (_, _, day) => day is none)
     and after.standbys.all_changes(before.standbys, (_, _, _) => false)
   has_same_plans or after.standbys.all().through(days_after(today, 1)).count() == 0
 }
 
 // Until a day is tomorrow, those on standby stay in order, and only the user can add themselves.
-pub fn keeps_order(
+fn keeps_order(
   before: State,
   after: State,
   today: Date,
@@ -41,18 +61,5 @@ pub fn keeps_order(
     })
 
     now == kept or now == kept + [Text(user)]
-  })
-}
-
-pub fn tells_whoever_joins(
-  before: State,
-  after: State,
-  today: Date,
-  is_told: fn(Str) -> Bool,
-) -> Bool {
-  after.standbys.all_changes(before.standbys, (date, _, _) => {
-    if date < today or date > days_after(today, 1) { return true }
-    day = after.day(date)
-    before.on_standby(date).all(person => not day.needs.has(person) or is_told(person))
   })
 }

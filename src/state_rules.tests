@@ -1,7 +1,12 @@
 // These tests break each rule in `State.rules` on purpose. The mutations never do, so nothing else
 // would notice if a rule were weakened or removed.
+import server/members
+import server/private_rows { Private }
 import ./day { Change, Need, day_after, with_driver, with_need }
 import ./scenes { march }
+import ./schedule
+import ./standby
+import ./state { Profile, Space, Update, database }
 
 // It's just after midnight on March 2. On that day and those around it, Xi has Ann's space, and Yan
 // and then Zoe are waiting.
@@ -315,7 +320,7 @@ test "a new holder's promised day can't be turned into one that they could lose"
 fn needs_an_update(before: State, made: Change) -> Bool {
   var after = copy before, tx = saved_state.fake_tx("", march(2).start_of_day())
   change(edit after, 3, made)
-  guard_updates(before, after, edit tx)
+  update_rules.guard(before, after, edit tx)
   tx.broken_rule is not none
 }
 
@@ -416,6 +421,6 @@ test "whoever joins the line from standby is told" {
   after.updates.insert(("wu", "1"), update_for("wu"))
   tells_both = each(false, true)
   if tells_both { after.updates.insert(("vi", "1"), update_for("vi")) }
-  guard_updates(before, after, edit tx)
+  update_rules.guard(before, after, edit tx)
   expect (tx.broken_rule is none) == tells_both
 }
