@@ -2,8 +2,8 @@
 part event_specs
 
 import time { Date }
-import ./calendar { days_after }
 import ./day { Day }
+import ./standby
 import ./state { State }
 
 // Each text is a space's label, as it was at the time.
@@ -21,13 +21,13 @@ pub type Event =
 pub data News { person: Text, event: Event }
 
 pub fn between(before: State, after: State, now: Moment) -> List<News> {
-  tomorrow = days_after(before.calendar.today(now), 1)
+  today = before.calendar.today(now)
   var news = of_holders(before.usual_day, after)
   _ = after.days.all_changes(before.days, (date, _, changed) => {
     day = changed else return true
 
-    // Before a day is tomorrow, someone only gets from standby into its line by asking again.
-    joining = if date <= tomorrow { before.on_standby(date) } else { [] }
+    // Until a standby is due, someone only gets from it into the line by asking again.
+    joining = if standby.is_due(date, today) { before.on_standby(date) } else { [] }
     news.append(of_day(date, before.day(date), day, joining, after))
     true
   })

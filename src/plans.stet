@@ -5,6 +5,7 @@ import server/backend { Now, Tx, User }
 import ./calendar { days_after, days_ahead }
 import ./day { Day, Handover }
 import ./schedule { MoveRefusal }
+import ./standby
 import ./state { State }
 import ./weekly_share
 
@@ -115,13 +116,13 @@ fn my_day(db: State, person: Str, date: Date, today: Date) -> MyDay {
   }
 }
 
-// Standbys that are due join the line before anything is given up, so they count as waiting.
+// Standbys that are due join the line before anything is given up, so they count as waiting. Unlike
+// `schedule.catch_up`, this doesn't sort them first. They're all borrowers who go to the back, so
+// their order decides which of them gets a space, but not whether someone in line does. And only
+// someone who has a space already is shown a warning.
 fn handover(db: State, date: Date, take day: Day, person: Str, today: Date) -> Handover? {
   has_begun = date <= today
-  if date <= days_after(today, 1) {
-    for other in db.on_standby(date) { day.apply(:request(other), has_begun) }
-  }
-
+  if standby.is_due(date, today) { schedule.join_line(edit day, db.on_standby(date), has_begun) }
   day.handover(person, has_begun)
 }
 

@@ -187,7 +187,7 @@ spec fn has_joined(db: State, before: State, date: Date) -> Bool {
   every person in people { db.days.row(date) is some(day) and day.needs.has(person) }
 }
 
-fn join_line(edit day: Day, people: [Text], has_begun: Bool) {
+pub fn join_line(edit day: Day, people: [Text], has_begun: Bool) {
   claim every person in people { day.needs.has(person) }
 
   // It costs nobody a promise or their turn.

@@ -5,6 +5,9 @@ import ./calendar { days_after }
 import ./state { State }
 import ./weekly_share
 
+// A standby is due to join the line once its day is tomorrow or earlier.
+pub fn is_due(date: Date, today: Date) -> Bool { date <= days_after(today, 1) }
+
 // Someone who is already on standby keeps their place.
 pub fn begin(edit db: State, person: Str, date: Date) {
   if db.is_on_standby(person, date) { return }
@@ -23,7 +26,7 @@ pub fn end_all(edit db: State, person: Str) {
   for date in db.standbys.all().keys() { end(edit db, person, date) }
 }
 
-// The days up to tomorrow that still have someone on standby, earliest first.
+// The days that still have a standby that's due, earliest first.
 pub fn due_dates(db: State, today: Date) -> List<Date> {
   claim every date: Date {
     result.has(date)
@@ -32,8 +35,7 @@ pub fn due_dates(db: State, today: Date) -> List<Date> {
 
   claim every i in 1..result.size { result[i - 1] < result[i] }
 
-  tomorrow = days_after(today, 1)
-  db.standbys.all().keys().filter(date => date <= tomorrow)
+  db.standbys.all().keys().filter(date => is_due(date, today))
 }
 
 // The sort is stable, so a tie goes to whoever went on standby first.

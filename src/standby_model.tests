@@ -230,6 +230,23 @@ test "every move agrees with the model, and the mover gets no update for it" (
   }
 }
 
+// `plans.handover` puts them in line in another order than `schedule.catch_up` does.
+test "whoever has a space is warned of the same thing before and after standbys join the line" (
+  steps: List<Step>,
+  days_later: DaysLater,
+) {
+  (db, model) = run_both(busy_start + steps)
+  today = date_of(model.today + days_later)
+  var caught_up = copy db
+  act(edit caught_up, :catch_up, today)
+  for date in today.through(days_after(today, 2)) {
+    for person, _ in db.day(date).parked {
+      expect plans.my_days(db, person, [date], today)[0].handover
+        == plans.my_days(caught_up, person, [date], today)[0].handover
+    }
+  }
+}
+
 fn run_both(steps: [Step]) -> (State, Model) {
   var db = State {}, model = Model {}
   for label in Label.all { db.spaces.insert(label.name, Space { label: label.name }) }

@@ -2,14 +2,16 @@
 import time { Date }
 import ./calendar { days_after }
 import ./day { Day }
+import ./standby
 import ./state { State }
 
-// Whether asking for this day would put them on standby, or leave them there.
+// Whether asking for this day would put them on standby, or leave them there. The share doesn't
+// limit a day on which a standby would already be due.
 pub fn is_beyond(db: State, person: Str, date: Date, today: Date) -> Bool {
   claim result == must_stand_by(db, person, date, today)
 
   share = db.share else return false
-  date > days_after(today, 1)
+  not standby.is_due(date, today)
     and not db.usual_day.held.has(person)
     and db.days.read(date, day => day.needs.has(person)) != true
     and used_days(db, person, date, today) >= share
@@ -23,19 +25,20 @@ pub fn is_move_beyond(db: State, person: Str, from: Date, to: Date, today: Date)
       and count_kept(db, person, from, to, today) >= limit)
 
   share = db.share else return false
-  to > days_after(today, 1)
-    and share <= week_of(to).count(other => {
-      other != from
-        and db.days.read(other, day => is_used(day, person, is_over: other < today)) == true
-    })
+  not standby.is_due(to, today) and used_days(db, person, to, today, apart_from: from) >= share
 }
 
 // Counts the days that are used in the week of `date`.
-pub fn used_days(db: State, person: Str, date: Date, today: Date) -> Int {
-  claim result == count_used(db, person, date, today)
+pub fn used_days(db: State, person: Str, date: Date, today: Date, apart_from: Date? = none) -> Int {
+  claim if apart_from is some(from) {
+    result == count_kept(db, person, from, date, today)
+  } else {
+    result == count_used(db, person, date, today)
+  }
 
   week_of(date).count(other => {
-    db.days.read(other, day => is_used(day, person, is_over: other < today)) == true
+    other != apart_from
+      and db.days.read(other, day => is_used(day, person, is_over: other < today)) == true
   })
 }
 
