@@ -1,5 +1,6 @@
 // One day's plan: who needs a space, and who parks where. People and spaces are known by their ids.
 // Nothing here reads the clock or the store, so each change is told whether the day has begun.
+part day_handover
 part day_serving
 part day_specs
 
@@ -16,9 +17,6 @@ pub type Change =
   | request(person: Text)  // A borrower books the day, or a holder comes back.
   | release(person: Text)  // A holder lends their space, or a borrower gives up the day.
   | set_status(space: Text, status: Status)
-
-// What becomes of a space that's given up. Whoever gets it comes from the line or a closed space.
-pub type Handover = closed | to_line | to_closed_space | stays_free
 
 // Whoever is in `needs` and not in `parked` is waiting. A holder who is in neither is away.
 pub type Day {
@@ -43,6 +41,176 @@ pub type Day {
 pub Day is store.Row
 
 pub fn Day.new() -> Day { Day {} }
+
+// ## Changing a day
+
+// This is the only way to change a day, so its claims cover every change.
+pub fn Day.apply(edit self, change: Change, has_begun: Bool) {
+  // ### Nobody loses their space
+
+  // A borrower who has been promised the day keeps some space, unless they give it up.
+  claim every person, _ in old @parked {
+    if (old self).is_promised(person) and change != :release(person) { @is_promised(person) }
+  }
+
+  // So does a holder who has a space that day, for as long as they hold one.
+  claim every person, _ in old @parked {
+    if @held.has(person) and change != :release(person) { @parked.has(person) }
+  }
+
+  // ### Who may be moved
+
+  // Once the day has begun, nobody is moved.
+  claim every person, space in old @parked {
+    if has_begun and change != :release(person) { @parked.get(person) == space }
+  }
+
+  // Before then, someone is moved only out of a closed space, out of one that its holder has come
+  // back to, or into their own.
+  claim @moves_only_for_cause(old @parked)
+
+  // Until the day begins, a holder who has been served has their own space back.
+  claim has_begun or every holder, _ in @held { @has_space_back(holder) }
+
+  // ### The order of serving
+
+  // Nobody is served ahead of someone who goes before them, or waits while a space is free.
+  claim @served_in_order(old @parked)
+  claim @is_settled()
+
+  // A promise can't be taken back, so nobody gets one while a holder, or a borrower who asked
+  // earlier, is left waiting.
+  claim every person, _ in @parked {
+    if @is_promised(person) and not (old self).is_promised(person) { @passes_nobody(person) }
+  }
+
+  // Until the day begins, no borrower is served while a holder who is coming in lacks their space.
+  claim has_begun or every served, _ in @parked {
+    (old @parked).has(served) or @held.has(served) or @holders_are_home()
+  }
+
+  // ### Closed spaces
+
+  // Nobody is newly sent to a closed space.
+  claim @sends_to_open_spaces(old @parked)
+
+  // Until the day begins, nobody is left in one while a space is free or a borrower is served.
+  claim has_begun or every person, _ in @parked { not @could_leave(person) }
+  claim has_begun or @serves_borrowers_last(old @parked)
+
+  // People leave closed spaces after waiting holders are served, and in the same order as the line.
+  claim @left_closed_spaces_in_order(old @parked)
+
+  // ### Asking, and turns
+
+  // A borrower or a holder keeps their turn until they give it up, and a newcomer's is after
+  // theirs.
+  claim every person, need in old @needs {
+    if change != :release(person) and (need.is_borrower or @held.has(person)) {
+      @has_same_turn(old self, person)
+    }
+  }
+
+  claim every person, need in @needs {
+    @has_same_turn(old self, person) or every _, earlier in old @needs { earlier.turn < need.turn }
+  }
+
+  // Nobody is booked or brought back unless they ask, or have just become a holder.
+  claim every person, need in @needs {
+    @has_same_turn(old self, person)
+      or change == :request(person)
+      or (@held.has(person) and not (old @held).has(person) and not need.is_borrower)
+  }
+
+  // Whoever asks without holding a space is a borrower, and so has the promise above.
+  claim if change is :request(person) and not (old @needs).has(person) {
+    @needs.get(person)?.is_borrower == some(not @held.has(person))
+  }
+
+  // ### Spaces and their holders
+
+  // A change to one space leaves the others open or closed as they were, and with the same holders
+  // unless it's a trade.
+  claim if change is :set_status(space, status) { @changes_one_space(old self, space, status) }
+
+  // Lending and borrowing never change who holds a space, or which are open.
+  claim change is :set_status(_, _) or (@held == old @held and @open == old @open)
+
+  // A new holder is expected, so their space isn't lent until they lend it.
+  claim every holder, _ in @held { (old @held).has(holder) or @needs.has(holder) }
+
+  // So until the day begins, a space that goes to a new holder serves no waiting borrower.
+  claim if not has_begun and change is :set_status(space, :held(holder)) {
+    (old @held).has(holder) or every driver, theirs in @parked {
+      theirs != space or @held.has(driver) or (old @parked).has(driver)
+    }
+  }
+
+  // ### The change itself is made
+
+  claim match change {
+    :request(person) => @needs.has(person)
+    :release(person) => not @needs.has(person)
+    :set_status(space, :held(holder)) => @held.get(holder) == space
+    :set_status(space, :unassigned) => @open.has(space) and every _, own in @held { own != space }
+    :set_status(space, :closed) => not @open.has(space)
+  }
+
+  match change {
+    :request(person) => @add_need(person)
+    :release(person) => @remove_need(person)
+    :set_status(space, status) => @set_status(space, status, has_begun)
+  }
+
+  prove every person, space in @parked { (old @parked).get(person) == space }
+  prove every person, was in old @parked {
+    @parked.has(person) or not @needs.has(person) or @open.has(was)
+  }
+
+  @hand_out_spaces(has_begun)
+  prove @left_closed_spaces_in_order(old @parked)
+  if not has_begun { @return_spaces() }
+}
+
+fn Day.add_need(edit self, person: Str) {
+  if @needs.has(person) { return }
+  @needs[person] = Need { turn: @next_turn, is_borrower: not @held.has(person) }
+  @next_turn += 1
+}
+
+fn Day.remove_need(edit self, person: Str) {
+  _ = @parked.swap_remove(person)
+  _ = @needs.swap_remove(person)
+}
+
+// If the new holder has another space, the two spaces trade holders.
+fn Day.set_status(edit self, space: Str, status: Status, has_begun: Bool) {
+  if @holder_of(space) is some(previous) {
+    if status is :held(holder) and @held.get(holder) is some(traded) {
+      @held[previous] = traded
+      @held[holder] = space
+      return
+    }
+
+    @end_holding(previous, has_begun)
+  }
+
+  if status is :closed { _ = @open.swap_remove(space) } else { @open.add(space) }
+  if status is :held(holder) {
+    is_new = not @held.has(holder)
+    @held[holder] = space
+    if is_new { @add_need(holder) }
+  }
+}
+
+// A former holder keeps a day that they asked for as a borrower, and one that has begun.
+fn Day.end_holding(edit self, holder: Str, has_begun: Bool) {
+  _ = @held.swap_remove(holder)
+  keeps_day = @needs.get(holder)?.is_borrower == true or (has_begun and @parked.has(holder))
+  if not keeps_day { @remove_need(holder) }
+}
+
+// ## Reading a day
 
 pub fn Day.is_waiting(self, person: Str) -> Bool { @needs.has(person) and not @parked.has(person) }
 
@@ -114,204 +282,4 @@ pub fn Day.position(self, person: Str) -> Int? {
   proof count_join(line[..ahead], line[ahead..], other => @goes_before(other, person))
   prove line.count(other => @goes_before(other, person)) == ahead
   ahead + 1
-}
-
-// Who gets the next space that comes free, if anyone is after one.
-pub fn Day.next_served(self, has_begun: Bool) -> Text? {
-  claim if result is some(next) { @is_after_a_space(next, has_begun) }
-  claim every other, _ in @needs {
-    if @is_after_a_space(other, has_begun) {
-      result is some(next) and not @is_served_before(other, next)
-    }
-  }
-
-  first = @line().first()
-  if has_begun or (first is some(person) and @held.has(person)) { return first }
-  if @next_to_leave_closed_space() is some(driver) { driver } else { first }
-}
-
-// What would become of this person's space if they gave it up. It's none if they have no space.
-pub fn Day.handover(self, person: Str, has_begun: Bool) -> Handover? {
-  space = try @parked.get(person)
-  if not @open.has(space) { return :closed }
-  next = @next_served(has_begun) else return :stays_free
-  if @parked.has(next) { :to_closed_space } else { :to_line }
-}
-
-// Whoever is said to be next is never passed over, and if nobody is, a space that's given up goes
-// to nobody.
-pub proof fn next_is_served_first(day: Day, giver: Text, has_begun: Bool, after: Day) {
-  require identical(day.after_release(giver, has_begun), some(after))
-
-  claim every other, _ in after.parked {
-    if after.has_gained(day, other) {
-      day.next_served(has_begun) is some(next) and (next == giver or after.has_gained(day, next))
-    }
-  }
-
-  // Nobody gets a space that's said to be closed.
-  claim if day.handover(giver, has_begun) == some(:closed) {
-    every _, space in after.parked { day.parked.get(giver) != space }
-  }
-
-  prove after.open == day.open and after.held == day.held
-  prove not after.needs.has(giver)
-  prove after.sends_to_open_spaces(day.parked)
-  prove every person, _ in after.needs { after.has_same_turn(day, person) }
-  prove every person, _ in day.needs { person == giver or after.needs.has(person) }
-  prove after.served_in_order(day.parked) and after.left_closed_spaces_in_order(day.parked)
-  prove has_begun or after.serves_borrowers_last(day.parked)
-}
-
-// This is the only way to change a day, so its claims cover every change.
-pub fn Day.apply(edit self, change: Change, has_begun: Bool) {
-  // A borrower who has been promised the day keeps some space, unless they give it up.
-  claim every person, _ in old @parked {
-    if (old self).is_promised(person) and change != :release(person) { @is_promised(person) }
-  }
-
-  // So does a holder who has a space that day, for as long as they hold one.
-  claim every person, _ in old @parked {
-    if @held.has(person) and change != :release(person) { @parked.has(person) }
-  }
-
-  // A change to one space leaves the others open or closed as they were, and with the same holders
-  // unless it's a trade.
-  claim if change is :set_status(space, status) { @changes_one_space(old self, space, status) }
-
-  // Once the day has begun, nobody is moved.
-  claim every person, space in old @parked {
-    if has_begun and change != :release(person) { @parked.get(person) == space }
-  }
-
-  // Before then, someone is moved only out of a closed space, out of one that its holder has come
-  // back to, or into their own.
-  claim @moves_only_for_cause(old @parked)
-
-  // Nobody is served ahead of someone who goes before them, or waits while a space is free.
-  claim @served_in_order(old @parked)
-  claim @is_settled()
-
-  // A promise can't be taken back, so nobody gets one while a holder, or a borrower who asked
-  // earlier, is left waiting.
-  claim every person, _ in @parked {
-    if @is_promised(person) and not (old self).is_promised(person) { @passes_nobody(person) }
-  }
-
-  // Until the day begins, a holder who has been served has their own space back.
-  claim has_begun or every holder, _ in @held { @has_space_back(holder) }
-
-  // Until then, too, no borrower is served while a holder who is coming in is without their space.
-  claim has_begun or every served, _ in @parked {
-    (old @parked).has(served) or @held.has(served) or @holders_are_home()
-  }
-
-  // Nobody is newly sent to a closed space.
-  claim @sends_to_open_spaces(old @parked)
-
-  // Until the day begins, nobody is left in one while a space is free or a borrower is served.
-  claim has_begun or every person, _ in @parked { not @could_leave(person) }
-  claim has_begun or @serves_borrowers_last(old @parked)
-
-  // People leave closed spaces after waiting holders are served, and in the same order as the line.
-  claim @left_closed_spaces_in_order(old @parked)
-
-  // A borrower or a holder keeps their turn until they give it up, and a newcomer's is after
-  // theirs.
-  claim every person, need in old @needs {
-    if change != :release(person) and (need.is_borrower or @held.has(person)) {
-      @has_same_turn(old self, person)
-    }
-  }
-
-  claim every person, need in @needs {
-    @has_same_turn(old self, person) or every _, earlier in old @needs { earlier.turn < need.turn }
-  }
-
-  // Nobody is booked or brought back unless they ask, or have just become a holder.
-  claim every person, need in @needs {
-    @has_same_turn(old self, person)
-      or change == :request(person)
-      or (@held.has(person) and not (old @held).has(person) and not need.is_borrower)
-  }
-
-  // A new holder is expected, so their space isn't lent until they lend it.
-  claim every holder, _ in @held { (old @held).has(holder) or @needs.has(holder) }
-
-  // So until the day begins, a space that goes to a new holder serves no waiting borrower.
-  claim if not has_begun and change is :set_status(space, :held(holder)) {
-    (old @held).has(holder) or every driver, theirs in @parked {
-      theirs != space or @held.has(driver) or (old @parked).has(driver)
-    }
-  }
-
-  // Whoever asks without holding a space is a borrower, and so has the promise above.
-  claim if change is :request(person) and not (old @needs).has(person) {
-    @needs.get(person)?.is_borrower == some(not @held.has(person))
-  }
-
-  // Lending and borrowing never change who holds a space, or which are open.
-  claim change is :set_status(_, _) or (@held == old @held and @open == old @open)
-
-  // The change itself is made.
-  claim match change {
-    :request(person) => @needs.has(person)
-    :release(person) => not @needs.has(person)
-    :set_status(space, :held(holder)) => @held.get(holder) == space
-    :set_status(space, :unassigned) => @open.has(space) and every _, own in @held { own != space }
-    :set_status(space, :closed) => not @open.has(space)
-  }
-
-  match change {
-    :request(person) => @add_need(person)
-    :release(person) => @remove_need(person)
-    :set_status(space, status) => @set_status(space, status, has_begun)
-  }
-
-  prove every person, space in @parked { (old @parked).get(person) == space }
-  prove every person, was in old @parked {
-    @parked.has(person) or not @needs.has(person) or @open.has(was)
-  }
-
-  @hand_out_spaces(has_begun)
-  prove @left_closed_spaces_in_order(old @parked)
-  if not has_begun { @return_spaces() }
-}
-
-fn Day.add_need(edit self, person: Str) {
-  if @needs.has(person) { return }
-  @needs[person] = Need { turn: @next_turn, is_borrower: not @held.has(person) }
-  @next_turn += 1
-}
-
-fn Day.remove_need(edit self, person: Str) {
-  _ = @parked.swap_remove(person)
-  _ = @needs.swap_remove(person)
-}
-
-// If the new holder has another space, the two spaces trade holders.
-fn Day.set_status(edit self, space: Str, status: Status, has_begun: Bool) {
-  if @holder_of(space) is some(previous) {
-    if status is :held(holder) and @held.get(holder) is some(traded) {
-      @held[previous] = traded
-      @held[holder] = space
-      return
-    }
-
-    @end_holding(previous, has_begun)
-  }
-
-  if status is :closed { _ = @open.swap_remove(space) } else { @open.add(space) }
-  if status is :held(holder) {
-    is_new = not @held.has(holder)
-    @held[holder] = space
-    if is_new { @add_need(holder) }
-  }
-}
-
-// A former holder keeps a day that they asked for as a borrower, and one that has begun.
-fn Day.end_holding(edit self, holder: Str, has_begun: Bool) {
-  _ = @held.swap_remove(holder)
-  keeps_day = @needs.get(holder)?.is_borrower == true or (has_begun and @parked.has(holder))
-  if not keeps_day { @remove_need(holder) }
 }

@@ -155,28 +155,3 @@ spec fn Day.changes_one_space(self, before: Day, space: Str, status: Status) -> 
       status == :held(person) or @held.get(person) == if had == space { traded } else { had }
     }
 }
-
-// They're waiting, or they're in a closed space and can still be moved.
-spec fn Day.is_after_a_space(self, person: Str, has_begun: Bool) -> Bool {
-  space = @parked.get(person) else return @needs.has(person)
-  not has_begun and not @open.has(space)
-}
-
-// Those in closed spaces go after waiting holders, and before waiting borrowers.
-spec fn Day.is_served_before(self, a: Str, b: Str) -> Bool {
-  if @parked.has(a) == @parked.has(b) { return @goes_before(a, b) }
-  if @parked.has(a) { not @held.has(b) } else { @held.has(a) }
-}
-
-// A spec function can't assume that `apply` returns, so this is an ordinary one.
-fn Day.after_release(take self, person: Text, has_begun: Bool) -> Day? {
-  @apply(:release(person), has_begun)
-  self
-}
-
-// They have an open space, and had none or a closed one.
-spec fn Day.has_gained(self, before: Day, person: Str) -> Bool {
-  @parked.get(person) is some(space)
-    and @open.has(space)
-    and not (before.parked.get(person) is some(was) and before.open.has(was))
-}
