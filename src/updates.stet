@@ -1,4 +1,5 @@
-// Tells people when someone else's action changes where they park.
+// Tells people about changes to their parking that they didn't just make themselves: someone else's
+// action, or their own standby joining the line.
 import server/backend { Tx, User }
 import server/private_rows { Private }
 import ./access

@@ -1,8 +1,7 @@
 // What a person can do with a day, given where they stand on it.
-import time { Date }
 import widgets/dialog
-import widgets/toasts
 import ../../src/plans { MyDay }
+import ./day_changes { leave_line, save_days }
 import ./wording { short_date }
 
 table Choice    | label: Str {
@@ -72,21 +71,6 @@ fn choose(take day: MyDay, choice: Choice) {
   match choice {
     :take_back | :book | :join_line | :stand_by => await save_days([day.date], needs_space: true)
     :lend | :cancel => await save_days([day.date], needs_space: false)
-    :leave_line | :leave_standby => show_outcome([await Server.plans.leave_line(day.date)])
+    :leave_line | :leave_standby => await leave_line(day.date)
   }
-}
-
-pub fn save_days(take dates: List<Date>, needs_space: Bool) {
-  days = if needs_space {
-    await Server.plans.request(dates)
-  } else {
-    await Server.plans.release(dates)
-  }
-
-  show_outcome(days)
-}
-
-fn show_outcome(days: [MyDay]) {
-  is_waiting = days.any(day => day.standing is :waiting(_) | :standby(_))
-  toasts.show(wording.outcome(days), kind: if is_waiting { :info } else { :success })
 }

@@ -2,7 +2,7 @@
 import locale
 import time { Date }
 import widgets/dialog
-import ./day_button { save_days }
+import ./day_changes { save_days }
 import ./wording { day_count }
 
 pub view RangeDialog(is_holder: Bool, has_share: Bool, today: Date, last_day: Date, on.close) {

@@ -1,4 +1,4 @@
-// What other people's changes have meant for this person's parking.
+// What has happened to this person's parking, through other people's changes or their own standby.
 import icons { Icon }
 import widgets/relative_time { RelativeTime }
 import /share/reopening
