@@ -170,6 +170,15 @@ pub fn Day.apply(edit self, change: Change, has_begun: Bool) {
   @hand_out_spaces(has_begun)
   prove @left_closed_spaces_in_order(old @parked)
   if not has_begun { @return_spaces() }
+
+  // A borrower is served only once every holder who is coming in has an open space, and by now each
+  // of those is in their own.
+  prove has_begun or @serves_borrowers_last(old @parked)
+  prove every served, _ in @parked {
+    (old @parked).has(served)
+      or @held.has(served)
+      or every holder, _ in @held { not @needs.has(holder) or @parked.has(holder) }
+  }
 }
 
 fn Day.add_need(edit self, person: Str) {

@@ -5,14 +5,8 @@ import ./day { Day }
 import ./schedule
 import ./standby
 import ./state { State }
-import ./state_rules { all_changed_days }
 
-pub fn guard(before: State, after: State, edit tx: Tx) {
-  guard_dates(before, after, edit tx)
-  guard_plans(before, after, edit tx)
-}
-
-fn guard_dates(before: State, after: State, edit tx: Tx) {
+pub fn guard_dates(before: State, after: State, edit tx: Tx) {
   today = before.calendar.today(tx.now)
 
   past_is_fixed =
@@ -26,18 +20,18 @@ fn guard_dates(before: State, after: State, edit tx: Tx) {
 
 // `Day.apply` is proved to keep these rules. Here they also catch a mutation that gives it the
 // wrong person or the wrong time, or that replaces a whole day.
-fn guard_plans(before: State, after: State, edit tx: Tx) {
+pub fn guard_plans(before: State, after: State, edit tx: Tx) {
   today = before.calendar.today(tx.now)
   joined = joined_days(before, after, today)
 
   promises_kept = all_steps(before, after, joined, (_, was, now) => {
-    keeps_promises(was, now, person => state_rules.may_leave(tx, person))
+    keeps_promises(was, now, person => may_leave(tx, person))
   })
 
   tx.guard_rule("a borrower keeps a promised day unless they give it up", promises_kept)
 
   holders_kept = all_steps(before, after, joined, (_, was, now) => {
-    keeps_holders_parked(was, now, person => state_rules.may_leave(tx, person))
+    keeps_holders_parked(was, now, person => may_leave(tx, person))
   })
 
   tx.guard_rule("a holder who has a space keeps one unless they lend it", holders_kept)
@@ -65,7 +59,7 @@ fn guard_plans(before: State, after: State, edit tx: Tx) {
   tx.guard_rule("a space is closed when its holder loses their account", leavers_spaces_closed)
 
   line_kept = all_steps(before, after, joined, (_, was, now) => {
-    respects_line(was, now, person => state_rules.may_leave(tx, person))
+    respects_line(was, now, person => may_leave(tx, person))
   })
 
   tx.guard_rule("the line is served in order, with holders first", line_kept)
@@ -104,10 +98,23 @@ fn days_match_spaces(before: State, after: State, today: Date) -> Bool {
   all_changed_days(before, after, (_, _, now) => has_same_spaces(now, after.usual_day))
 }
 
+// Whether this change may give up that person's days.
+pub fn may_leave(tx: Tx, person: Str) -> Bool {
+  person == tx.user_id or tx.members.get(person)?.disabled == true
+}
+
 // Withdrawing an invitation removes its profile.
 fn has_lost_account(before: State, after: State, tx: Tx, person: Str) -> Bool {
   tx.members.get(person)?.disabled == true
     or (before.profiles.has(person) and not after.profiles.has(person))
+}
+
+// Tests each plan that this change saves. A day's first plan is compared with the usual day.
+pub fn all_changed_days(before: State, after: State, rule: fn(Date, Day, Day) -> Bool) -> Bool {
+  after.days.all_changes(before.days, (date, saved, changed) => {
+    now = changed else return true
+    if saved is some(was) { rule(date, was, now) } else { rule(date, before.usual_day, now) }
+  })
 }
 
 // A change that finds standbys due puts them in line first. These are their days' plans in between.

@@ -3,8 +3,8 @@
 import time { Date }
 import server/saved_state { Tx }
 import ./calendar { days_after }
+import ./day_rules { all_changed_days }
 import ./state { State }
-import ./state_rules { all_changed_days }
 import ./weekly_share
 
 // day_rules.stet sees to it that a standby that's due has its turn, ahead of whoever asks next.
@@ -22,7 +22,7 @@ pub fn guard(before: State, after: State, edit tx: Tx) {
   )
 
   order_kept =
-    keeps_order(before, after, today, tx.user_id, person => state_rules.may_leave(tx, person))
+    keeps_order(before, after, today, tx.user_id, person => day_rules.may_leave(tx, person))
   tx.guard_rule("people begin and end only their own standbys", order_kept)
 }
 

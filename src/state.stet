@@ -1,5 +1,7 @@
 // What the server saves, and how to read it. Rows are held in memory, and each change is synced to
 // a log on disk before the reply is sent.
+part state_rules
+
 import time { Date }
 import unicode
 import server/members
@@ -8,9 +10,11 @@ import server/saved_state
 import server/store
 import ./calendar { Calendar }
 import ./day { Day }
+import ./day_rules
 import ./events { Event }
 import ./roles { Role }
-import ./state_rules
+import ./standby_rules
+import ./update_rules
 import ./updates
 
 // A form shows the message that follows each `where`.
@@ -104,20 +108,4 @@ pub const store_options: saved_state.Options = saved_state.Options {
     // So that an admin who leaves can be removed by another.
     top_role: Role.admin.rank(),
   },
-}
-
-pub State is saved_state.Stored {
-  keeps_members = true
-  keeps_jobs = true
-  staff_role = Role.manager.rank()  // The lowest rank for an export that takes `Staff`.
-
-  fn add_to_change(before: State, edit after: State, edit tx: saved_state.Tx) {
-    updates.record(before, edit after, edit tx)
-  }
-
-  // This runs after every change, whichever mutation or job made it. If a rule is broken, nothing
-  // is saved.
-  fn rules(before: State, after: State, edit tx: saved_state.Tx) {
-    state_rules.guard(before, after, edit tx)
-  }
 }

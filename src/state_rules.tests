@@ -1,12 +1,9 @@
 // These tests break each rule in `State.rules` on purpose. The mutations never do, so nothing else
 // would notice if a rule were weakened or removed.
-import server/members
-import server/private_rows { Private }
 import ./day { Change, Need, day_after, with_driver, with_need }
 import ./scenes { march }
 import ./schedule
 import ./standby
-import ./state { Profile, Space, Update, database }
 
 // It's just after midnight on March 2. On that day and those around it, Xi has Ann's space, and Yan
 // and then Zoe are waiting.

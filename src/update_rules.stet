@@ -2,8 +2,8 @@
 import time { Date }
 import server/saved_state { Tx }
 import ./calendar { days_after }
+import ./day_rules { all_changed_days }
 import ./state { State }
-import ./state_rules { all_changed_days }
 
 pub fn guard(before: State, after: State, edit tx: Tx) {
   tx.guard_rule("whoever is served or moved is told", tells_whoever_moves(before, after))

@@ -36,14 +36,16 @@ pub fn used_days(db: State, person: Str, date: Date, today: Date, apart_from: Da
     result == count_used(db, person, date, today)
   }
 
-  week_of(date).count(other => {
-    other != apart_from
-      and db.days.read(other, day => is_used(day, person, is_over: other < today)) == true
-  })
+  week_of(date).count(other => other != apart_from and is_used(db, person, other, today))
 }
 
-fn is_used(day: Day, person: Str, is_over: Bool) -> Bool {
-  not day.held.has(person) and if is_over { day.parked.has(person) } else { day.needs.has(person) }
+fn is_used(db: State, person: Str, date: Date, today: Date) -> Bool {
+  claim result == uses(db, person, date, today)
+
+  db.days.read(date, day => {
+    not day.held.has(person)
+      and if date < today { day.parked.has(person) } else { day.needs.has(person) }
+  }) == true
 }
 
 // Counts the days that they've borrowed or been promised in the week of `date`.

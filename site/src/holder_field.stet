@@ -1,8 +1,7 @@
-// Choosing a space's holder, and the warnings about that choice. All three forms for a space use it.
+// Choosing a space's holder, and the warnings about that choice, for all three of its forms.
 import editing { Draft }
 import text_search
 import widgets/combobox
-import ../../src/losses { Loss }
 import ../../src/people { Person }
 import ../../src/spaces { ListedSpace }
 import ./wording { day_count }
