@@ -20,7 +20,7 @@ pub fn guard_dates(before: State, after: State, edit tx: Tx) {
 
 // `Day.apply` is proved to keep these rules. Here they also catch a mutation that gives it the
 // wrong person or the wrong time, or that replaces a whole day.
-pub fn guard_plans(before: State, after: State, edit tx: Tx) {
+pub fn guard_days(before: State, after: State, edit tx: Tx) {
   today = before.calendar.today(tx.now)
   joined = joined_days(before, after, today)
 

@@ -1,5 +1,5 @@
 // The warnings on the forms that add, edit, close and reopen a space.
-import test_tabs { BrowserTab, css }
+import test_tabs { css }
 import server/scenarios { TestClient, wait }
 import ./main { play }
 import ./plans
@@ -8,7 +8,7 @@ import ./scenes {
   is_expected, labels_open_to_all, lost_a1, open_form, parking, release, request, sentences,
   set_share, signed_in, updates_of, warning_about, warnings,
 }
-import ./spaces { Details }
+import ./spaces
 
 with scenarios
 

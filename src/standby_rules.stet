@@ -7,8 +7,8 @@ import ./day_rules { all_changed_days }
 import ./state { State }
 import ./weekly_share
 
-// day_rules.stet sees to it that a standby that's due has its turn, ahead of whoever asks next.
-pub fn guard(before: State, after: State, edit tx: Tx) {
+// `guard_days` sees to it that a standby that's due has its turn, ahead of whoever asks next.
+pub fn guard_standbys(before: State, after: State, edit tx: Tx) {
   today = before.calendar.today(tx.now)
 
   tx.guard_rule(

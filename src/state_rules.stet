@@ -56,8 +56,8 @@ pub State is saved_state.Stored {
     proved require kept_labels
 
     day_rules.guard_dates(before, after, edit tx)
-    day_rules.guard_plans(before, after, edit tx)
-    standby_rules.guard(before, after, edit tx)
-    update_rules.guard(before, after, edit tx)
+    day_rules.guard_days(before, after, edit tx)
+    standby_rules.guard_standbys(before, after, edit tx)
+    update_rules.guard_updates(before, after, edit tx)
   }
 }

@@ -317,7 +317,7 @@ test "a new holder's promised day can't be turned into one that they could lose"
 fn needs_an_update(before: State, made: Change) -> Bool {
   var after = copy before, tx = saved_state.fake_tx("", march(2).start_of_day())
   change(edit after, 3, made)
-  update_rules.guard(before, after, edit tx)
+  update_rules.guard_updates(before, after, edit tx)
   tx.broken_rule is not none
 }
 
@@ -418,6 +418,6 @@ test "whoever joins the line from standby is told" {
   after.updates.insert(("wu", "1"), update_for("wu"))
   tells_both = each(false, true)
   if tells_both { after.updates.insert(("vi", "1"), update_for("vi")) }
-  update_rules.guard(before, after, edit tx)
+  update_rules.guard_updates(before, after, edit tx)
   expect (tx.broken_rule is none) == tells_both
 }

@@ -1,6 +1,6 @@
 import test_tabs
 import server/scenarios {
-  Checkpoint, PeerResponse, becomes_true, checkpoint, kill, last_as_reply, set_peer, start, wait,
+  PeerResponse, becomes_true, checkpoint, kill, last_as_reply, set_peer, start, wait,
 }
 import ./main { play }
 import ./scenes { borrower, holder, mails_to, release, request }

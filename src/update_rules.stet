@@ -5,7 +5,7 @@ import ./calendar { days_after }
 import ./day_rules { all_changed_days }
 import ./state { State }
 
-pub fn guard(before: State, after: State, edit tx: Tx) {
+pub fn guard_updates(before: State, after: State, edit tx: Tx) {
   tx.guard_rule("whoever is served or moved is told", tells_whoever_moves(before, after))
 
   today = before.calendar.today(tx.now)
@@ -36,8 +36,8 @@ fn tells_whoever_joins(before: State, after: State, today: Date) -> Bool {
   after.standbys.all_changes(before.standbys, (date, _, _) => {
     if date < today or date > days_after(today, 1) { return true }
     day = after.day(date)
-    before.on_standby(date)
-      .all(person => { not day.needs.has(person) or is_told(before, after, person) })
+    joiners = before.on_standby(date).filter(person => day.needs.has(person))
+    joiners.all(person => is_told(before, after, person))
   })
 }
 

@@ -1,7 +1,6 @@
 // How much of their weekly share a borrower has used. A week runs from Monday to Sunday.
 import time { Date }
 import ./calendar { days_after }
-import ./day { Day }
 import ./standby
 import ./state { State }
 

@@ -1,5 +1,5 @@
 // What holders and borrowers are told about who gets a space.
-import test_tabs { BrowserTab, css }
+import test_tabs { css }
 import server/scenarios { TestClient, wait }
 import ./main { play }
 import ./scenes {
